@@ -1,0 +1,3 @@
+# Placing village health posts
+
+A planning server that speaks lines of JSON over TCP. SPEC.md says what it's for.

@@ -1,0 +1,88 @@
+// These tests run the real main on a simulated network and clock.
+import json
+import tasks
+import server/scenarios { checkpoint, send_sigterm, write_bytes }
+
+fn with_server(scenario: fn()) {
+  scenarios.run(main, settings: ["--listen", "127.0.0.1:8090"], scenario)
+}
+
+// Sends lines on the named connection, and returns the lines that come back.
+fn send(connection: Str, lines: Str) -> List<Text> {
+  write_bytes(connection, "{lines}\n", 1s).bytes().utf8_lossy().lines().map(line => copy line)
+}
+
+// Sends a request that should be refused, and returns the error's code.
+fn refusal_of(request: Str) -> Text {
+  [reply] = send("a", request) else panic("there wasn't just one reply")
+  json.parse(reply).at("code").text()
+}
+
+//   Amba --3 km-- Bele --3 km-- Cheka ~~1 km, a ford~~ Dodo --4 km-- Embu      Fika
+//   100           200           300                    400           50        70, with a post
+const valley: Text = [
+  `{"type":"load","region":"valley","posts":["Fika"],"villages":[`,
+  `{"name":"Amba","population":100},{"name":"Bele","population":200},`,
+  `{"name":"Cheka","population":300},{"name":"Dodo","population":400},`,
+  `{"name":"Embu","population":50,"can_host":false},{"name":"Fika","population":70}],"paths":[`,
+  `{"from":"Amba","to":"Bele","metres":3000},{"from":"Bele","to":"Cheka","metres":3000},`,
+  `{"from":"Cheka","to":"Dodo","metres":1000,"seasonal":true},`,
+  `{"from":"Dodo","to":"Embu","metres":4000}]}`,
+].join("")
+
+const drop_valley = `{"type":"drop","region":"valley"}`
+
+fn empty_region(name: Str) -> Text {
+  `{"type":"load","region":"NAME","villages":[],"paths":[]}`.replace("NAME", name)
+}
+
+test "a region that one client loads is there for another" with scenarios {
+  with_server(() => {
+    expect send("a", valley) == [`{"type":"loaded","region":"valley","villages":6,"people":1120}`]
+    expect send("b", "\n{drop_valley}") == [`{"type":"dropped","region":"valley"}`]
+    expect refusal_of(drop_valley) == "unknown_region"
+  })
+}
+
+test "a survey whose names don't fit together is refused, and isn't kept" with scenarios {
+  with_server(() => {
+    expect refusal_of(valley.replace(`"name":"Fika"`, `"name":"Amba"`)) == "duplicate_village"
+    expect refusal_of(valley.replace(`"to":"Embu"`, `"to":"embu"`)) == "unknown_village"
+    expect refusal_of(valley.replace(`["Fika"]`, `["Gulu"]`)) == "unknown_village"
+    expect refusal_of(drop_valley) == "unknown_region"
+  })
+}
+
+test "a line that isn't a request closes the connection" with scenarios {
+  line = each(
+    "hello",
+    valley.replace("seasonal", "seasonnal"),
+    valley.replace(`"population":70`, `"population":-70`),
+    valley.replace(`"metres":1000`, `"metres":0`),
+  )
+  with_server(() => {
+    reply = write_bytes("a", "{line}\n{valley}\n", 1s)
+    expect json.parse(reply.bytes()).at("code").text() == "bad_request"
+    expect reply.is_closed()
+  })
+}
+
+test "clients that load at once can't both take the last place" with scenarios {
+  with_server(() => {
+    expect send("a", List.filled_by(63, i => empty_region("old-{i}")).join("\n")).size == 63
+    replies = simulate(only: [], () => tasks.map_index(2, i => send("c{i}", empty_region("{i}"))))
+    expect replies.count(lines => lines[0].contains(`"type":"loaded"`)) == 1
+    expect replies.count(lines => lines[0].contains(`"code":"full"`)) == 1
+    expect send("a", empty_region("old-0"))[0].contains(`"type":"loaded"`)
+  })
+}
+
+test "a shutdown doesn't wait for an idle client" with scenarios {
+  with_server(() => {
+    _ = send("a", valley)
+    since = checkpoint()
+    send_sigterm()
+    expect since.exit_codes() == [0]
+    expect checkpoint().at - since.at < 1000
+  })
+}

@@ -1,0 +1,12 @@
+// The reasons that a request is refused. The name of a `Code` is what the client sees.
+import json { Json }
+
+pub type Code =
+  | bad_request
+  | duplicate_village
+  | unknown_village
+  | unknown_region
+  | too_large
+  | full
+
+pub data Refusal is Json { code: Code, message: Text }

@@ -1,0 +1,102 @@
+// A region's villages, footpaths and existing posts. A `Survey` is what a client sends, and a
+// `Region` is one that has been checked, with each village known by its position in the list.
+import json { Json }
+import ./refusal { Refusal }
+
+pub const max_villages = 50_000
+pub const max_paths = 200_000
+pub const max_metres = 1_000_000
+
+pub type Name = Text where 1 <= it.size <= 100
+pub type Population = Int where 0 <= it <= 100_000_000
+pub type Length = Int where 1 <= it <= max_metres
+
+// A place where paths meet and nobody lives is a village with a population of 0.
+pub data Village is Json { name: Name, population: Population, can_host: Bool = true }
+
+// A path can be walked both ways. One that's `seasonal` has a crossing that closes in the rains.
+pub data SurveyedPath is Json { from: Name, to: Name, metres: Length, seasonal: Bool = false }
+
+pub data Survey is Json {
+  region: Name,
+  villages: List<Village>,
+  paths: List<SurveyedPath>,
+  posts: List<Name> = [],
+}
+
+pub data Footpath { from: Size, to: Size, metres: Length, is_seasonal: Bool }
+
+pub type Region {
+  pub readonly villages: List<Village>,
+  pub readonly paths: List<Footpath>,
+  pub readonly posts: List<Size>,  // the villages that already have a post
+  positions: Map<Text, Size>,
+}
+  claim @villages.size <= max_villages
+  claim every path in @paths { path.from < @villages.size and path.to < @villages.size }
+  claim every post in @posts { post < @villages.size }
+  claim are_positions_in(@positions, @villages)
+
+spec fn are_positions_in(positions: Map<Text, Size>, villages: [Village]) -> Bool {
+  every name, at in positions { at < villages.size and villages[at].name == name }
+}
+
+pub fn Region.new(survey: Survey) -> Region fails Refusal {
+  // The region is the one that was surveyed. Above all, no crossing loses its mark.
+  claim if succeeds { result.villages == survey.villages }
+  claim if succeeds { result.paths.size == survey.paths.size }
+  claim if succeeds {
+    every i, path in result.paths { is_as_surveyed(path, survey.paths[i], survey.villages) }
+  }
+
+  if survey.villages.size > max_villages or survey.paths.size > max_paths {
+    message = "a region can have {max_villages} villages and {max_paths} paths"
+    fail Refusal { code: :too_large, message }
+  }
+
+  positions = positions_by_name(survey.villages)
+  var paths = List<Footpath>(), posts = List<Size>()
+  for path in survey.paths {
+    paths.push(Footpath {
+      from: look_up(positions, path.from),
+      to: look_up(positions, path.to),
+      metres: path.metres,
+      is_seasonal: path.seasonal,
+    })
+  }
+
+  for name in Set.of(survey.posts) { posts.push(look_up(positions, name)) }
+
+  Region { villages: survey.villages, paths, posts, positions }
+}
+
+spec fn is_as_surveyed(path: Footpath, surveyed: SurveyedPath, villages: [Village]) -> Bool {
+  path.from < villages.size
+    and villages[path.from].name == surveyed.from
+    and path.to < villages.size
+    and villages[path.to].name == surveyed.to
+    and path.metres == surveyed.metres
+    and path.is_seasonal == surveyed.seasonal
+}
+
+fn positions_by_name(villages: [Village]) -> Map<Text, Size> {
+  claim if succeeds { are_positions_in(result, villages) }
+
+  var positions = Map<Text, Size>()
+  for at, village in villages {
+    if positions.has(village.name) {
+      fail Refusal { code: :duplicate_village, message: "{village.name} is listed twice" }
+    }
+
+    positions[village.name] = at
+  }
+
+  positions
+}
+
+fn look_up(positions: Map<Text, Size>, name: Str) -> Size {
+  positions.get(name)
+    else fail Refusal { code: :unknown_village, message: "{name} isn't a village" }
+}
+
+pub fn Region.people(self) -> Int { @villages.sum(village => village.population) }

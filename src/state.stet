@@ -1,0 +1,33 @@
+// The regions that clients have loaded, which all connections share.
+import shared_state { SharedState, Table, Visitor }
+import ./refusal { Refusal }
+import ./region { Region }
+
+const max_regions = 64
+
+pub locked port Regions = SharedState<State>
+
+pub type State { regions: Table<Text, Frozen<Region>> = Table() }
+  claim @regions.size() <= max_regions
+
+fn State.visit_tables(edit self, edit visitor: Visitor) { @regions.visit(edit visitor) }
+
+pub fn new() -> SharedState<State> { shared_state.new(State {}, State.visit_tables) }
+
+// Adds a region, or replaces the one that has its name.
+pub fn State.put(edit self, name: Str, region: Frozen<Region>) fails Refusal {
+  if @regions.size() >= max_regions and not @regions.has(name) {
+    fail Refusal { code: :full, message: "the server holds {max_regions} regions, so drop one" }
+  }
+
+  @regions.put(name, region)
+}
+
+pub fn State.drop(edit self, name: Str) fails Refusal {
+  if not @regions.has(name) { fail unknown_region(name) }
+  @regions.remove(name)
+}
+
+fn unknown_region(name: Str) -> Refusal {
+  Refusal { code: :unknown_region, message: "{name} hasn't been loaded" }
+}

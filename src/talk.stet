@@ -1,0 +1,76 @@
+// Handles one connection: it reads each request, and sends the replies.
+import cores
+import net
+import shared_state
+import tasks
+import server/config
+import server/listener { Connection, EndReason }
+import ./protocol { Loaded, Reply, Request }
+import ./refusal { Code, Refusal }
+import ./region { Region, Survey }
+import ./state { Regions }
+
+const max_line_size = 64 << 20  // enough for the largest region, with the longest names
+
+pub const options: listener.Options = listener.Options {
+  idle_timeout: 10m,
+  read_timeout: 60s,
+  shutdown_timeout: 4s,
+  files_per_connection: 0,
+  memory_per_connection: 8 << 20,
+  limits: tasks.Limits { cpu: :per_slice(10s), memory: 1 << 30 },
+}
+
+pub fn handle_connection(edit connection: Connection) {
+  loop {
+    connection.mark_idle()
+    line = connection.read_line(max_line_size)
+    if line.trim().is_empty() { continue }
+
+    // A bad line closes the connection, since the client may be speaking some other protocol.
+    request = parse(line) catch Refusal(refusal) { return send(edit connection, :error(refusal)) }
+    answer(edit connection, request) catch Refusal(refusal) {
+      send(edit connection, :error(refusal))
+    }
+  }
+}
+
+// A large survey takes long enough to parse that it would hold up other connections.
+fn parse(line: [u8]) -> Request {
+  cores.compute(() => protocol.parse_request(line)) else fail EndReason.draining
+}
+
+fn answer(edit connection: Connection, request: Request) {
+  match request {
+    :load(survey) => send(edit connection, :loaded(load(survey)))
+    :drop(named) => {
+      shared_state.change(Regions, (state, _) => state.drop(named.region))
+      send(edit connection, :dropped(named))
+    }
+  }
+}
+
+fn load(survey: Survey) -> Loaded {
+  if not config.has_memory_for_growth() {
+    fail Refusal { code: :full, message: "the server is short of memory" }
+  }
+
+  region = cores.compute(() => Frozen.of(Region(survey))) else fail EndReason.draining
+  shared_state.change(Regions, (state, _) => state.put(survey.region, region))
+  Loaded { region: survey.region, villages: region.villages.size, people: region.people() }
+}
+
+fn send(edit connection: Connection, reply: Reply) { connection.send(reply.line()) }
+
+// The listener calls this whenever a connection ends, unless handle_connection returned normally.
+pub fn send_goodbye(socket: net.Conn, reason: EndReason) {
+  match reason {
+    :full => send_last_error(socket, :full, "the server is full, so try later")
+    :too_long => send_last_error(socket, :too_large, "a line can have {max_line_size} bytes")
+    :draining | :idle | :stopped(_) | :closed | :aborted => {}
+  }
+}
+
+fn send_last_error(socket: net.Conn, code: Code, message: Str) {
+  _ = Net.write(socket, Reply.error(Refusal { code, message }).line())
+}
