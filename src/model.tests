@@ -1,0 +1,59 @@
+// Small regions for generated tests, and a slow, plain account of who can walk where. It's written
+// from the spec, and reads only the survey.
+import ./region { Survey, SurveyedPath, Village }
+import ./travel { Season }
+
+pub const village_count = 8
+
+pub type Place = Int where 0 <= it < village_count
+pub type Few = Int where 0 <= it <= 5
+pub type Limit = Int where 0 <= it <= 12
+
+pub data SketchedPath { from: Place, to: Place, extra_metres: Few, seasonal: Bool }
+
+// The numbers are small, so that ties, loops, parallel paths and empty villages are common.
+pub data Sketch { populations: [Few; 8], paths: List<SketchedPath>, post: Place?, barred: Place? }
+
+pub fn Sketch.survey(self) -> Survey {
+  Survey {
+    region: "sketch",
+    villages: List.filled_by(village_count, at => Village {
+      name: "{at}",
+      population: @populations[at],
+      can_host: @barred != at,
+    }),
+    paths: @paths.map(path => SurveyedPath {
+      from: "{path.from}",
+      to: "{path.to}",
+      metres: 1 + path.extra_metres,
+      seasonal: path.seasonal,
+    }),
+    posts: if @post is some(at) { ["{at}"] } else { [] },
+  }
+}
+
+const no_way = 1 << 40
+
+// Returns the distance between each two villages, by Floyd and Warshall's method.
+pub fn distances(survey: Survey, season: Season) -> List<List<Int>> {
+  names = survey.villages.map(village => village.name)
+  count = names.size
+  var metres =
+    List.filled_by(count, a => List.filled_by(count, b => if a == b { 0 } else { no_way }))
+  for path in survey.paths.filter(path => season is :dry or not path.seasonal) {
+    a = names.find(path.from) else panic("no such village")
+    b = names.find(path.to) else panic("no such village")
+    metres[a][b] = min(metres[a][b], path.metres)
+    metres[b][a] = metres[a][b]
+  }
+
+  for via in 0..count {
+    for a in 0..count {
+      for b in 0..count {
+        metres[a][b] = min(metres[a][b], metres[a][via] + metres[via][b])
+      }
+    }
+  }
+
+  metres
+}
