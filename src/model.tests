@@ -57,3 +57,28 @@ pub fn distances(survey: Survey, season: Season) -> List<List<Int>> {
 
   metres
 }
+
+// Who a set of new posts would cover, together with the existing ones.
+pub data Model { survey: Survey, distances: List<List<Int>>, limit: Int }
+
+pub fn Model.new(survey: Survey, season: Season, limit: Int) -> Model {
+  Model { survey, distances: distances(survey, season), limit }
+}
+
+pub fn Model.covers(self, sites: [Text], village: Int) -> Bool {
+  for at, site in @survey.villages {
+    has_post = sites.has(site.name) or @survey.posts.has(site.name)
+    if has_post and @distances[village][at] <= @limit { return true }
+  }
+
+  false
+}
+
+pub fn Model.people(self, sites: [Text]) -> Int {
+  var people = 0
+  for at, village in @survey.villages {
+    if @covers(sites, at) { people += village.population }
+  }
+
+  people
+}

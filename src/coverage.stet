@@ -1,0 +1,149 @@
+// Counts the people who are within reach of a post, as new posts open and close.
+import ./region { Region, Village }
+import ./travel { Metres, Travel, Walk, are_real, has_no_repeats }
+
+// The villages that a post at each site would serve. It's one call's view of the shared travel.
+pub type Catchments {
+  pub readonly travel: Frozen<Travel>,
+  pub readonly limit: Metres,
+  sizes: List<Size>,  // how many of each site's walks are within the limit
+}
+  claim @sizes.size == @travel.walks.size
+  claim every site, size in @sizes { starts_within(@travel.walks[site], size, @limit) }
+
+spec fn starts_within(walks: [Walk], size: Int, limit: Int) -> Bool {
+  0 <= size <= walks.size and every walk in walks[..size] { walk.metres <= limit }
+}
+
+pub fn Catchments.new(travel: Frozen<Travel>, limit: Metres) -> Catchments {
+  require limit <= travel.limit
+  claim identical(result.travel, travel), result.limit == limit
+
+  sizes = travel.walks.map(walks => count_within(walks, limit))
+  Catchments { travel, limit, sizes }
+}
+
+fn count_within(walks: [Walk], limit: Metres) -> Size {
+  claim starts_within(walks, result, limit)
+
+  walks.find_where(walk => walk.metres > limit) else walks.size
+}
+
+pub fn Catchments.region(self) -> read Region { @travel.region.value }
+
+pub fn Catchments.of(self, site: Size) -> [Walk] {
+  claim are_real(@region(), @travel.season, site, result)
+  claim every walk in result { walk.metres <= @limit }
+
+  @travel.walks[site][..@sizes[site]]
+}
+
+pub spec fn Catchments.serves(self, site: Int, village: Int) -> Bool {
+  0 <= site < @sizes.size and leads_to(@travel.walks[site][..@sizes[site]], village)
+}
+
+spec fn leads_to(walks: [Walk], village: Int) -> Bool {
+  any walk in walks { walk.village == village }
+}
+
+// The existing posts are always open, and `sites` are the new ones.
+pub type Coverage {
+  pub readonly catchments: Catchments,
+  pub readonly sites: List<Size>,
+  pub readonly nearby: List<Int>,  // how many posts serve each village
+  pub readonly people: Int,        // how many people have at least one
+}
+  claim @nearby.size == @catchments.region().villages.size
+  claim every village, count in @nearby {
+    count
+      == posts_serving(@catchments, @catchments.region().posts, village)
+        + posts_serving(@catchments, @sites, village)
+  }
+  claim @people == people_with_a_post(@catchments.region().villages, @nearby)
+
+pub spec fn posts_serving(catchments: Catchments, posts: [Size], village: Int) -> Int {
+  posts.count(post => catchments.serves(post, village))
+}
+
+// Each villager counts once, however many posts are nearby.
+pub spec fn people_with_a_post(villages: [Village], nearby: [Int]) -> Int {
+  range_list(0, villages.size).sum(at => people_served_at(villages, nearby, at))
+}
+
+pub spec fn people_served_at(villages: [Village], nearby: [Int], at: Int) -> Int {
+  if 0 <= at < min(villages.size, nearby.size) and nearby[at] > 0 {
+    villages[at].population
+  } else {
+    0
+  }
+}
+
+pub fn Coverage.new(take catchments: Catchments) -> Coverage {
+  claim identical(result.catchments, catchments), result.sites.is_empty()
+
+  region = catchments.region()
+  var nearby = List.filled(region.villages.size, 0), people = 0
+  for at, post in region.posts {
+    invariant nearby.size == region.villages.size
+    invariant every village, count in nearby {
+      count == posts_serving(catchments, region.posts[..at], village)
+    }
+
+    invariant people == people_with_a_post(region.villages, nearby)
+
+    people += recount(edit nearby, region.villages, catchments.of(post), 1)
+  }
+
+  Coverage { catchments, sites: [], nearby, people }
+}
+
+pub fn Coverage.open(edit self, site: Size) {
+  claim identical(@catchments, old @catchments), @sites == old @sites + [site]
+
+  @people += recount(edit @nearby, @catchments.region().villages, @catchments.of(site), 1)
+  @sites.push(site)
+}
+
+// Closes the post at `sites[at]`.
+pub fn Coverage.close(edit self, at: Size) {
+  claim identical(@catchments, old @catchments), @sites == (old @sites).without(at)
+
+  site = @sites.remove(at)
+  @people += recount(edit @nearby, @catchments.region().villages, @catchments.of(site), -1)
+}
+
+// Adds `change` to the count of each village that the walks lead to, and returns the change in the
+// number of people who have a post.
+fn recount(edit nearby: [Int], villages: [Village], walks: [Walk], change: Int) -> Int {
+  require nearby.size == villages.size
+  proved require has_no_repeats(walks)
+  claim every village, count in nearby {
+    count == (old nearby)[village] + if leads_to(walks, village) { change } else { 0 }
+  }
+
+  claim result == people_with_a_post(villages, nearby) - people_with_a_post(villages, old nearby)
+
+  var people = 0
+  for at, walk in walks {
+    invariant every village, count in nearby {
+      count == (old nearby)[village] + if leads_to(walks[..at], village) { change } else { 0 }
+    }
+
+    invariant people
+      == people_with_a_post(villages, nearby) - people_with_a_post(villages, old nearby)
+
+    spec before = nearby
+    population = villages[walk.village].population
+    if nearby[walk.village] > 0 { people -= population }
+    nearby[walk.village] += change
+    if nearby[walk.village] > 0 { people += population }
+    proof sum_differs_at(
+      range_list(0, villages.size),
+      walk.village,
+      village => people_served_at(villages, before, village),
+      village => people_served_at(villages, nearby, village),
+    )
+  }
+
+  people
+}
