@@ -6,6 +6,8 @@ pub type Code =
   | duplicate_village
   | unknown_village
   | unknown_region
+  | bad_required_site
+  | over_budget
   | too_large
   | full
 

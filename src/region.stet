@@ -100,3 +100,8 @@ fn look_up(positions: Map<Text, Size>, name: Str) -> Size {
 }
 
 pub fn Region.people(self) -> Int { @villages.sum(village => village.population) }
+
+// Whether a new post may go in this village.
+pub fn Region.is_site(self, village: Size) -> Bool {
+  @villages[village].can_host and not @posts.has(village)
+}

@@ -1,0 +1,182 @@
+// A set of new posts, and the steps that led to it. A search can change a plan only by these
+// methods, so wherever it's stopped, the plan is within budget and has its required sites.
+import ./coverage { Catchments, Coverage, people_served_at }
+import ./refusal { Refusal }
+import ./region { Village }
+import ./travel { can_walk }
+
+pub type Change = required(Size) | added(Size) | swapped(from: Size, to: Size) | removed(Size)
+
+// `covered` is the number of people who are within reach after the change.
+pub data Step { change: Change, gain: Int, covered: Int }
+
+pub type Plan {
+  pub readonly coverage: Coverage,
+  pub readonly budget: Size,
+  pub readonly required: List<Size>,
+  pub readonly baseline: Int,  // the people whom the existing posts cover
+  pub readonly steps: List<Step>,
+}
+  claim @coverage.sites.size <= @budget
+  claim @required.is_prefix_of(@coverage.sites)
+  claim @baseline == people_within_reach(@coverage.catchments, [])
+  claim @baseline + @steps.sum(step => step.gain) == @coverage.people
+
+// The people in the villages that at least one post serves, be it an existing one or a new one.
+pub spec fn people_within_reach(catchments: Catchments, sites: [Size]) -> Int {
+  range_list(0, catchments.region().villages.size).sum(at => people_reached(catchments, sites, at))
+}
+
+spec fn people_reached(catchments: Catchments, sites: [Size], at: Int) -> Int {
+  region = catchments.region()
+  is_served = (any post in region.posts { catchments.serves(post, at) })
+    or (any site in sites { catchments.serves(site, at) })
+  if 0 <= at < region.villages.size and is_served { region.villages[at].population } else { 0 }
+}
+
+pub proof fn each_villager_counts_once(coverage: Coverage) {
+  claim coverage.people == people_within_reach(coverage.catchments, coverage.sites)
+
+  villages = coverage.catchments.region().villages
+  sum_same(
+    range_list(0, villages.size),
+    at => people_served_at(villages, coverage.nearby, at),
+    at => people_reached(coverage.catchments, coverage.sites, at),
+  )
+}
+
+// Starts with just the required sites, which count toward the budget.
+pub fn Plan.new(catchments: Catchments, budget: Size, required: [Size]) -> Plan fails Refusal {
+  claim if succeeds { result.budget == budget and result.required == required }
+  claim if succeeds { identical(result.coverage.catchments, catchments) }
+
+  if required.size > budget {
+    message = "{required.size} sites are required, but the budget is {budget}"
+    fail Refusal { code: :over_budget, message }
+  }
+
+  var coverage = Coverage(catchments), steps = List<Step>()
+  baseline = coverage.people
+  proof each_villager_counts_once(coverage)
+  for at, site in required {
+    invariant identical(coverage.catchments, catchments)
+    invariant coverage.sites == required[..at]
+    invariant baseline + steps.sum(step => step.gain) == coverage.people
+
+    if not is_free(coverage, site) {
+      name = coverage.catchments.region().villages[site].name
+      message = "{name} can't host a post, has one already or is required twice"
+      fail Refusal { code: :bad_required_site, message }
+    }
+
+    before = coverage.people
+    coverage.open(site)
+    steps.push(step_since(before, coverage, :required(site)))
+  }
+
+  Plan { coverage, budget, required: copy required, baseline, steps }
+}
+
+fn is_free(coverage: Coverage, site: Size) -> Bool {
+  coverage.catchments.region().is_site(site) and not coverage.sites.has(site)
+}
+
+fn step_since(before: Int, coverage: Coverage, change: Change) -> Step {
+  Step { change, gain: coverage.people - before, covered: coverage.people }
+}
+
+pub fn Plan.has_room(self) -> Bool { @coverage.sites.size < @budget }
+
+// Whether `sites[at]` is one that a search may take out.
+pub fn Plan.is_optional(self, at: Size) -> Bool { @required.size <= at < @coverage.sites.size }
+
+pub spec fn Plan.has_terms_of(self, other: Plan) -> Bool {
+  @budget == other.budget
+    and @required == other.required
+    and identical(@coverage.catchments, other.coverage.catchments)
+}
+
+// Whether this plan is `before` with one more step, which says exactly what the change gained.
+pub spec fn Plan.follows(self, before: Plan, change: Change) -> Bool {
+  @has_terms_of(before)
+    and @steps.size == before.steps.size + 1
+    and before.steps.is_prefix_of(@steps)
+    and @steps[before.steps.size].change == change
+    and @steps[before.steps.size].covered == @coverage.people
+    and @steps[before.steps.size].gain == @coverage.people - before.coverage.people
+}
+
+pub fn Plan.add(edit self, site: Size) {
+  require is_free(@coverage, site)
+  proved require @has_room()
+  claim @follows(old self, :added(site))
+  claim @coverage.sites == old @coverage.sites + [site]
+
+  before = @coverage.people
+  @coverage.open(site)
+  @steps.push(step_since(before, @coverage, :added(site)))
+}
+
+// Moves the post at `sites[at]` to `site`.
+pub fn Plan.swap(edit self, at: Size, site: Size) {
+  require is_free(@coverage, site)
+  proved require @is_optional(at)
+  claim @follows(old self, :swapped((old @coverage.sites)[at], site))
+  claim @coverage.sites == (old @coverage.sites).without(at) + [site]
+
+  before = @coverage.people
+  change = Change.swapped(@coverage.sites[at], site)
+  @coverage.close(at)
+  @coverage.open(site)
+  @steps.push(step_since(before, @coverage, change))
+}
+
+pub fn Plan.remove(edit self, at: Size) {
+  proved require @is_optional(at)
+  claim @follows(old self, :removed((old @coverage.sites)[at]))
+  claim @coverage.sites == (old @coverage.sites).without(at)
+
+  before = @coverage.people
+  change = Change.removed(@coverage.sites[at])
+  @coverage.close(at)
+  @steps.push(step_since(before, @coverage, change))
+}
+
+// Returns the villages where people live who have no post within reach.
+pub fn Plan.left_out(self) -> List<Village> {
+  claim @coverage.people + result.sum(village => village.population)
+    == @coverage.catchments.region().villages.sum(village => village.population)
+
+  // Nobody is passed over as covered who can't really walk to a post, in the plan's season.
+  claim every at, village in @coverage.catchments.region().villages {
+    village.population == 0 or result.has(village) or @has_post_in_reach_of(at)
+  }
+
+  villages = @coverage.catchments.region().villages
+  var left_out = List<Village>()
+  for at, village in villages {
+    invariant range_list(0, at).sum(done => people_served_at(villages, @coverage.nearby, done))
+        + left_out.sum(each => each.population)
+      == villages[..at].sum(each => each.population)
+    invariant every done in 0..at {
+      villages[done].population == 0 or left_out.has(villages[done]) or @coverage.nearby[done] > 0
+    }
+
+    if @coverage.nearby[at] == 0 and village.population > 0 { left_out.push(village) }
+  }
+
+  left_out
+}
+
+spec fn Plan.has_post_in_reach_of(self, village: Int) -> Bool {
+  catchments = @coverage.catchments
+  (any post in catchments.region().posts { is_in_reach(catchments, post, village) })
+    or (any site in @coverage.sites { is_in_reach(catchments, site, village) })
+}
+
+spec fn is_in_reach(catchments: Catchments, post: Int, village: Int) -> Bool {
+  any metres: Int {
+    metres <= catchments.limit
+      and can_walk(catchments.region().paths, catchments.travel.season, post, village, metres)
+  }
+}

@@ -1,0 +1,35 @@
+import ./model { Sketch, SketchedPath }
+import ./region { Region }
+import ./travel { Travel }
+
+// Villages 0 to 7 are in a row, and each can walk to the next. 0 has a post, and 7 can't host one.
+fn row() -> Catchments {
+  paths =
+    List.filled_by(7, i => SketchedPath { from: i, to: i + 1, extra_metres: 0, seasonal: false })
+  sketch = Sketch { populations: [1, 2, 3, 4, 5, 0, 2, 3], paths, post: 0, barred: 7 }
+  Catchments(Frozen.of(Travel(Frozen.of(Region(sketch.survey())), :dry).extended(1)), 1)
+}
+
+test "each step gains only the people who had no post" {
+  var plan = Plan(row(), 3, [1])
+  plan.add(2)
+  plan.add(6)
+  plan.swap(1, 3)
+  plan.remove(1)
+  expect plan.baseline == 3
+  expect plan.steps == [
+    Step { change: :required(1), gain: 3, covered: 6 },
+    Step { change: :added(2), gain: 4, covered: 10 },
+    Step { change: :added(6), gain: 5, covered: 15 },
+    Step { change: :swapped(2, 3), gain: 5, covered: 20 },
+    Step { change: :removed(6), gain: -5, covered: 15 },
+  ]
+  expect plan.coverage.sites == [1, 3]
+  expect plan.left_out().map(village => village.name) == ["6", "7"]
+}
+
+test "required sites have to fit the budget, and be places where a new post can go" {
+  expect Plan(row(), 2, [3, 4]).coverage.sites == [3, 4]
+  expect Plan(row(), 1, [3, 4]) fails Refusal { code: :over_budget, .. }
+  expect Plan(row(), 2, [3, each(0, 3, 7)]) fails Refusal { code: :bad_required_site, .. }
+}
