@@ -1,0 +1,63 @@
+// The search for a good plan. It works a little at a time, so that its caller can report each step
+// and stop between any two.
+import ./plan { Plan }
+
+pub type Planner {
+  pub readonly plan: Plan,
+  gains: List<Int>,  // how many more people a post in each village would cover
+}
+
+pub fn Planner.new(take plan: Plan) -> Planner {
+  claim identical(result.plan, plan)
+
+  coverage = plan.coverage
+  villages = coverage.catchments.region().villages
+  waiting = List.filled_by(villages.size, at => {
+    if coverage.nearby[at] == 0 { villages[at].population } else { 0 }
+  })
+
+  gains = List.filled_by(villages.size, site => {
+    coverage.catchments.of(site).sum(walk => waiting[walk.village])
+  })
+
+  Planner { plan, gains }
+}
+
+// Adds at most one step to the plan, and returns false once there's nothing left to try.
+pub fn Planner.advance(edit self) -> Bool {
+  claim @plan.has_terms_of(old @plan), (old @plan.steps).is_prefix_of(@plan.steps)
+
+  if not @plan.has_room() { return false }
+  site = @best_site(to_beat: 0) else return false
+
+  // allow(slow-guard): checking that the site is free costs less than finding it did
+  @plan.add(site)
+  @shift_gains(site, -1)
+  true
+}
+
+// Returns the first of the sites that gain the most, if that's more than `to_beat`. A village that
+// has a post gains nothing, so it's never chosen.
+fn Planner.best_site(self, to_beat: Int) -> Size? {
+  villages = @plan.coverage.catchments.region().villages
+  var best: Size? = none, most = to_beat
+  for site, gain in @gains {
+    if gain > most and villages[site].can_host { (best, most) = (site, gain) }
+  }
+
+  best
+}
+
+// Finds the people whom only the post at `site` covers, and adds `sign` times their number to the
+// gain of each site that could cover them. Paths go both ways, so the sites that could cover a
+// village are its own catchment.
+fn Planner.shift_gains(edit self, site: Size, sign: Int) {
+  claim identical(@plan, old @plan)
+
+  coverage = @plan.coverage
+  for served in coverage.catchments.of(site) {
+    if coverage.nearby[served.village] != 1 { continue }
+    change = sign * coverage.catchments.region().villages[served.village].population
+    for walk in coverage.catchments.of(served.village) { @gains[walk.village] += change }
+  }
+}
