@@ -77,6 +77,63 @@ test "clients that load at once can't both take the last place" with scenarios {
   })
 }
 
+fn plan(terms: Str) -> Text { `{"type":"plan","region":"valley",` + terms + "}" }
+
+test "a plan streams its sites, and ends with the villages that are left out" with scenarios {
+  with_server(() => {
+    _ = send("a", valley)
+    expect send("a", plan(`"budget":2,"walk_metres":3000`)) == [
+      `{"type":"started","people":1120,"covered":70}`,
+      `{"type":"added","site":"Bele","gain":600,"covered":670}`,
+      `{"type":"added","site":"Dodo","gain":400,"covered":1070}`,
+      `{"type":"done","sites":["Bele","Dodo"],"covered":1070,"left_out":[{"name":"Embu","population":50}]}`,
+    ]
+  })
+}
+
+test "only a plan for the dry season counts on the ford" with scenarios {
+  with_server(() => {
+    _ = send("a", valley)
+    expect send("a", plan(`"budget":1,"walk_metres":3000,"season":"dry"`))[1]
+      == `{"type":"added","site":"Cheka","gain":900,"covered":970}`
+    expect send("a", plan(`"budget":1,"walk_metres":3000,"season":"year_round"`))[1]
+      == `{"type":"added","site":"Bele","gain":600,"covered":670}`
+  })
+}
+
+test "required sites come first, and stay even if they gain nobody" with scenarios {
+  with_server(() => {
+    _ = send("a", valley)
+    expect send("a", plan(`"budget":3,"walk_metres":4000,"required":["Bele","Amba"]`))[1..] == [
+      `{"type":"required","site":"Bele","gain":600,"covered":670}`,
+      `{"type":"required","site":"Amba","gain":0,"covered":670}`,
+      `{"type":"added","site":"Dodo","gain":450,"covered":1120}`,
+      `{"type":"done","sites":["Bele","Amba","Dodo"],"covered":1120,"left_out":[]}`,
+    ]
+  })
+}
+
+test "a plan that can't be made is refused, and the connection stays open" with scenarios {
+  with_server(() => {
+    expect refusal_of(plan(`"budget":1,"walk_metres":9`)) == "unknown_region"
+    _ = send("a", valley)
+    expect refusal_of(plan(`"budget":1,"walk_metres":9,"required":["Gulu"]`)) == "unknown_village"
+    expect refusal_of(plan(`"budget":0,"walk_metres":9,"required":["Amba"]`)) == "over_budget"
+    expect refusal_of(plan(`"budget":1,"walk_metres":9,"required":["Fika"]`)) == "bad_required_site"
+    expect refusal_of(plan(`"budget":-1,"walk_metres":9`)) == "bad_request"
+  })
+}
+
+test "a region with no villages has an empty plan" with scenarios {
+  with_server(() => {
+    _ = send("a", empty_region("valley"))
+    expect send("a", plan(`"budget":5,"walk_metres":0`)) == [
+      `{"type":"started","people":0,"covered":0}`,
+      `{"type":"done","sites":[],"covered":0,"left_out":[]}`,
+    ]
+  })
+}
+
 test "a shutdown doesn't wait for an idle client" with scenarios {
   with_server(() => {
     _ = send("a", valley)

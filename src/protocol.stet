@@ -1,16 +1,41 @@
 // The messages on the wire. Each is one line of JSON, whose "type" names its case.
 import json { Json }
+import ./plan { Plan, Step }
 import ./refusal { Refusal }
-import ./region { Name, Survey }
+import ./region { Name, Region, Survey }
+import ./travel { Metres, Season }
 
 pub data RegionName is Json { region: Name }
 
-pub type Request = load(Survey) | drop(RegionName)
+pub data Question is Json {
+  region: Name,
+  budget: Size,  // the number of new posts
+  walk_metres: Metres,
+  season: Season = :year_round,
+  required: List<Name> = [],
+}
+
+pub type Request = load(Survey) | drop(RegionName) | plan(Question)
 pub Request is Json { tag = :member("type") }
 
 pub data Loaded is Json { region: Text, villages: Int, people: Int }
+pub data Started is Json { people: Int, covered: Int }
+pub data AtSite is Json { site: Text, gain: Int, covered: Int }
+pub data Swapped is Json { from: Text, to: Text, gain: Int, covered: Int }
+pub data LeftOut is Json { name: Text, population: Int }
+pub data Done is Json { sites: List<Text>, covered: Int, left_out: List<LeftOut> }
 
-pub type Reply = loaded(Loaded) | dropped(RegionName) | error(Refusal)
+pub type Reply =
+  | loaded(Loaded)
+  | dropped(RegionName)
+  | started(Started)
+  | required(AtSite)
+  | added(AtSite)
+  | swapped(Swapped)
+  | removed(AtSite)
+  | done(Done)
+  | error(Refusal)
+
 pub Reply is Json { tag = :member("type") }
 
 // Unknown fields are refused, since a misspelled "seasonal" would leave a crossing open all year.
@@ -19,3 +44,34 @@ pub fn parse_request(line: [u8]) -> Request fails Refusal {
 }
 
 pub fn Reply.line(self) -> Text { "{json.encode(self)}\n" }
+
+pub fn report_step(region: Region, step: Step) -> Reply {
+  Step { change, gain, covered } = step
+  match change {
+    :required(site) => :required(AtSite { site: region.name_of(site), gain, covered })
+    :added(site) => :added(AtSite { site: region.name_of(site), gain, covered })
+    :removed(site) => :removed(AtSite { site: region.name_of(site), gain, covered })
+    :swapped(from, to) => {
+      :swapped(Swapped { from: region.name_of(from), to: region.name_of(to), gain, covered })
+    }
+  }
+}
+
+pub fn report_end(plan: Plan) -> Done {
+  claim result.sites.size <= plan.budget
+  claim every site in plan.required {
+    result.sites.has(plan.coverage.catchments.region().name_of(site))
+  }
+
+  claim result.covered == plan.baseline + plan.steps.sum(step => step.gain)
+  claim result.covered + result.left_out.sum(village => village.population)
+    == plan.coverage.catchments.region().villages.sum(village => village.population)
+
+  region = plan.coverage.catchments.region()
+  Done {
+    sites: plan.coverage.sites.map(site => region.name_of(site)),
+    covered: plan.coverage.people,
+    left_out: plan.left_out()
+      .map(village => LeftOut { name: village.name, population: village.population }),
+  }
+}

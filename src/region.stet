@@ -99,6 +99,14 @@ fn look_up(positions: Map<Text, Size>, name: Str) -> Size {
     else fail Refusal { code: :unknown_village, message: "{name} isn't a village" }
 }
 
+pub fn Region.position_of(self, name: Str) -> Size fails Refusal {
+  claim if succeeds { result < @villages.size and @villages[result].name == name }
+
+  look_up(@positions, name)
+}
+
+pub fn Region.name_of(self, village: Size) -> Text { @villages[village].name }
+
 pub fn Region.people(self) -> Int { @villages.sum(village => village.population) }
 
 // Whether a new post may go in this village.

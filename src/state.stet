@@ -28,6 +28,10 @@ pub fn State.drop(edit self, name: Str) fails Refusal {
   @regions.remove(name)
 }
 
+pub fn State.region(self, name: Str) -> Frozen<Region> fails Refusal {
+  @regions.get(name) else fail unknown_region(name)
+}
+
 fn unknown_region(name: Str) -> Refusal {
   Refusal { code: :unknown_region, message: "{name} hasn't been loaded" }
 }

@@ -5,6 +5,7 @@ import shared_state
 import tasks
 import server/config
 import server/listener { Connection, EndReason }
+import ./planning
 import ./protocol { Loaded, Reply, Request }
 import ./refusal { Code, Refusal }
 import ./region { Region, Survey }
@@ -43,6 +44,7 @@ fn parse(line: [u8]) -> Request {
 fn answer(edit connection: Connection, request: Request) {
   match request {
     :load(survey) => send(edit connection, :loaded(load(survey)))
+    :plan(question) => planning.answer(edit connection, question)
     :drop(named) => {
       shared_state.change(Regions, (state, _) => state.drop(named.region))
       send(edit connection, :dropped(named))
