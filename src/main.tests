@@ -101,6 +101,32 @@ test "only a plan for the dry season counts on the ford" with scenarios {
   })
 }
 
+// Five villages in a row, 1 km apart. C is the best for one post, but isn't one of the best two.
+const row: Text = [
+  `{"type":"load","region":"valley","villages":[{"name":"A","population":10},`,
+  `{"name":"B","population":50},{"name":"C","population":50},{"name":"D","population":50},`,
+  `{"name":"E","population":10}],"paths":[{"from":"A","to":"B","metres":1000},`,
+  `{"from":"B","to":"C","metres":1000},{"from":"C","to":"D","metres":1000},`,
+  `{"from":"D","to":"E","metres":1000}]}`,
+].join("")
+
+test "a plan is improved by a swap, or loses a site that the others make needless" with scenarios {
+  with_server(() => {
+    _ = send("a", row)
+    expect send("a", plan(`"budget":2,"walk_metres":1000`))[1..] == [
+      `{"type":"added","site":"C","gain":150,"covered":150}`,
+      `{"type":"added","site":"A","gain":10,"covered":160}`,
+      `{"type":"swapped","from":"C","to":"D","gain":10,"covered":170}`,
+      `{"type":"done","sites":["A","D"],"covered":170,"left_out":[]}`,
+    ]
+    expect send("a", plan(`"budget":3,"walk_metres":1000`))[3..] == [
+      `{"type":"added","site":"D","gain":10,"covered":170}`,
+      `{"type":"removed","site":"C","gain":0,"covered":170}`,
+      `{"type":"done","sites":["A","D"],"covered":170,"left_out":[]}`,
+    ]
+  })
+}
+
 test "required sites come first, and stay even if they gain nobody" with scenarios {
   with_server(() => {
     _ = send("a", valley)

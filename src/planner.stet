@@ -1,10 +1,12 @@
-// The search for a good plan. It works a little at a time, so that its caller can report each step
-// and stop between any two.
+// The search for a good plan. It adds the most useful sites, and then swaps one at a time until no
+// swap helps. It works a little at a time, so that its caller can report each step and stop early.
 import ./plan { Plan }
 
 pub type Planner {
   pub readonly plan: Plan,
-  gains: List<Int>,  // how many more people a post in each village would cover
+  gains: List<Int>,         // how many more people a post in each village would cover
+  next_to_try: Size = 0,    // the position in the plan of the next site to try replacing
+  kept_in_a_row: Size = 0,  // how many sites have been tried since the plan last changed
 }
 
 pub fn Planner.new(take plan: Plan) -> Planner {
@@ -27,13 +29,47 @@ pub fn Planner.new(take plan: Plan) -> Planner {
 pub fn Planner.advance(edit self) -> Bool {
   claim @plan.has_terms_of(old @plan), (old @plan.steps).is_prefix_of(@plan.steps)
 
-  if not @plan.has_room() { return false }
-  site = @best_site(to_beat: 0) else return false
+  if @plan.has_room() and @best_site(to_beat: 0) is some(site) {
+    // allow(slow-guard): checking that the site is free costs less than finding it did
+    @plan.add(site)
+    @shift_gains(site, -1)
+    return true
+  }
 
-  // allow(slow-guard): checking that the site is free costs less than finding it did
-  @plan.add(site)
-  @shift_gains(site, -1)
+  if @kept_in_a_row >= @plan.coverage.sites.size - @plan.required.size { return false }
+  if not @plan.is_optional(@next_to_try) { @next_to_try = @plan.required.size }
+  if @try_to_replace(@next_to_try) {
+    @kept_in_a_row = 0  // The following site has moved up to `next_to_try`.
+  } else {
+    @kept_in_a_row += 1
+    @next_to_try += 1
+  }
+
   true
+}
+
+// Moves the post at `sites[at]` to the best other site, if more people are covered that way.
+// Failing that, removes it if the other posts cover all of its people. Returns whether it did
+// either.
+fn Planner.try_to_replace(edit self, at: Size) -> Bool {
+  proved require @plan.is_optional(at)
+  claim @plan.has_terms_of(old @plan), (old @plan.steps).is_prefix_of(@plan.steps)
+
+  site = @plan.coverage.sites[at]
+  @shift_gains(site, 1)  // The gains are now what they'd be without this post.
+  loss = @gains[site]
+  if @best_site(to_beat: loss) is some(better) {
+    // allow(slow-guard): checking that the site is free costs less than finding it did
+    @plan.swap(at, better)
+    @shift_gains(better, -1)
+    true
+  } else if loss == 0 {
+    @plan.remove(at)
+    true
+  } else {
+    @shift_gains(site, -1)
+    false
+  }
 }
 
 // Returns the first of the sites that gain the most, if that's more than `to_beat`. A village that

@@ -1,5 +1,7 @@
+import arrays
+import random
 import ./coverage { Catchments }
-import ./model { Few, Limit, Model, Place, Sketch }
+import ./model { Few, Limit, Model, Place, Sketch, SketchedPath }
 import ./region { Region }
 import ./travel { Season, Travel }
 
@@ -17,29 +19,102 @@ fn Model.best_addition(self, sites: [Text]) -> (Text, Int) {
   (hosts.filter(host => @people(sites + [host]) == most)[0], most)
 }
 
-test "each site is the most useful one, until the budget or the need runs out" (
+// Runs the search to its end, and holds each step and the final plan against the model.
+fn check_search(
+  sketch: Sketch,
+  season: Season,
+  limit: Limit,
+  budget: Size,
+  required: [Size],
+) -> Plan {
+  model = Model(sketch.survey(), season, limit)
+  var planner = start(sketch, season, limit, budget, required)
+  while planner.advance() {}
+
+  var sites = names(required), is_adding = true
+  for step in planner.plan.steps[required.size..] {
+    before = model.people(sites)
+    if step.change is not :added(_) and is_adding {
+      expect sites.size == budget or model.best_addition(sites).1 == before
+      is_adding = false
+    }
+
+    match step.change {
+      :required(_) => panic("a required site came late")
+      :added(site) => {
+        expect is_adding and step.gain > 0
+        expect ("{site}", step.covered) == model.best_addition(sites)
+        sites.push("{site}")
+      }
+      :swapped(from, to) => {
+        sites.retain(site => site != "{from}")
+        expect ("{to}", step.covered) == model.best_addition(sites) and step.gain > 0
+        sites.push("{to}")
+      }
+      :removed(removed) => {
+        sites.retain(site => site != "{removed}")
+        expect step.gain == 0
+      }
+    }
+
+    expect step.covered == model.people(sites) and step.gain == step.covered - before
+  }
+
+  covered = model.people(sites)
+  expect names(planner.plan.coverage.sites) == sites
+  expect sites.size == budget or model.best_addition(sites).1 == covered
+  for optional in sites[required.size..] {
+    others = sites.filter(site => site != optional)
+    expect model.people(others) < covered and model.best_addition(others).1 == covered
+  }
+
+  left_out = model.survey.villages.filter(village => {
+    village.population > 0
+      and not model.covers(sites, village.name.to_int() else panic("no number"))
+  })
+
+  expect planner.plan.left_out() == left_out
+  planner.plan
+}
+
+test "each site is the most useful one, and at the end no swap would help" (
   sketch: Sketch,
   season: Season,
   limit: Limit,
   spare_budget: Few,
   wanted: Place?,
 ) {
-  model = Model(sketch.survey(), season, limit)
   var required = List<Size>()
   if wanted is some(site) and sketch.post != site and sketch.barred != site { required.push(site) }
-  budget = required.size + spare_budget
-  var planner = start(sketch, season, limit, budget, required)
-  var sites = names(required)
-  while planner.advance() {}
+  _ = check_search(sketch, season, limit, required.size + spare_budget, required)
+}
 
-  for step in planner.plan.steps[required.size..] {
-    before = model.people(sites)
-    :added(site) = step.change else panic("it isn't an addition")
-    expect ("{site}", step.covered) == model.best_addition(sites) and step.gain > 0
-    sites.push("{site}")
-    expect step.gain == model.people(sites) - before
+// Eight villages in a row, 1 metre apart.
+fn row(populations: [Few; 8]) -> Sketch {
+  paths = List.filled_by(7, i => {
+    SketchedPath { from: i, to: i + 1, extra_metres: 0, seasonal: false }
+  })
+
+  Sketch { populations, paths, post: none, barred: none }
+}
+
+// Generated regions seldom need a swap, but many rows do.
+test "the search agrees with the model on many rows of villages" {
+  var rng = random.new(1), swaps = 0, removals = 0
+  for _ in 0..3000 {
+    sketch = row(arrays.map([0; 8], _ => Few(rng.below(6))))
+    required: List<Size> = if rng.below(4) == 0 { [rng.below(8)] } else { [] }
+    plan = check_search(sketch, :dry, 1 + rng.below(2), 2 + rng.below(3), required)
+    swaps += plan.steps.count(step => step.change is :swapped(_, _))
+    removals += plan.steps.count(step => step.change is :removed(_))
   }
 
-  expect names(planner.plan.coverage.sites) == sites
-  expect sites.size == budget or model.best_addition(sites).1 == model.people(sites)
+  expect swaps > 100 and removals > 20
+}
+
+test "a site in the middle is swapped out, unless it's required" {
+  sketch = row([1, 2, 5, 5, 2, 2, 0, 0])
+  expect check_search(sketch, :dry, 1, 2, []).steps.map(step => step.change)
+    == [:added(2), :added(4), :swapped(2, 1)]
+  expect check_search(sketch, :dry, 1, 2, [2]).coverage.sites == [2, 4]
 }
