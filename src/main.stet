@@ -7,6 +7,7 @@ import tasks
 import server/listener
 import ./state { Regions }
 import ./talk
+import ./travel_cache { Travels }
 
 data Options is cli.Cli {
   listen: net.Address,  // where clients connect
@@ -15,7 +16,7 @@ data Options is cli.Cli {
 // The exit code is 2 for a bad option, and 1 for any other failure.
 fn main() {
   Options { listen: address } = cli.read<Options>("healthposts")
-  with Regions = state.new() {
+  with Regions = state.new(), Travels = travel_cache.new() {
     has_listened = listener.serve(
       address.host,
       address.port,

@@ -83,7 +83,7 @@ test "a plan streams its sites, and ends with the villages that are left out" wi
   with_server(() => {
     _ = send("a", valley)
     expect send("a", plan(`"budget":2,"walk_metres":3000`)) == [
-      `{"type":"started","people":1120,"covered":70}`,
+      `{"type":"started","people":1120,"covered":70,"travel":"calculated"}`,
       `{"type":"added","site":"Bele","gain":600,"covered":670}`,
       `{"type":"added","site":"Dodo","gain":400,"covered":1070}`,
       `{"type":"done","sites":["Bele","Dodo"],"covered":1070,"left_out":[{"name":"Embu","population":50}]}`,
@@ -154,9 +154,68 @@ test "a region with no villages has an empty plan" with scenarios {
   with_server(() => {
     _ = send("a", empty_region("valley"))
     expect send("a", plan(`"budget":5,"walk_metres":0`)) == [
-      `{"type":"started","people":0,"covered":0}`,
+      `{"type":"started","people":0,"covered":0,"travel":"calculated"}`,
       `{"type":"done","sites":[],"covered":0,"left_out":[]}`,
     ]
+  })
+}
+
+fn travel_of(replies: [Text]) -> Text { json.parse(replies[0]).at("travel").text() }
+
+test "calls share travel across budgets and limits, but not across seasons" with scenarios {
+  with_server(() => {
+    _ = send("a", valley)
+    first = send("a", plan(`"budget":2,"walk_metres":3000`))
+    expect travel_of(first) == "calculated"
+    expect travel_of(send("b", plan(`"budget":1,"walk_metres":2000`))) == "shared"
+    expect travel_of(send("b", plan(`"budget":1,"walk_metres":6000`))) == "extended"
+    expect travel_of(send("b", plan(`"budget":1,"walk_metres":3000,"season":"dry"`)))
+      == "calculated"
+
+    again = send("c", plan(`"budget":2,"walk_metres":3000`))
+    expect travel_of(again) == "shared" and again[1..] == first[1..]
+  })
+}
+
+test "a region that's loaded again doesn't use its old travel" with scenarios {
+  with_server(() => {
+    request = plan(`"budget":1,"walk_metres":3000`)
+    _ = send("a", valley.replace(`,"seasonal":true`, ""))
+    expect send("a", request)[1].contains(`"gain":900`)
+    if each(false, true) { _ = send("a", drop_valley) }
+    _ = send("a", valley)
+    expect send("a", request)[1].contains(`"gain":600`)
+  })
+}
+
+test "calls at once calculate each season once, and get the answers they'd get alone"
+    with scenarios {
+  requests = [
+    plan(`"budget":1,"walk_metres":3000`),
+    plan(`"budget":2,"walk_metres":3000`),
+    plan(`"budget":2,"walk_metres":6000`),
+    plan(`"budget":1,"walk_metres":3000,"season":"dry"`),
+    plan(`"budget":2,"walk_metres":1000,"season":"dry"`),
+  ]
+  with_server(() => {
+    alone = requests.map(request => send("a", "{valley}\n{request}"))
+    _ = send("a", valley)
+    together = simulate(only: [], () => tasks.map_index(5, i => send("c{i}", requests[i])))
+    for i, replies in together { expect replies[1..] == alone[i][2..] }
+    expect together.count(replies => travel_of(replies) == "calculated") == 2
+    expect together[..2].any(replies => travel_of(replies) == "shared")
+  })
+}
+
+test "a plan that races a load is wholly for the old region or the new" with scenarios {
+  with_server(() => {
+    request = plan(`"budget":2,"walk_metres":3000`)
+    for_row = send("a", "{row}\n{request}")
+    for_valley = send("a", "{valley}\n{request}")
+    _ = send("a", valley)
+    (raced, _) = simulate(only: [], () => tasks.all(() => send("b", request), () => send("c", row)))
+    expect raced == for_valley[1..] or raced == for_row[1..]
+    expect send("a", request)[1..] == for_row[2..]
   })
 }
 

@@ -8,20 +8,21 @@ import ./plan { Plan }
 import ./planner { Planner }
 import ./protocol { Question, Reply, Started }
 import ./state { Regions }
-import ./travel { Travel }
+import ./travel_cache
 
 // A refusal comes before anything has been sent.
 pub fn answer(edit connection: Connection, question: Question) {
-  region = shared_state.read(Regions, state => state.region(question.region))
-  required = question.required.map(name => region.value.position_of(name))
+  loaded = shared_state.read(Regions, state => state.region(question.region))
+  region = loaded.region.value
+  required = question.required.map(name => region.position_of(name))
 
   connection.flush()
+  (travel, work) = travel_cache.travel_for(loaded, question.season, question.walk_metres)
   var planner = cores.compute(() => {
-    travel = Travel(region, question.season).extended(question.walk_metres)
-    Planner(Plan(Catchments(Frozen.of(travel), question.walk_metres), question.budget, required))
+    Planner(Plan(Catchments(travel, question.walk_metres), question.budget, required))
   }) else fail EndReason.draining
 
-  started = Started { people: region.value.people(), covered: planner.plan.baseline }
+  started = Started { people: region.people(), covered: planner.plan.baseline, travel: work }
   connection.send(Reply.started(started).line())
   stream_steps(edit connection, edit planner)
   connection.send(Reply.done(protocol.report_end(planner.plan)).line())

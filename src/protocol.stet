@@ -4,6 +4,7 @@ import ./plan { Plan, Step }
 import ./refusal { Refusal }
 import ./region { Name, Region, Survey }
 import ./travel { Metres, Season }
+import ./travel_cache { Work }
 
 pub data RegionName is Json { region: Name }
 
@@ -19,7 +20,7 @@ pub type Request = load(Survey) | drop(RegionName) | plan(Question)
 pub Request is Json { tag = :member("type") }
 
 pub data Loaded is Json { region: Text, villages: Int, people: Int }
-pub data Started is Json { people: Int, covered: Int }
+pub data Started is Json { people: Int, covered: Int, travel: Work }
 pub data AtSite is Json { site: Text, gain: Int, covered: Int }
 pub data Swapped is Json { from: Text, to: Text, gain: Int, covered: Int }
 pub data LeftOut is Json { name: Text, population: Int }

@@ -7,20 +7,24 @@ const max_regions = 64
 
 pub locked port Regions = SharedState<State>
 
-pub type State { regions: Table<Text, Frozen<Region>> = Table() }
+// No two loads get the same version, even under different names.
+pub data LoadedRegion { region: Frozen<Region>, version: Int }
+
+pub type State { regions: Table<Text, LoadedRegion> = Table(), loads: Int = 0 }
   claim @regions.size() <= max_regions
 
 fn State.visit_tables(edit self, edit visitor: Visitor) { @regions.visit(edit visitor) }
 
 pub fn new() -> SharedState<State> { shared_state.new(State {}, State.visit_tables) }
 
-// Adds a region, or replaces the one that has its name.
+// Adds a region, or replaces the one that has its name. Plans in progress keep the old one.
 pub fn State.put(edit self, name: Str, region: Frozen<Region>) fails Refusal {
   if @regions.size() >= max_regions and not @regions.has(name) {
     fail Refusal { code: :full, message: "the server holds {max_regions} regions, so drop one" }
   }
 
-  @regions.put(name, region)
+  @loads += 1
+  @regions.put(name, LoadedRegion { region, version: @loads })
 }
 
 pub fn State.drop(edit self, name: Str) fails Refusal {
@@ -28,7 +32,7 @@ pub fn State.drop(edit self, name: Str) fails Refusal {
   @regions.remove(name)
 }
 
-pub fn State.region(self, name: Str) -> Frozen<Region> fails Refusal {
+pub fn State.region(self, name: Str) -> LoadedRegion fails Refusal {
   @regions.get(name) else fail unknown_region(name)
 }
 

@@ -1,0 +1,73 @@
+// Lets calls share their travel. There's one `Travel` for each region and season, for the longest
+// limit that has been asked for. Only one call at a time extends it, and those who need more wait.
+import cores
+import json { Json }
+import lru { Lru }
+import server/config
+import server/listener { EndReason }
+import server/slots
+import ./refusal { Refusal }
+import ./state { LoadedRegion }
+import ./travel { Metres, Season, Travel }
+
+const max_entries = 128
+const max_bytes = 1 << 30
+
+// Each calculation can take 200 MB, so only a few run at once.
+const max_calculations = 4
+
+// What a call had to do for its travel.
+pub type Work = calculated | extended | shared
+pub Work is Json
+
+// A region that's loaded again has a new version, so its old travel is never found, and ages out.
+data TravelKey { version: Int, season: Season }
+
+pub locked port Travels = Cache { get, put }
+
+pub type Cache { entries: Lru<TravelKey, Frozen<Travel>> }
+
+pub fn new() -> Cache { Cache { entries: Lru.new(max_entries, max_bytes) } }
+
+fn Cache.get(edit self, key: TravelKey) -> Frozen<Travel>? { @entries.get(key) }
+
+fn Cache.put(edit self, key: TravelKey, travel: Frozen<Travel>, bytes: Size) {
+  _ = @entries.put(key, travel, weight: bytes)
+}
+
+// Returns travel whose limit is at least `limit`.
+pub fn travel_for(loaded: LoadedRegion, season: Season, limit: Metres) -> (Frozen<Travel>, Work) {
+  key = TravelKey { version: loaded.version, season }
+  if Travels.get(key) is some(travel) and travel.limit >= limit { return (travel, :shared) }
+
+  in_turn("travel {key.version} {season}", 1, () => {
+    // The call that this one waited for may have done some or all of the work.
+    known = Travels.get(key)
+    if known is some(travel) and travel.limit >= limit { return (travel, Work.shared) }
+    travel = calculate(known else Frozen.of(Travel(loaded.region, season)), limit)
+    Travels.put(key, travel, estimated_bytes(travel.value))
+    (travel, if known is none { Work.calculated } else { Work.extended })
+  })
+}
+
+fn calculate(known: Frozen<Travel>, limit: Metres) -> Frozen<Travel> {
+  in_turn("calculations", max_calculations, () => {
+    if not config.has_memory_for_growth() {
+      fail Refusal { code: :full, message: "the server is short of memory" }
+    }
+
+    cores.compute(() => Frozen.of(known.value.extended(limit))) else fail EndReason.draining
+  })
+}
+
+// Runs `work` once fewer than `at_once` others are running under this name.
+fn in_turn<R: Owned, E>(name: Str, at_once: Int, work: fn() -> R fails E) -> R fails E | EndReason {
+  slots.run_when_free(name, () => at_once, forever, work) else fail EndReason.draining
+}
+
+// This counts the region too, since the travel keeps it alive after it's dropped.
+fn estimated_bytes(travel: Travel) -> Size {
+  8 * travel.walks.sum(walks => walks.size)
+    + 400 * travel.walks.size
+    + 32 * travel.region.paths.size
+}
