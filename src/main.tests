@@ -1,7 +1,7 @@
 // These tests run the real main on a simulated network and clock.
 import json
 import tasks
-import server/scenarios { checkpoint, send_sigterm, write_bytes }
+import server/scenarios { checkpoint, close, send_sigterm, wait, write_bytes }
 
 fn with_server(scenario: fn()) {
   scenarios.run(main, settings: ["--listen", "127.0.0.1:8090"], scenario)
@@ -86,7 +86,7 @@ test "a plan streams its sites, and ends with the villages that are left out" wi
       `{"type":"started","people":1120,"covered":70,"travel":"calculated"}`,
       `{"type":"added","site":"Bele","gain":600,"covered":670}`,
       `{"type":"added","site":"Dodo","gain":400,"covered":1070}`,
-      `{"type":"done","sites":["Bele","Dodo"],"covered":1070,"left_out":[{"name":"Embu","population":50}]}`,
+      `{"type":"done","stopped":false,"sites":["Bele","Dodo"],"covered":1070,"left_out":[{"name":"Embu","population":50}]}`,
     ]
   })
 }
@@ -117,12 +117,12 @@ test "a plan is improved by a swap, or loses a site that the others make needles
       `{"type":"added","site":"C","gain":150,"covered":150}`,
       `{"type":"added","site":"A","gain":10,"covered":160}`,
       `{"type":"swapped","from":"C","to":"D","gain":10,"covered":170}`,
-      `{"type":"done","sites":["A","D"],"covered":170,"left_out":[]}`,
+      `{"type":"done","stopped":false,"sites":["A","D"],"covered":170,"left_out":[]}`,
     ]
     expect send("a", plan(`"budget":3,"walk_metres":1000`))[3..] == [
       `{"type":"added","site":"D","gain":10,"covered":170}`,
       `{"type":"removed","site":"C","gain":0,"covered":170}`,
-      `{"type":"done","sites":["A","D"],"covered":170,"left_out":[]}`,
+      `{"type":"done","stopped":false,"sites":["A","D"],"covered":170,"left_out":[]}`,
     ]
   })
 }
@@ -134,7 +134,7 @@ test "required sites come first, and stay even if they gain nobody" with scenari
       `{"type":"required","site":"Bele","gain":600,"covered":670}`,
       `{"type":"required","site":"Amba","gain":0,"covered":670}`,
       `{"type":"added","site":"Dodo","gain":450,"covered":1120}`,
-      `{"type":"done","sites":["Bele","Amba","Dodo"],"covered":1120,"left_out":[]}`,
+      `{"type":"done","stopped":false,"sites":["Bele","Amba","Dodo"],"covered":1120,"left_out":[]}`,
     ]
   })
 }
@@ -155,7 +155,7 @@ test "a region with no villages has an empty plan" with scenarios {
     _ = send("a", empty_region("valley"))
     expect send("a", plan(`"budget":5,"walk_metres":0`)) == [
       `{"type":"started","people":0,"covered":0,"travel":"calculated"}`,
-      `{"type":"done","sites":[],"covered":0,"left_out":[]}`,
+      `{"type":"done","stopped":false,"sites":[],"covered":0,"left_out":[]}`,
     ]
   })
 }
@@ -226,5 +226,89 @@ test "a shutdown doesn't wait for an idle client" with scenarios {
     send_sigterm()
     expect since.exit_codes() == [0]
     expect checkpoint().at - since.at < 1000
+  })
+}
+
+const stop = `{"type":"stop"}`
+
+test "a plan that's stopped at once has its required sites" with scenarios {
+  with_server(() => {
+    _ = send("a", row)
+    request = plan(`"budget":3,"walk_metres":1000,"required":["D"]`)
+    expect send("a", "{request}\n\n{stop}")[1..] == [
+      `{"type":"required","site":"D","gain":110,"covered":110}`,
+      `{"type":"done","stopped":true,"sites":["D"],"covered":110,"left_out":`
+        + `[{"name":"A","population":10},{"name":"B","population":50}]}`,
+    ]
+  })
+}
+
+test "a stop is for just the plan before it" with scenarios {
+  with_server(() => {
+    _ = send("a", row)
+    request = plan(`"budget":2,"walk_metres":1000`)
+    ends = send("a", [stop, request, request, stop, request].join("\n"))
+      .filter(line => line.contains(`"type":"done"`))
+    expect ends.map(line => json.parse(line).at("stopped").bool()) == [false, true, false]
+    expect send("a", stop) == []
+  })
+}
+
+const long_plan_sites = 1500
+
+// Starts a plan whose steps overflow the connection's buffer, so that it's still in progress when
+// this returns. Each village has one person, and no paths.
+fn start_long_plan(connection: Str) {
+  villages = List.filled_by(long_plan_sites, i => {
+    `{"name":"NAME","population":1}`.replace("NAME", i.zero_pad(100))
+  })
+
+  _ = send(
+    connection,
+    empty_region("valley").replace(`"villages":[`, `"villages":[` + villages.join(",")),
+  )
+  request =
+    plan(`"budget":9999,"walk_metres":0,"required":["NAME"]`).replace("NAME", 7.zero_pad(100))
+  _ = write_bytes(connection, "{request}\n", 0s)
+  wait(1s)
+}
+
+// Expects the replies to be a plan that was stopped partway, and that adds up.
+fn expect_partial_plan(replies: [Text]) {
+  done = json.parse(replies[replies.size - 1])
+  sites = done.at("sites").decode<List<Text>>()
+  expect done.at("stopped").bool() and 1 < sites.size < long_plan_sites
+  expect sites[0] == 7.zero_pad(100)
+  expect replies[1..replies.size - 1].map(line => copy json.parse(line).at("site").text()) == sites
+  expect done.at("covered").int() == sites.size
+  expect done.at("left_out").decode<List<json.RawJson>>().size == long_plan_sites - sites.size
+}
+
+test "a plan can be stopped partway, and a slow reader holds up nobody else" with scenarios {
+  with_server(() => {
+    start_long_plan("a")
+    expect send("b", "{row}\n" + plan(`"budget":1,"walk_metres":1000`)).size == 4
+    expect_partial_plan(send("a", stop))
+  })
+}
+
+test "a shutdown ends a plan in progress with what it has so far" with scenarios {
+  with_server(() => {
+    start_long_plan("a")
+    since = checkpoint()
+    tasks.all(send_sigterm, () => {
+      wait(500ms)
+      expect_partial_plan(send("a", ""))
+    })
+
+    expect since.exit_codes() == [0]
+  })
+}
+
+test "a client that leaves partway doesn't take its travel with it" with scenarios {
+  with_server(() => {
+    start_long_plan("a")
+    close("a")
+    expect travel_of(send("b", plan(`"budget":1,"walk_metres":0`))) == "shared"
   })
 }

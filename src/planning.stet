@@ -10,6 +10,8 @@ import ./protocol { Question, Reply, Started }
 import ./state { Regions }
 import ./travel_cache
 
+const never_woken = tasks.Notify.new()
+
 // A refusal comes before anything has been sent.
 pub fn answer(edit connection: Connection, question: Question) {
   loaded = shared_state.read(Regions, state => state.region(question.region))
@@ -24,11 +26,12 @@ pub fn answer(edit connection: Connection, question: Question) {
 
   started = Started { people: region.people(), covered: planner.plan.baseline, travel: work }
   connection.send(Reply.started(started).line())
-  stream_steps(edit connection, edit planner)
-  connection.send(Reply.done(protocol.report_end(planner.plan)).line())
+  stopped = stream_steps(edit connection, edit planner)
+  connection.send(Reply.done(protocol.report_end(planner.plan, stopped)).line())
 }
 
-fn stream_steps(edit connection: Connection, edit planner: Planner) {
+// Sends each of the plan's steps, and returns whether the search was stopped before its end.
+fn stream_steps(edit connection: Connection, edit planner: Planner) -> Bool {
   var sent = 0
   loop {
     for step in planner.plan.steps[sent..] {
@@ -37,7 +40,14 @@ fn stream_steps(edit connection: Connection, edit planner: Planner) {
 
     sent = planner.plan.steps.size
     connection.flush()
-    if not tasks.yield_now() { fail EndReason.aborted }
-    if not planner.advance() { return }
+    if not tasks.yield_now() or should_stop(edit connection) { return true }
+    if not planner.advance() { return false }
   }
+}
+
+// A client that has closed its sending side may still be reading, so that isn't a stop. The `stop`
+// is left unread, like any other request that's waiting its turn.
+fn should_stop(edit connection: Connection) -> Bool {
+  _ = connection.wait_for(never_woken, 0s, () => false)  // This takes in what has arrived.
+  listener.is_draining() or protocol.starts_with_stop(connection.buffered())
 }

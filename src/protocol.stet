@@ -6,6 +6,9 @@ import ./region { Name, Region, Survey }
 import ./travel { Metres, Season }
 import ./travel_cache { Work }
 
+// A plan looks for a `stop` before each step, so it mustn't parse a long request every time.
+const max_stop_size = 256
+
 pub data RegionName is Json { region: Name }
 
 pub data Question is Json {
@@ -16,7 +19,7 @@ pub data Question is Json {
   required: List<Name> = [],
 }
 
-pub type Request = load(Survey) | drop(RegionName) | plan(Question)
+pub type Request = load(Survey) | drop(RegionName) | plan(Question) | stop
 pub Request is Json { tag = :member("type") }
 
 pub data Loaded is Json { region: Text, villages: Int, people: Int }
@@ -24,7 +27,7 @@ pub data Started is Json { people: Int, covered: Int, travel: Work }
 pub data AtSite is Json { site: Text, gain: Int, covered: Int }
 pub data Swapped is Json { from: Text, to: Text, gain: Int, covered: Int }
 pub data LeftOut is Json { name: Text, population: Int }
-pub data Done is Json { sites: List<Text>, covered: Int, left_out: List<LeftOut> }
+pub data Done is Json { stopped: Bool, sites: List<Text>, covered: Int, left_out: List<LeftOut> }
 
 pub type Reply =
   | loaded(Loaded)
@@ -44,6 +47,12 @@ pub fn parse_request(line: [u8]) -> Request fails Refusal {
   json.decode_strict<Request>(line) catch e { fail Refusal { code: :bad_request, message: "{e}" } }
 }
 
+// Whether the first request in this unread input is a whole `stop`.
+pub fn starts_with_stop(input: [u8]) -> Bool {
+  (line, rest) = input.trim_start().first_items(max_stop_size).cut('\n')
+  rest is not none and (parse_request(line) catch _ { return false }) is :stop
+}
+
 pub fn Reply.line(self) -> Text { "{json.encode(self)}\n" }
 
 pub fn report_step(region: Region, step: Step) -> Reply {
@@ -58,7 +67,7 @@ pub fn report_step(region: Region, step: Step) -> Reply {
   }
 }
 
-pub fn report_end(plan: Plan) -> Done {
+pub fn report_end(plan: Plan, stopped: Bool) -> Done {
   claim result.sites.size <= plan.budget
   claim every site in plan.required {
     result.sites.has(plan.coverage.catchments.region().name_of(site))
@@ -70,6 +79,7 @@ pub fn report_end(plan: Plan) -> Done {
 
   region = plan.coverage.catchments.region()
   Done {
+    stopped,
     sites: plan.coverage.sites.map(site => region.name_of(site)),
     covered: plan.coverage.people,
     left_out: plan.left_out()

@@ -45,6 +45,7 @@ fn answer(edit connection: Connection, request: Request) {
   match request {
     :load(survey) => send(edit connection, :loaded(load(survey)))
     :plan(question) => planning.answer(edit connection, question)
+    :stop => {}  // The plan that it was for has ended, with its own last reply.
     :drop(named) => {
       shared_state.change(Regions, (state, _) => state.drop(named.region))
       send(edit connection, :dropped(named))
