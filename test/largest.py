@@ -1,0 +1,164 @@
+#!/usr/bin/env python3
+"""Runs the built server on the largest regions, with several clients at once, over real sockets.
+
+Each plan is checked against a search of this script's own.
+"""
+import heapq
+import json
+import os
+import random
+import socket
+import subprocess
+import time
+from concurrent.futures import ThreadPoolExecutor
+
+PORT = int(os.environ["PORT"])
+
+
+class Client:
+    def __init__(self):
+        self.socket = socket.create_connection(("127.0.0.1", PORT), timeout=300)
+        self.replies = self.socket.makefile("rb")
+
+    def send(self, **request):
+        self.socket.sendall(json.dumps(request).encode() + b"\n")
+
+    def read(self):
+        return json.loads(self.replies.readline())
+
+    def read_plan(self):
+        replies = [self.read()]
+        while replies[-1]["type"] not in ("done", "error"):
+            replies.append(self.read())
+        return replies
+
+
+def name(number):
+    return f"{number:0100}"
+
+
+def survey(region, village_count, path_count, width):
+    """Villages on a grid, with paths between near ones. A tenth of the paths are seasonal."""
+    rng = random.Random(1)
+    villages = [{"name": name(i), "population": rng.randrange(2000)} for i in range(village_count)]
+    paths = []
+    for i in range(path_count):
+        start = i % village_count
+        end = (start + rng.randint(-2, 2) + width * rng.randint(-2, 2)) % village_count
+        metres, seasonal = rng.randint(500, 4000), rng.random() < 0.1
+        paths.append({"from": name(start), "to": name(end), "metres": metres, "seasonal": seasonal})
+    posts = [name(i) for i in range(0, village_count, 5000)]
+    return {"region": region, "villages": villages, "paths": paths, "posts": posts}
+
+
+def load(region):
+    client = Client()
+    client.send(type="load", **region)
+    return client.read()
+
+
+def reached(region, question, sites):
+    links = {village["name"]: [] for village in region["villages"]}
+    for path in region["paths"]:
+        if question["season"] == "dry" or not path["seasonal"]:
+            links[path["from"]].append((path["metres"], path["to"]))
+            links[path["to"]].append((path["metres"], path["from"]))
+    found, frontier = set(), sorted((0, post) for post in region["posts"] + sites)
+    while frontier and frontier[0][0] <= question["walk_metres"]:
+        metres, village = heapq.heappop(frontier)
+        if village not in found:
+            found.add(village)
+            for length, other in links[village]:
+                heapq.heappush(frontier, (metres + length, other))
+    return found
+
+
+def check(region, question, replies):
+    started, *steps, done = replies
+    sites, covered = [], started["covered"]
+    for step in steps:
+        if step["type"] in ("swapped", "removed"):
+            sites.remove(step.get("from") or step["site"])
+        if step["type"] != "removed":
+            sites.append(step.get("to") or step["site"])
+        covered += step["gain"]
+        assert step["covered"] == covered and len(sites) <= question["budget"]
+    assert done["sites"] == sites and done["covered"] == covered
+    assert set(question["required"]) <= set(sites)
+    gains = [step["gain"] for step in steps if step["type"] == "added"]
+    assert gains == sorted(gains, reverse=True)
+
+    found = reached(region, question, sites)
+    left_out = [v for v in region["villages"] if v["name"] not in found and v["population"] > 0]
+    assert done["left_out"] == left_out
+    assert covered == sum(v["population"] for v in region["villages"] if v["name"] in found)
+
+
+def ask(region, budget, walk_metres, season):
+    return {"region": region["region"], "budget": budget, "walk_metres": walk_metres,
+            "season": season, "required": [name(1)]}
+
+
+def plan(question):
+    """Asks as netcat does, closing its sending side before it reads."""
+    client, start = Client(), time.monotonic()
+    client.send(type="plan", **question)
+    client.socket.shutdown(socket.SHUT_WR)
+    replies = client.read_plan()
+    print(question["region"], question["budget"], question["walk_metres"], question["season"],
+          replies[0].get("travel"), f"{len(replies)} replies in {time.monotonic() - start:.2f} s")
+    return replies
+
+
+def compares_plans_at_once(region):
+    questions = [ask(region, budget, metres, season)
+                 for budget, metres in [(20, 8000), (1000, 5000), (3000, 3000)]
+                 for season in ("dry", "year_round")]
+    with ThreadPoolExecutor(len(questions)) as pool:
+        plans = list(pool.map(plan, questions))
+    for question, replies in zip(questions, plans):
+        check(region, question, replies)
+        assert not replies[-1]["stopped"]
+    assert [replies[0]["travel"] for replies in plans].count("calculated") == 2
+    assert any(step["type"] == "swapped" for replies in plans for step in replies)
+
+
+def stops_partway(region):
+    client, question = Client(), ask(region, 50_000, 0, "dry")
+    client.send(type="plan", **question)
+    first = [client.read() for _ in range(10)]
+    client.send(type="stop")
+    replies = first + client.read_plan()
+    check(region, question, replies)
+    assert replies[-1]["stopped"] and replies[-1]["left_out"]
+
+
+def holds_to_its_limits(region):
+    assert plan(ask(region, 5, 1_000_000, "dry"))[0]["code"] == "too_large"
+    assert load(survey("crowded", 50_001, 0, 1))["code"] == "too_large"
+    assert load(survey("tangled", 10, 200_001, 1))["code"] == "too_large"
+
+    # Everyone can walk to everyone, which is the most travel that's allowed.
+    district = survey("district", 5000, 20_000, 70) | {"posts": []}
+    assert load(district)["type"] == "loaded"
+    question = ask(district, 5, 1_000_000, "dry")
+    check(district, question, plan(question))
+
+
+def main():
+    command = [os.environ["PROGRAM"], "--listen", f"127.0.0.1:{PORT}"]
+    with subprocess.Popen(command, stdout=subprocess.PIPE) as server:
+        try:
+            assert server.stdout.readline().startswith(b"listening")
+            country = survey("country", 50_000, 200_000, 224)
+            assert load(country)["villages"] == 50_000
+            compares_plans_at_once(country)
+            stops_partway(country)
+            holds_to_its_limits(country)
+        finally:
+            server.terminate()
+    assert server.returncode == 0
+
+
+if __name__ == "__main__":
+    main()
