@@ -2,7 +2,7 @@
 import json { Json }
 import ./plan { Plan, Step }
 import ./refusal { Refusal }
-import ./region { Name, Region, Survey }
+import ./region { Name, Names, Region, Survey }
 import ./travel { Metres, Season }
 import ./travel_cache { Work }
 
@@ -16,7 +16,7 @@ pub data Question is Json {
   budget: Size,  // the number of new posts
   walk_metres: Metres,
   season: Season = :year_round,
-  required: List<Name> = [],
+  required: Names = [],
 }
 
 pub type Request = load(Survey) | drop(RegionName) | plan(Question) | stop

@@ -17,11 +17,17 @@ pub data Village is Json { name: Name, population: Population, can_host: Bool = 
 // A path can be walked both ways. One that's `seasonal` has a crossing that closes in the rains.
 pub data SurveyedPath is Json { from: Name, to: Name, metres: Length, seasonal: Bool = false }
 
+// These limits are on the types, so that a list that's too long is refused before it's all in
+// memory.
+pub type Villages = List<Village> where it.size <= max_villages
+pub type SurveyedPaths = List<SurveyedPath> where it.size <= max_paths
+pub type Names = List<Name> where it.size <= max_villages
+
 pub data Survey is Json {
   region: Name,
-  villages: List<Village>,
-  paths: List<SurveyedPath>,
-  posts: List<Name> = [],
+  villages: Villages,
+  paths: SurveyedPaths,
+  posts: Names = [],
 }
 
 pub data Footpath { from: Size, to: Size, metres: Length, is_seasonal: Bool }
@@ -47,11 +53,6 @@ pub fn Region.new(survey: Survey) -> Region fails Refusal {
   claim if succeeds { result.paths.size == survey.paths.size }
   claim if succeeds {
     every i, path in result.paths { is_as_surveyed(path, survey.paths[i], survey.villages) }
-  }
-
-  if survey.villages.size > max_villages or survey.paths.size > max_paths {
-    message = "a region can have {max_villages} villages and {max_paths} paths"
-    fail Refusal { code: :too_large, message }
   }
 
   positions = positions_by_name(survey.villages)

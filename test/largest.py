@@ -135,8 +135,9 @@ def stops_partway(region):
 
 def holds_to_its_limits(region):
     assert plan(ask(region, 5, 1_000_000, "dry"))[0]["code"] == "too_large"
-    assert load(survey("crowded", 50_001, 0, 1))["code"] == "too_large"
-    assert load(survey("tangled", 10, 200_001, 1))["code"] == "too_large"
+    assert load(survey("crowded", 50_001, 0, 1))["code"] == "bad_request"
+    assert load(survey("tangled", 10, 200_001, 1))["code"] == "bad_request"
+    assert plan(ask(region, 5, 0, "dry") | {"required": ["a"] * 50_001})[0]["code"] == "bad_request"
 
     # Everyone can walk to everyone, which is the most travel that's allowed.
     district = survey("district", 5000, 20_000, 70) | {"posts": []}
