@@ -2,6 +2,7 @@
 //
 // Plans where to put new village health posts. README.md describes the protocol.
 import cli
+import cores
 import net
 import tasks
 import server/listener
@@ -17,14 +18,16 @@ data Options is cli.Cli {
 fn main() {
   Options { listen: address } = cli.read<Options>("healthposts")
   with Regions = state.new(), Travels = travel_cache.new() {
-    has_listened = listener.serve(
-      address.host,
-      address.port,
-      talk.options,
-      port => Console.line("listening on {address.line_with_port(port)}"),
-      connection => talk.handle_connection(edit connection),
-      talk.send_goodbye,
-    )
-    if not has_listened { tasks.quit(1) }
+    cores.each(cores.count(), _ => {
+      has_listened = listener.serve(
+        address.host,
+        address.port,
+        talk.options,
+        port => Console.line("listening on {address.line_with_port(port)}"),
+        connection => talk.handle_connection(edit connection),
+        talk.send_goodbye,
+      )
+      if not has_listened { tasks.quit(1) }
+    })
   }
 }
