@@ -14,3 +14,17 @@
 5. No plan is over my budget, even if I stop it early.
 6. Each site that's suggested is the one that brings in the most people at that point, and a swap always brings in more than it loses.
 7. Calls share their travel calculations, but nobody else's call changes my answer.
+
+## Other rules
+- A walk of exactly the limit is within it. Paths can be walked both ways, and posts go only in villages.
+- The rains only close crossings, so a plan for the rainy season is the year-round one.
+- Of sites that gain the same, the one that's listed first in the region wins.
+- A site that gains nobody is never added, so a plan can be under budget. A required site stays even if it gains nobody.
+- Required sites are reported in the order given. One that can't host, has a post or is named twice is refused.
+- Villages that are left out are listed in the region's order, without those where nobody lives.
+- Names are compared exactly, and have 1 to 100 bytes. A path has 1 to 1,000,000 metres, a walking limit 0 to 1,000,000, and a village up to 100 million people.
+- A plan in progress keeps the region that it started with, even if that's replaced or dropped.
+- A stop takes effect once the call's travel is ready, since even the required sites' gains depend on it.
+- A client that closes its sending side still gets its whole plan.
+- A shutdown stops each plan as a `stop` does. A call whose travel isn't ready within about 3 seconds is closed with no plan.
+- A line over 64 MiB is refused as `too_large`, and closes the connection. So do 10 idle minutes, with no reply. Blank lines are ignored.

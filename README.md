@@ -1,3 +1,74 @@
 # Placing village health posts
 
-A planning server that speaks lines of JSON over TCP. SPEC.md says what it's for.
+A planning server. Give it a region's villages, footpaths and existing posts, and ask where a few new posts should go. It streams the site that brings the most people within walking distance, then the next, then swaps that improve the set, and ends with the villages that are still left out. Calls with different budgets and walking limits run side by side, and share their travel calculations.
+
+    stet build
+    tmp/main --listen 127.0.0.1:7400
+
+Regions are kept in memory, and there's no sign-in, so listen only where you trust the callers.
+
+## An example
+
+demo/valley.jsonl loads this valley, and asks for one post in the dry season and then one for all year:
+
+    Amba --3 km-- Bele --3 km-- Cheka ~~1 km, a ford~~ Dodo --4 km-- Embu      Fika
+    100           200           300                    400           50        70, with a post
+
+Send it with any TCP client. In bash:
+
+    exec 3<>/dev/tcp/127.0.0.1/7400; cat demo/valley.jsonl >&3; head -7 <&3
+
+```json
+{"type":"loaded","region":"valley","villages":6,"people":1120}
+{"type":"started","people":1120,"covered":70,"travel":"calculated"}
+{"type":"added","site":"Cheka","gain":900,"covered":970}
+{"type":"done","stopped":false,"sites":["Cheka"],"covered":970,"left_out":[{"name":"Amba","population":100},{"name":"Embu","population":50}]}
+{"type":"started","people":1120,"covered":70,"travel":"calculated"}
+{"type":"added","site":"Bele","gain":600,"covered":670}
+{"type":"done","stopped":false,"sites":["Bele"],"covered":670,"left_out":[{"name":"Dodo","population":400},{"name":"Embu","population":50}]}
+```
+
+## The protocol
+
+Each message is one line of JSON over TCP, with a `type`. A connection's requests are answered in order, so open one for each call that should run at the same time.
+
+| Request | Fields, with defaults in brackets | Reply |
+|-|-|-|
+| `load` | `region`, a name; `villages`, each with `name`, `population` and `can_host` [true]; `paths`, each with `from`, `to`, `metres` and `seasonal` [false]; `posts`, the villages that have one [none] | `loaded`. It replaces a region of that name |
+| `drop` | `region` | `dropped` |
+| `plan` | `region`; `budget`, in new posts; `walk_metres`; `season`, `dry` or `year_round` [`year_round`]; `required`, a list of villages [none] | The stream below |
+| `stop` | | None of its own. The plan just before it on this connection ends early, if it hasn't ended already |
+
+Mark a path `seasonal` if it has a crossing that closes in the rains. For a junction, add a village with a population of 0.
+
+A plan's replies come in this order. Each step has its `gain`, and the number `covered` after it.
+
+| Reply | Says |
+|-|-|
+| `started` | The region's `people`, and how many the existing posts have `covered`. `travel` is `calculated` afresh, `extended` from a shorter limit, or `shared` as it was |
+| `required` | A step for each `site` that you required |
+| `added` | A step for each next most useful `site` |
+| `swapped` | A step that moves a post `from` one site `to` a better one |
+| `removed` | A step, among the swaps, that takes out a `site` whose people all have another post |
+| `done` | The plan's `sites`, the number `covered`, the villages `left_out`, and whether it was `stopped` early |
+
+A plan that runs to its end can't be improved by any one swap. It may still not be the best of all possible plans.
+
+A refused request gets one `error`, with a `message` and a `code`: `bad_request`, `duplicate_village`, `unknown_village`, `unknown_region`, `bad_required_site`, `over_budget`, `too_large` or `full`. A `bad_request`, which includes an unknown field or a number out of range, also closes the connection.
+
+The server holds 64 regions, each of up to 50,000 villages and 200,000 paths. A plan is `too_large` if over 25 million pairs of a site and a village are within its walking limit, which can't happen with 5,000 villages or fewer. At those sizes, travel takes a few seconds and 200 MB. Up to 1 GB of it is kept for sharing.
+
+## What's proved, and what's tested
+
+Proved, for every plan after every step, and so wherever it's stopped:
+- It's within its budget, and has all of its required sites.
+- The number covered is the population of the villages that were found to be in reach of a post, each counted once.
+- Each step's gain is the change in that number, and the gains add up to it from what the existing posts cover. With the villages left out, that makes the region's whole population.
+- Each inhabited village that isn't left out has a real walk to a post, within the limit, along the paths that were loaded. In a year-round plan, that walk has no seasonal path.
+
+Checked on every call: a new post never goes where there is one, or where one can't be hosted.
+
+Only tested:
+- That no walk is missed, that each added site is the most useful, that swaps gain, and that none is left at the end. These are compared with a slow model on small regions, and the largest regions' coverage with an independent search.
+- That a request gets a plan for its own region, season, limit, budget and required sites, and that each step is sent as it was made.
+- Sharing, calls that race, stopping and shutdown.
