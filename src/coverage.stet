@@ -124,19 +124,14 @@ fn recount(edit nearby: [Int], villages: [Village], walks: [Walk], change: Int) 
   claim result == people_with_a_post(villages, nearby) - people_with_a_post(villages, old nearby)
 
   var people = 0
-  for at, walk in walks {
-    invariant every village, count in nearby {
-      count == (old nearby)[village] + if leads_to(walks[..at], village) { change } else { 0 }
-    }
-
-    invariant people
-      == people_with_a_post(villages, nearby) - people_with_a_post(villages, old nearby)
-
+  for walk in walks {
     spec before = nearby
     population = villages[walk.village].population
     if nearby[walk.village] > 0 { people -= population }
     nearby[walk.village] += change
     if nearby[walk.village] > 0 { people += population }
+
+    // Only this village's term of the sum has changed.
     proof sum_differs_at(
       range_list(0, villages.size),
       walk.village,

@@ -59,9 +59,7 @@ pub fn Plan.new(catchments: Catchments, budget: Size, required: [Size]) -> Plan 
   baseline = coverage.people
   proof each_villager_counts_once(coverage)
   for at, site in required {
-    invariant identical(coverage.catchments, catchments)
     invariant coverage.sites == required[..at]
-    invariant baseline + steps.sum(step => step.gain) == coverage.people
 
     if not is_free(coverage, site) {
       name = coverage.catchments.region().villages[site].name

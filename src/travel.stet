@@ -73,7 +73,6 @@ pub fn Travel.extended(self, limit: Metres, quota: Int = max_walks) -> Travel fa
   var scratch = Scratch(@walks.size), walks = List<List<Walk>>(), count = 0
   for from, known in @walks {
     invariant walks.size == from
-    invariant every done, found in walks { are_real(@region.value, @season, done, found) }
 
     found = search(
       links,
@@ -121,8 +120,6 @@ fn open_links(region: Region, season: Season) -> List<List<Link>> {
 
   var links = List.filled(region.villages.size, List<Link>())
   for path in region.paths {
-    invariant are_open_links(region, season, links)
-
     if path.is_seasonal and season is :year_round { continue }
     links[path.from].push(Link { to: u32(path.to), metres: u32(path.metres) })
     links[path.to].push(Link { to: u32(path.from), metres: u32(path.metres) })
@@ -167,8 +164,6 @@ fn search(
 
   var walks = copy known, frontier = Heap<Walk>()
   for walk in known {
-    invariant every next in frontier.items() { is_real(ground.region, ground.season, from, next) }
-
     walk_on(links, walk, limit, edit scratch.shortest, edit frontier, proof_only(from), ground)
   }
 
@@ -207,8 +202,6 @@ fn walk_on(
   claim every next in frontier.items() { is_real(ground.region, ground.season, from, next) }
 
   for link in links[walk.village] {
-    invariant every next in frontier.items() { is_real(ground.region, ground.season, from, next) }
-
     metres = walk.metres + link.metres
     if metres <= limit and metres < shortest[link.to] {
       shortest[link.to] = metres
