@@ -1,4 +1,3 @@
-import arrays
 import random
 import ./coverage { Catchments }
 import ./model { Few, Limit, Model, Place, Sketch, SketchedPath }
@@ -102,7 +101,9 @@ fn row(populations: [Few; 8]) -> Sketch {
 test "the search agrees with the model on many rows of villages" {
   var rng = random.new(1), swaps = 0, removals = 0
   for _ in 0..3000 {
-    sketch = row(arrays.map([0; 8], _ => Few(rng.below(6))))
+    var populations = [Few(0); 8]
+    for edit population in populations { population = Few(rng.below(6)) }
+    sketch = row(populations)
     required: List<Size> = if rng.below(4) == 0 { [rng.below(8)] } else { [] }
     plan = check_search(sketch, :dry, 1 + rng.below(2), 2 + rng.below(3), required)
     swaps += plan.steps.count(step => step.change is :swapped(_, _))
