@@ -127,6 +127,17 @@ test "a plan is improved by a swap, or loses a site that the others make needles
   })
 }
 
+test "every existing post counts, and counts once if it's named twice" with scenarios {
+  with_server(() => {
+    _ = send("a", valley.replace(`["Fika"]`, `["Fika","Amba","Embu","Amba"]`))
+    expect send("a", plan(`"budget":0,"walk_metres":3000`)) == [
+      `{"type":"started","people":1120,"covered":420,"travel":"calculated"}`,
+      `{"type":"done","stopped":false,"sites":[],"covered":420,"left_out":`
+        + `[{"name":"Cheka","population":300},{"name":"Dodo","population":400}]}`,
+    ]
+  })
+}
+
 test "required sites come first, and stay even if they gain nobody" with scenarios {
   with_server(() => {
     _ = send("a", valley)

@@ -11,8 +11,11 @@ pub type Limit = Int where 0 <= it <= 12
 
 pub data SketchedPath { from: Place, to: Place, extra_metres: Few, seasonal: Bool }
 
+// A village may be named twice.
+pub type Places = List<Place> where it.size <= 3
+
 // The numbers are small, so that ties, loops, parallel paths and empty villages are common.
-pub data Sketch { populations: [Few; 8], paths: List<SketchedPath>, post: Place?, barred: Place? }
+pub data Sketch { populations: [Few; 8], paths: List<SketchedPath>, posts: Places, barred: Places }
 
 pub fn Sketch.survey(self) -> Survey {
   Survey {
@@ -20,7 +23,7 @@ pub fn Sketch.survey(self) -> Survey {
     villages: List.filled_by(village_count, at => Village {
       name: "{at}",
       population: @populations[at],
-      can_host: @barred != at,
+      can_host: not @barred.has(at),
     }),
     paths: @paths.map(path => SurveyedPath {
       from: "{path.from}",
@@ -28,7 +31,7 @@ pub fn Sketch.survey(self) -> Survey {
       metres: 1 + path.extra_metres,
       seasonal: path.seasonal,
     }),
-    posts: if @post is some(at) { ["{at}"] } else { [] },
+    posts: @posts.map(at => "{at}"),
   }
 }
 

@@ -6,7 +6,7 @@ import ./travel { Travel }
 fn row() -> Catchments {
   paths =
     List.filled_by(7, i => SketchedPath { from: i, to: i + 1, extra_metres: 0, seasonal: false })
-  sketch = Sketch { populations: [1, 2, 3, 4, 5, 0, 2, 3], paths, post: 0, barred: 7 }
+  sketch = Sketch { populations: [1, 2, 3, 4, 5, 0, 2, 3], paths, posts: [0], barred: [7] }
   Catchments(Frozen.of(Travel(Frozen.of(Region(sketch.survey())), :dry).extended(1)), 1)
 }
 

@@ -1,6 +1,6 @@
 import random
 import ./coverage { Catchments }
-import ./model { Few, Limit, Model, Place, Sketch, SketchedPath }
+import ./model { Few, Limit, Model, Places, Sketch, SketchedPath }
 import ./region { Region }
 import ./travel { Season, Travel }
 
@@ -81,10 +81,13 @@ test "each site is the most useful one, and at the end no swap would help" (
   season: Season,
   limit: Limit,
   spare_budget: Few,
-  wanted: Place?,
+  wanted: Places,
 ) {
   var required = List<Size>()
-  if wanted is some(site) and sketch.post != site and sketch.barred != site { required.push(site) }
+  for site in wanted {
+    if not sketch.posts.has(site) and not sketch.barred.has(site) { required.push_unique(site) }
+  }
+
   _ = check_search(sketch, season, limit, required.size + spare_budget, required)
 }
 
@@ -94,7 +97,7 @@ fn row(populations: [Few; 8]) -> Sketch {
     SketchedPath { from: i, to: i + 1, extra_metres: 0, seasonal: false }
   })
 
-  Sketch { populations, paths, post: none, barred: none }
+  Sketch { populations, paths, posts: [], barred: [] }
 }
 
 // Generated regions seldom need a swap, but many rows do.

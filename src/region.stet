@@ -43,8 +43,10 @@ pub type Region {
   claim every post in @posts { post < @villages.size }
   claim are_positions_in(@positions, @villages)
 
+// Each village is found by its name, so no two have the same one.
 spec fn are_positions_in(positions: Map<Text, Size>, villages: [Village]) -> Bool {
-  every name, at in positions { at < villages.size and villages[at].name == name }
+  (every name, at in positions { at < villages.size and villages[at].name == name })
+    and every at, village in villages { positions.get(village.name) == at }
 }
 
 pub fn Region.new(survey: Survey) -> Region fails Refusal {
@@ -54,6 +56,14 @@ pub fn Region.new(survey: Survey) -> Region fails Refusal {
   claim if succeeds {
     every i, path in result.paths { is_as_surveyed(path, survey.paths[i], survey.villages) }
   }
+
+  // A village has a post just if the survey says so.
+  claim if succeeds {
+    every at, village in survey.villages { result.posts.has(at) == survey.posts.has(village.name) }
+  }
+
+  // A survey is refused only if its names don't fit together.
+  claim succeeds == is_consistent(survey)
 
   positions = positions_by_name(survey.villages)
   var paths = List<Footpath>(), posts = List<Size>()
@@ -71,6 +81,24 @@ pub fn Region.new(survey: Survey) -> Region fails Refusal {
   Region { villages: survey.villages, paths, posts, positions }
 }
 
+spec fn is_consistent(survey: Survey) -> Bool {
+  have_distinct_names(survey.villages)
+    and (every post in survey.posts { is_listed(survey.villages, post) })
+    and every path in survey.paths {
+      is_listed(survey.villages, path.from) and is_listed(survey.villages, path.to)
+    }
+}
+
+pub spec fn have_distinct_names(villages: [Village]) -> Bool {
+  every i in 0..villages.size {
+    every j in 0..i { villages[i].name != villages[j].name }
+  }
+}
+
+spec fn is_listed(villages: [Village], name: Str) -> Bool {
+  any village in villages { village.name == name }
+}
+
 spec fn is_as_surveyed(path: Footpath, surveyed: SurveyedPath, villages: [Village]) -> Bool {
   path.from < villages.size
     and villages[path.from].name == surveyed.from
@@ -82,6 +110,7 @@ spec fn is_as_surveyed(path: Footpath, surveyed: SurveyedPath, villages: [Villag
 
 fn positions_by_name(villages: [Village]) -> Map<Text, Size> {
   claim if succeeds { are_positions_in(result, villages) }
+  claim succeeds == have_distinct_names(villages)
 
   var positions = Map<Text, Size>()
   for at, village in villages {
@@ -102,6 +131,7 @@ fn look_up(positions: Map<Text, Size>, name: Str) -> Size {
 
 pub fn Region.position_of(self, name: Str) -> Size fails Refusal {
   claim if succeeds { result < @villages.size and @villages[result].name == name }
+  claim succeeds == is_listed(@villages, name)
 
   look_up(@positions, name)
 }

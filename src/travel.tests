@@ -25,7 +25,7 @@ fn ford_and_bridge(season: Season) -> Travel {
     SketchedPath { from: 0, to: 2, extra_metres: 2, seasonal: false },
     SketchedPath { from: 1, to: 2, extra_metres: 2, seasonal: false },
   ]
-  sketch = Sketch { populations: [1; 8], paths, post: none, barred: none }
+  sketch = Sketch { populations: [1; 8], paths, posts: [], barred: [] }
   Travel(Frozen.of(Region(sketch.survey())), season)
 }
 
