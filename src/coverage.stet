@@ -1,6 +1,6 @@
 // Counts the people who are within reach of a post, as new posts open and close.
-import ./region { Region, Village }
-import ./travel { Metres, Travel, Walk, are_real, has_no_repeats }
+import ./region { Region, Village, max_metres }
+import ./travel { Metres, Travel, Walk, are_nearest_first, are_real, can_walk, has_no_repeats }
 
 // The villages that a post at each site would serve. It's one call's view of the shared travel.
 pub type Catchments {
@@ -8,11 +8,13 @@ pub type Catchments {
   pub readonly limit: Metres,
   sizes: List<Size>,  // how many of each site's walks are within the limit
 }
+  claim @limit <= @travel.limit
   claim @sizes.size == @travel.walks.size
   claim every site, size in @sizes { starts_within(@travel.walks[site], size, @limit) }
 
+// Whether the walks that are within the limit are just the first `size`.
 spec fn starts_within(walks: [Walk], size: Int, limit: Int) -> Bool {
-  0 <= size <= walks.size and every walk in walks[..size] { walk.metres <= limit }
+  0 <= size <= walks.size and every at, walk in walks { (walk.metres <= limit) == (at < size) }
 }
 
 pub fn Catchments.new(travel: Frozen<Travel>, limit: Metres) -> Catchments {
@@ -24,6 +26,7 @@ pub fn Catchments.new(travel: Frozen<Travel>, limit: Metres) -> Catchments {
 }
 
 fn count_within(walks: [Walk], limit: Metres) -> Size {
+  proved require are_nearest_first(walks, max_metres)
   claim starts_within(walks, result, limit)
 
   walks.find_where(walk => walk.metres > limit) else walks.size
@@ -34,15 +37,22 @@ pub fn Catchments.region(self) -> read Region { @travel.region.value }
 pub fn Catchments.of(self, site: Size) -> [Walk] {
   claim are_real(@region(), @travel.season, site, result)
   claim every walk in result { walk.metres <= @limit }
+  claim every village: Int { leads_to(result, village) == @serves(site, village) }
 
   @travel.walks[site][..@sizes[site]]
 }
 
+// Whether there's a way from the site to the village, in this season and within this call's limit.
+// It goes by the region's paths, and not by the walks that were found.
 pub spec fn Catchments.serves(self, site: Int, village: Int) -> Bool {
-  0 <= site < @sizes.size and leads_to(@travel.walks[site][..@sizes[site]], village)
+  0 <= site < @region().villages.size
+    and 0 <= village < @region().villages.size
+    and any metres in 0..@limit + 1 {
+      can_walk(@region().paths, @travel.season, site, village, metres)
+    }
 }
 
-spec fn leads_to(walks: [Walk], village: Int) -> Bool {
+pub spec fn leads_to(walks: [Walk], village: Int) -> Bool {
   any walk in walks { walk.village == village }
 }
 

@@ -27,11 +27,27 @@ pub spec fn people_within_reach(catchments: Catchments, sites: [Size]) -> Int {
   range_list(0, catchments.region().villages.size).sum(at => people_reached(catchments, sites, at))
 }
 
-spec fn people_reached(catchments: Catchments, sites: [Size], at: Int) -> Int {
-  region = catchments.region()
-  is_served = (any post in region.posts { catchments.serves(post, at) })
+pub spec fn people_reached(catchments: Catchments, sites: [Size], at: Int) -> Int {
+  if is_served(catchments, sites, at) { population_at(catchments, at) } else { 0 }
+}
+
+pub spec fn is_served(catchments: Catchments, sites: [Size], at: Int) -> Bool {
+  (any post in catchments.region().posts { catchments.serves(post, at) })
     or (any site in sites { catchments.serves(site, at) })
-  if 0 <= at < region.villages.size and is_served { region.villages[at].population } else { 0 }
+}
+
+pub spec fn population_at(catchments: Catchments, at: Int) -> Int {
+  villages = catchments.region().villages
+  if 0 <= at < villages.size { villages[at].population } else { 0 }
+}
+
+// The positions of the inhabited villages that no post serves.
+pub spec fn unserved(catchments: Catchments, sites: [Size]) -> [Int] {
+  range_list(0, catchments.region().villages.size).filter(at => is_unserved(catchments, sites, at))
+}
+
+spec fn is_unserved(catchments: Catchments, sites: [Size], at: Int) -> Bool {
+  population_at(catchments, at) > 0 and not is_served(catchments, sites, at)
 }
 
 pub proof fn each_villager_counts_once(coverage: Coverage) {
@@ -145,6 +161,13 @@ pub fn Plan.left_out(self) -> List<Village> {
   claim @coverage.people + result.sum(village => village.population)
     == @coverage.catchments.region().villages.sum(village => village.population)
 
+  // They're just those villages, each once and in the region's order.
+  claim are_villages_at(
+    result,
+    @coverage.catchments,
+    unserved(@coverage.catchments, @coverage.sites),
+  )
+
   // Nobody is passed over as covered who can't really walk to a post, in the plan's season.
   claim every at, village in @coverage.catchments.region().villages {
     village.population == 0 or result.has(village) or @has_post_in_reach_of(at)
@@ -156,14 +179,26 @@ pub fn Plan.left_out(self) -> List<Village> {
     invariant range_list(0, at).sum(done => people_served_at(villages, @coverage.nearby, done))
         + left_out.sum(each => each.population)
       == villages[..at].sum(each => each.population)
+    invariant are_villages_at(
+      left_out,
+      @coverage.catchments,
+      range_list(0, at).filter(done => is_unserved(@coverage.catchments, @coverage.sites, done)),
+    )
     invariant every done in 0..at {
       villages[done].population == 0 or left_out.has(villages[done]) or @coverage.nearby[done] > 0
     }
 
+    prove (@coverage.nearby[at] == 0) == not is_served(@coverage.catchments, @coverage.sites, at)
+    prove range_list(0, at + 1) == range_list(0, at) + [at]
     if @coverage.nearby[at] == 0 and village.population > 0 { left_out.push(village) }
   }
 
   left_out
+}
+
+spec fn are_villages_at(listed: [Village], catchments: Catchments, positions: [Int]) -> Bool {
+  listed.size == positions.size
+    and every i, at in positions { catchments.region().villages.get(at) == listed[i] }
 }
 
 spec fn Plan.has_post_in_reach_of(self, village: Int) -> Bool {
