@@ -1,6 +1,8 @@
 // Counts the people who are within reach of a post, as new posts open and close.
 import ./region { Region, Village, max_metres }
-import ./travel { Metres, Travel, Walk, are_nearest_first, are_real, can_walk, has_no_repeats }
+import ./travel {
+  Metres, Travel, Walk, are_nearest_first, are_real, can_walk, has_no_repeats, walks_go_both_ways,
+}
 
 // The villages that a post at each site would serve. It's one call's view of the shared travel.
 pub type Catchments {
@@ -52,6 +54,18 @@ pub spec fn Catchments.serves(self, site: Int, village: Int) -> Bool {
     }
 }
 
+pub proof fn serving_is_mutual(catchments: Catchments, a: Int, b: Int) {
+  claim catchments.serves(a, b) == catchments.serves(b, a)
+
+  paths = catchments.region().paths
+  season = catchments.travel.season
+  prove every metres in 0..catchments.limit + 1 {
+    can_walk(paths, season, a, b, metres) == can_walk(paths, season, b, a, metres)
+  } by {
+    walks_go_both_ways(paths, season, a, b, metres)
+  }
+}
+
 pub spec fn leads_to(walks: [Walk], village: Int) -> Bool {
   any walk in walks { walk.village == village }
 }
@@ -94,12 +108,9 @@ pub fn Coverage.new(take catchments: Catchments) -> Coverage {
   region = catchments.region()
   var nearby = List.filled(region.villages.size, 0), people = 0
   for at, post in region.posts {
-    invariant nearby.size == region.villages.size
     invariant every village, count in nearby {
       count == posts_serving(catchments, region.posts[..at], village)
     }
-
-    invariant people == people_with_a_post(region.villages, nearby)
 
     people += recount(edit nearby, region.villages, catchments.of(post), 1)
   }

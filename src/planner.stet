@@ -1,5 +1,7 @@
 // The search for a good plan. It adds the most useful sites, and then swaps one at a time until no
 // swap helps. It works a little at a time, so that its caller can report each step and stop early.
+import ./coverage { Coverage }
+import ./gains { are_gains, count_gains, shift_gains }
 import ./plan { Plan }
 
 pub type Planner {
@@ -8,20 +10,12 @@ pub type Planner {
   next_to_try: Size = 0,    // the position in the plan of the next site to try replacing
   kept_in_a_row: Size = 0,  // how many sites have been tried since the plan last changed
 }
+  claim are_gains(@gains, @plan.coverage.catchments, @plan.coverage.sites)
 
 pub fn Planner.new(take plan: Plan) -> Planner {
   claim identical(result.plan, plan)
 
-  coverage = plan.coverage
-  villages = coverage.catchments.region().villages
-  waiting = List.filled_by(villages.size, at => {
-    if coverage.nearby[at] == 0 { villages[at].population } else { 0 }
-  })
-
-  gains = List.filled_by(villages.size, site => {
-    coverage.catchments.of(site).sum(walk => waiting[walk.village])
-  })
-
+  gains = count_gains(plan.coverage)
   Planner { plan, gains }
 }
 
@@ -29,10 +23,10 @@ pub fn Planner.new(take plan: Plan) -> Planner {
 pub fn Planner.advance(edit self) -> Bool {
   claim @plan.has_terms_of(old @plan), (old @plan.steps).is_prefix_of(@plan.steps)
 
-  if @plan.has_room() and @best_site(to_beat: 0) is some(site) {
+  if @plan.has_room() and best_site(@gains, @plan.coverage, to_beat: 0) is some(site) {
     // allow(slow-guard): checking that the site is free costs less than finding it did
     @plan.add(site)
-    @shift_gains(site, -1)
+    shift_gains(edit @gains, @plan.coverage, @plan.coverage.sites.size - 1, -1)
     return true
   }
 
@@ -56,44 +50,32 @@ fn Planner.try_to_replace(edit self, at: Size) -> Bool {
   claim @plan.has_terms_of(old @plan), (old @plan.steps).is_prefix_of(@plan.steps)
 
   site = @plan.coverage.sites[at]
-  @shift_gains(site, 1)  // The gains are now what they'd be without this post.
+
+  // The gains are now what they'd be without this post.
+  shift_gains(edit @gains, @plan.coverage, at, 1)
   loss = @gains[site]
-  if @best_site(to_beat: loss) is some(better) {
+  if best_site(@gains, @plan.coverage, to_beat: loss) is some(better) {
     // allow(slow-guard): checking that the site is free costs less than finding it did
     @plan.swap(at, better)
-    @shift_gains(better, -1)
+    shift_gains(edit @gains, @plan.coverage, @plan.coverage.sites.size - 1, -1)
     true
   } else if loss == 0 {
     @plan.remove(at)
     true
   } else {
-    @shift_gains(site, -1)
+    shift_gains(edit @gains, @plan.coverage, at, -1)
     false
   }
 }
 
 // Returns the first of the sites that gain the most, if that's more than `to_beat`. A village that
 // has a post gains nothing, so it's never chosen.
-fn Planner.best_site(self, to_beat: Int) -> Size? {
-  villages = @plan.coverage.catchments.region().villages
+fn best_site(gains: [Int], coverage: Coverage, to_beat: Int) -> Size? {
+  villages = coverage.catchments.region().villages
   var best: Size? = none, most = to_beat
-  for site, gain in @gains {
+  for site, gain in gains {
     if gain > most and villages[site].can_host { (best, most) = (site, gain) }
   }
 
   best
-}
-
-// Finds the people whom only the post at `site` covers, and adds `sign` times their number to the
-// gain of each site that could cover them. Paths go both ways, so the sites that could cover a
-// village are its own catchment.
-fn Planner.shift_gains(edit self, site: Size, sign: Int) {
-  claim identical(@plan, old @plan)
-
-  coverage = @plan.coverage
-  for served in coverage.catchments.of(site) {
-    if coverage.nearby[served.village] != 1 { continue }
-    change = sign * coverage.catchments.region().villages[served.village].population
-    for walk in coverage.catchments.of(served.village) { @gains[walk.village] += change }
-  }
 }

@@ -28,6 +28,37 @@ pub spec fn can_walk(paths: [Footpath], season: Season, from: Int, to: Int, metr
   }
 }
 
+pub proof fn walks_go_both_ways(
+  paths: [Footpath],
+  season: Season,
+  from: Int,
+  to: Int,
+  metres: Int,
+) {
+  decreases max(metres, 0)
+  claim if can_walk(paths, season, from, to, metres) { can_walk(paths, season, to, from, metres) }
+
+  if metres > 0 {
+    prove every path in paths {
+      rest = metres - path.metres
+      if (season is :dry or not path.is_seasonal)
+          and ((path.to == to and can_walk(paths, season, from, path.from, rest))
+            or (path.from == to and can_walk(paths, season, from, path.to, rest))) {
+        can_walk(paths, season, to, from, metres)
+      }
+    } by {
+      near = if path.to == to and can_walk(paths, season, from, path.from, metres - path.metres) {
+        path.from
+      } else {
+        path.to
+      }
+
+      walks_go_both_ways(paths, season, from, near, metres - path.metres)
+      walks_join(paths, season, to, near, from, path.metres, metres - path.metres)
+    }
+  }
+}
+
 pub spec fn is_real(region: Region, season: Season, from: Int, walk: Walk) -> Bool {
   walk.village < region.villages.size
     and can_walk(region.paths, season, from, walk.village, walk.metres)

@@ -125,3 +125,32 @@ proof fn closed_walks_get_there(
     }
   }
 }
+
+proof fn walks_join(
+  paths: [Footpath],
+  season: Season,
+  from: Int,
+  via: Int,
+  to: Int,
+  first: Int,
+  second: Int,
+) {
+  require can_walk(paths, season, from, via, first)
+  decreases max(second, 0)
+  claim if can_walk(paths, season, via, to, second) {
+    can_walk(paths, season, from, to, first + second)
+  }
+
+  if second > 0 {
+    prove every path in paths {
+      rest = second - path.metres
+      (not can_walk(paths, season, via, path.from, rest)
+          or can_walk(paths, season, from, path.from, first + rest))
+        and (not can_walk(paths, season, via, path.to, rest)
+          or can_walk(paths, season, from, path.to, first + rest))
+    } by {
+      walks_join(paths, season, from, via, path.from, first, second - path.metres)
+      walks_join(paths, season, from, via, path.to, first, second - path.metres)
+    }
+  }
+}
