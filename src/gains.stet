@@ -2,7 +2,9 @@
 part proofs/gains
 
 import ./coverage { Catchments, Coverage, leads_to, serving_is_mutual }
-import ./plan { is_served, people_within_reach, population_at }
+import ./plan {
+  each_villager_counts_once, is_served, people_reached, people_within_reach, population_at,
+}
 import ./travel { Walk, has_no_repeats }
 
 // How many more people a post at `site` would cover than `sites` and the existing posts do.
@@ -18,6 +20,31 @@ spec fn gain_at(catchments: Catchments, sites: [Size], site: Int, at: Int) -> In
 pub proof fn gain_is_the_difference(catchments: Catchments, sites: [Size], site: Size) {
   claim gain_of(catchments, sites, site)
     == people_within_reach(catchments, sites + [site]) - people_within_reach(catchments, sites)
+}
+
+// What a post would gain if it weren't there is what closing it would lose.
+pub proof fn loss_is_the_difference(coverage: Coverage, at: Size) {
+  spec catchments = coverage.catchments
+  spec others = coverage.sites.without(at)
+
+  require at < coverage.sites.size
+
+  claim gain_of(catchments, others, coverage.sites[at]) >= 0
+  claim people_within_reach(catchments, others + [coverage.sites[at]]) == coverage.people
+  claim gain_of(catchments, others, coverage.sites[at])
+    == coverage.people - people_within_reach(catchments, others)
+
+  each_villager_counts_once(coverage)
+  prove every village in 0..catchments.region().villages.size {
+    is_served(catchments, others + [coverage.sites[at]], village)
+      == is_served(catchments, coverage.sites, village)
+  }
+}
+
+pub proof fn only_a_new_post_gains(catchments: Catchments, sites: [Size], site: Size) {
+  claim if sites.has(site) or catchments.region().posts.has(site) {
+    gain_of(catchments, sites, site) == 0
+  }
 }
 
 pub spec fn are_gains(gains: [Int], catchments: Catchments, sites: [Size]) -> Bool {

@@ -19,6 +19,9 @@ pub type Plan {
 }
   claim @coverage.sites.size <= @budget
   claim @required.is_prefix_of(@coverage.sites)
+  claim every at, site in @coverage.sites {
+    is_free(@coverage.catchments, @coverage.sites[..at], site)
+  }
   claim @baseline == people_within_reach(@coverage.catchments, [])
   claim @baseline + @steps.sum(step => step.gain) == @coverage.people
 
@@ -65,6 +68,12 @@ pub proof fn each_villager_counts_once(coverage: Coverage) {
 pub fn Plan.new(catchments: Catchments, budget: Size, required: [Size]) -> Plan fails Refusal {
   claim if succeeds { result.budget == budget and result.required == required }
   claim if succeeds { identical(result.coverage.catchments, catchments) }
+  claim if succeeds { result.coverage.sites == required }
+
+  // Nothing is refused that could be planned.
+  claim succeeds
+    == (required.size <= budget
+      and every at, site in required { is_free(catchments, required[..at], site) })
 
   if required.size > budget {
     message = "{required.size} sites are required, but the budget is {budget}"
@@ -77,7 +86,7 @@ pub fn Plan.new(catchments: Catchments, budget: Size, required: [Size]) -> Plan 
   for at, site in required {
     invariant coverage.sites == required[..at]
 
-    if not is_free(coverage, site) {
+    if not coverage.catchments.region().is_site(site) or coverage.sites.has(site) {
       name = coverage.catchments.region().villages[site].name
       message = "{name} can't host a post, has one already or is required twice"
       fail Refusal { code: :bad_required_site, message }
@@ -91,8 +100,13 @@ pub fn Plan.new(catchments: Catchments, budget: Size, required: [Size]) -> Plan 
   Plan { coverage, budget, required: copy required, baseline, steps }
 }
 
-fn is_free(coverage: Coverage, site: Size) -> Bool {
-  coverage.catchments.region().is_site(site) and not coverage.sites.has(site)
+pub spec fn can_host(catchments: Catchments, site: Int) -> Bool {
+  0 <= site < catchments.region().villages.size and catchments.region().villages[site].can_host
+}
+
+// Whether a new post may go at this site, beside `sites` and the existing posts.
+pub spec fn is_free(catchments: Catchments, sites: [Size], site: Size) -> Bool {
+  can_host(catchments, site) and not catchments.region().posts.has(site) and not sites.has(site)
 }
 
 fn step_since(before: Int, coverage: Coverage, change: Change) -> Step {
@@ -121,7 +135,7 @@ pub spec fn Plan.follows(self, before: Plan, change: Change) -> Bool {
 }
 
 pub fn Plan.add(edit self, site: Size) {
-  require is_free(@coverage, site)
+  proved require is_free(@coverage.catchments, @coverage.sites, site)
   proved require @has_room()
   claim @follows(old self, :added(site))
   claim @coverage.sites == old @coverage.sites + [site]
@@ -133,7 +147,7 @@ pub fn Plan.add(edit self, site: Size) {
 
 // Moves the post at `sites[at]` to `site`.
 pub fn Plan.swap(edit self, at: Size, site: Size) {
-  require is_free(@coverage, site)
+  proved require is_free(@coverage.catchments, @coverage.sites, site)
   proved require @is_optional(at)
   claim @follows(old self, :swapped((old @coverage.sites)[at], site))
   claim @coverage.sites == (old @coverage.sites).without(at) + [site]
