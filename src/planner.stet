@@ -1,11 +1,15 @@
 // The search for a good plan. It adds the most useful sites, and then swaps one at a time until no
 // swap helps. It works a little at a time, so that its caller can report each step and stop early.
-import ./coverage { Catchments, Coverage }
+import ./coverage { Coverage }
 import ./gains {
   are_gains, count_gains, gain_is_the_difference, gain_of, loss_is_the_difference,
   only_a_new_post_gains, shift_gains,
 }
-import ./plan { Plan, can_host, each_villager_counts_once, is_free, people_within_reach }
+import ./plan { Plan, each_villager_counts_once, is_free, people_within_reach }
+import ./usefulness {
+  adds_the_best, has_nothing_to_add, is_finished, is_most_useful, is_worth_keeping, none_beats,
+  removes_the_needless, swaps_for_the_best,
+}
 
 pub type Planner {
   pub readonly plan: Plan,
@@ -14,53 +18,16 @@ pub type Planner {
   kept_in_a_row: Size = 0,  // how many sites have been tried since the plan last changed
 }
   claim are_gains(@gains, @plan.coverage.catchments, @plan.coverage.sites)
-
-// Whether no village that can host a post would bring the number covered above `most`, if it were
-// added to `sites`.
-spec fn none_beats(catchments: Catchments, sites: [Size], most: Int) -> Bool {
-  every other: Size {
-    if can_host(catchments, other) { people_within_reach(catchments, sites + [other]) <= most }
+  claim @kept_in_a_row == 0 or @plan.required.size < @next_to_try <= @plan.coverage.sites.size
+  claim @kept_in_a_row == 0 or every at in @plan.required.size..@plan.coverage.sites.size {
+    if tries_since(@plan, at, @next_to_try) <= @kept_in_a_row { is_worth_keeping(@plan, at) }
   }
-}
 
-// Whether adding this site to `sites` covers the most people, and no earlier one covers as many.
-spec fn is_most_useful(catchments: Catchments, sites: [Size], site: Size) -> Bool {
-  most = people_within_reach(catchments, sites + [site])
-  none_beats(catchments, sites, most) and every other: Size {
-    if other < site and can_host(catchments, other) {
-      people_within_reach(catchments, sites + [other]) < most
-    }
-  }
-}
-
-// Whether the budget is spent, or no site would gain anybody.
-spec fn has_nothing_to_add(plan: Plan) -> Bool {
-  plan.coverage.sites.size == plan.budget
-    or none_beats(plan.coverage.catchments, plan.coverage.sites, plan.coverage.people)
-}
-
-spec fn adds_the_best(before: Plan, after: Plan) -> Bool {
-  after.coverage.sites.last() is some(site)
-    and after.follows(before, :added(site))
-    and after.coverage.sites == before.coverage.sites + [site]
-    and is_most_useful(before.coverage.catchments, before.coverage.sites, site)
-    and after.coverage.people > before.coverage.people
-}
-
-spec fn swaps_for_the_best(before: Plan, after: Plan, at: Int) -> Bool {
-  0 <= at < before.coverage.sites.size
-    and after.coverage.sites.last() is some(site)
-    and after.follows(before, :swapped(before.coverage.sites[at], site))
-    and after.coverage.sites == before.coverage.sites.without(at) + [site]
-    and is_most_useful(before.coverage.catchments, before.coverage.sites.without(at), site)
-    and after.coverage.people > before.coverage.people
-}
-
-spec fn removes_the_needless(before: Plan, after: Plan, at: Int) -> Bool {
-  0 <= at < before.coverage.sites.size
-    and after.follows(before, :removed(before.coverage.sites[at]))
-    and after.coverage.sites == before.coverage.sites.without(at)
-    and after.coverage.people == before.coverage.people
+// How many tries ago `sites[at]` had its turn, if the optional sites have been tried in a circle.
+spec fn tries_since(plan: Plan, at: Int, next_to_try: Int) -> Int {
+  next_to_try
+    - at
+    + if at < next_to_try { 0 } else { plan.coverage.sites.size - plan.required.size }
 }
 
 pub fn Planner.new(take plan: Plan) -> Planner {
@@ -83,6 +50,8 @@ pub fn Planner.advance(edit self) -> Bool {
     result and adds_the_best(old @plan, @plan)
   }
 
+  claim result or (identical(@plan, old @plan) and is_finished(@plan))
+
   // Going on never leaves more people out than stopping would have.
   claim @plan.coverage.people >= old @plan.coverage.people
 
@@ -93,12 +62,13 @@ pub fn Planner.advance(edit self) -> Bool {
     @plan.add(site)
     shift_gains(edit @gains, @plan.coverage, @plan.coverage.sites.size - 1, -1)
     proof each_villager_counts_once(@plan.coverage)
+    @kept_in_a_row = 0
     return true
   }
 
   if @kept_in_a_row >= @plan.coverage.sites.size - @plan.required.size { return false }
   if not @plan.is_optional(@next_to_try) { @next_to_try = @plan.required.size }
-  if @try_to_replace(@next_to_try) {
+  if try_to_replace(edit @plan, edit @gains, @next_to_try) {
     @kept_in_a_row = 0  // The following site has moved up to `next_to_try`.
   } else {
     @kept_in_a_row += 1
@@ -111,33 +81,35 @@ pub fn Planner.advance(edit self) -> Bool {
 // Moves the post at `sites[at]` to the best other site, if more people are covered that way.
 // Failing that, removes it if the other posts cover all of its people. Returns whether it did
 // either.
-fn Planner.try_to_replace(edit self, at: Size) -> Bool {
-  proved require @plan.is_optional(at)
-  claim @plan.has_terms_of(old @plan), (old @plan.steps).is_prefix_of(@plan.steps)
+fn try_to_replace(edit plan: Plan, edit gains: [Int], at: Size) -> Bool {
+  proved require plan.is_optional(at)
+  proved require are_gains(gains, plan.coverage.catchments, plan.coverage.sites)
+  claim are_gains(gains, plan.coverage.catchments, plan.coverage.sites)
+  claim plan.has_terms_of(old plan), (old plan.steps).is_prefix_of(plan.steps)
   claim if result {
-    swaps_for_the_best(old @plan, @plan, at) or removes_the_needless(old @plan, @plan, at)
+    swaps_for_the_best(old plan, plan, at) or removes_the_needless(old plan, plan, at)
   } else {
-    identical(@plan, old @plan)
+    identical(plan, old plan) and is_worth_keeping(plan, at)
   }
 
-  spec others = @plan.coverage.sites.without(at)
-  site = @plan.coverage.sites[at]
+  spec others = plan.coverage.sites.without(at)
+  site = plan.coverage.sites[at]
 
   // The gains are now what they'd be without this post.
-  shift_gains(edit @gains, @plan.coverage, at, 1)
-  loss = @gains[site]
-  proof loss_is_the_difference(@plan.coverage, at)
-  if best_site(@gains, @plan.coverage, proof_only(others), to_beat: loss) is some(better) {
-    @plan.swap(at, better)
-    proof each_villager_counts_once(@plan.coverage)
-    shift_gains(edit @gains, @plan.coverage, @plan.coverage.sites.size - 1, -1)
+  shift_gains(edit gains, plan.coverage, at, 1)
+  loss = gains[site]
+  proof loss_is_the_difference(plan.coverage, at)
+  if best_site(gains, plan.coverage, proof_only(others), to_beat: loss) is some(better) {
+    plan.swap(at, better)
+    proof each_villager_counts_once(plan.coverage)
+    shift_gains(edit gains, plan.coverage, plan.coverage.sites.size - 1, -1)
     true
   } else if loss == 0 {
-    @plan.remove(at)
-    proof each_villager_counts_once(@plan.coverage)
+    plan.remove(at)
+    proof each_villager_counts_once(plan.coverage)
     true
   } else {
-    shift_gains(edit @gains, @plan.coverage, at, -1)
+    shift_gains(edit gains, plan.coverage, at, -1)
     false
   }
 }
@@ -161,9 +133,12 @@ fn best_site(
     none_beats(catchments, sites, bar)
   }
 
+  // So comparing gains compares the people who would be covered.
   prove every site: Size {
     gain_of(catchments, sites, site)
       == people_within_reach(catchments, sites + [site]) - people_within_reach(catchments, sites)
+  } by {
+    gain_is_the_difference(catchments, sites, site)
   }
 
   villages = coverage.catchments.region().villages
