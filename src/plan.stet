@@ -24,6 +24,35 @@ pub type Plan {
   }
   claim @baseline == people_within_reach(@coverage.catchments, [])
   claim @baseline + @steps.sum(step => step.gain) == @coverage.people
+  // Someone who follows the steps ends up with the plan's sites, and each step's numbers are true.
+  claim @coverage.sites == sites_after(@steps)
+  claim every at, step in @steps {
+    is_true_of(step, @coverage.catchments, sites_after(@steps[..at]))
+  }
+  claim every at, site in @required { at < @steps.size and @steps[at].change == :required(site) }
+
+pub spec fn sites_after(steps: [Step]) -> [Size] {
+  last = steps.last() else return []
+  changed(sites_after(steps[..steps.size - 1]), last.change)
+}
+
+spec fn changed(sites: [Size], change: Change) -> [Size] {
+  match change {
+    :required(site) | :added(site) => sites + [site]
+    :swapped(from, to) => closed(sites, from) + [to]
+    :removed(site) => closed(sites, site)
+  }
+}
+
+spec fn closed(sites: [Size], site: Size) -> [Size] {
+  if sites.find(site) is some(at) { sites.without(at) } else { sites }
+}
+
+// Whether the step's numbers are right for a plan that had these sites.
+spec fn is_true_of(step: Step, catchments: Catchments, sites: [Size]) -> Bool {
+  step.covered == people_within_reach(catchments, changed(sites, step.change))
+    and step.gain == step.covered - people_within_reach(catchments, sites)
+}
 
 // The people in the villages that at least one post serves, be it an existing one or a new one.
 pub spec fn people_within_reach(catchments: Catchments, sites: [Size]) -> Int {
@@ -85,6 +114,11 @@ pub fn Plan.new(catchments: Catchments, budget: Size, required: [Size]) -> Plan 
   proof each_villager_counts_once(coverage)
   for at, site in required {
     invariant coverage.sites == required[..at]
+    invariant coverage.sites == sites_after(steps), steps.size == at
+    invariant every done, step in steps {
+      step.change == :required(required[done])
+        and is_true_of(step, catchments, sites_after(steps[..done]))
+    }
 
     if not coverage.catchments.region().is_site(site) or coverage.sites.has(site) {
       name = coverage.catchments.region().villages[site].name
@@ -92,8 +126,10 @@ pub fn Plan.new(catchments: Catchments, budget: Size, required: [Size]) -> Plan 
       fail Refusal { code: :bad_required_site, message }
     }
 
+    proof each_villager_counts_once(coverage)
     before = coverage.people
     coverage.open(site)
+    proof each_villager_counts_once(coverage)
     steps.push(step_since(before, coverage, :required(site)))
   }
 
@@ -140,8 +176,10 @@ pub fn Plan.add(edit self, site: Size) {
   claim @follows(old self, :added(site))
   claim @coverage.sites == old @coverage.sites + [site]
 
+  proof each_villager_counts_once(@coverage)
   before = @coverage.people
   @coverage.open(site)
+  proof each_villager_counts_once(@coverage)
   @steps.push(step_since(before, @coverage, :added(site)))
 }
 
@@ -152,10 +190,12 @@ pub fn Plan.swap(edit self, at: Size, site: Size) {
   claim @follows(old self, :swapped((old @coverage.sites)[at], site))
   claim @coverage.sites == (old @coverage.sites).without(at) + [site]
 
+  proof each_villager_counts_once(@coverage)
   before = @coverage.people
   change = Change.swapped(@coverage.sites[at], site)
   @coverage.close(at)
   @coverage.open(site)
+  proof each_villager_counts_once(@coverage)
   @steps.push(step_since(before, @coverage, change))
 }
 
@@ -164,9 +204,11 @@ pub fn Plan.remove(edit self, at: Size) {
   claim @follows(old self, :removed((old @coverage.sites)[at]))
   claim @coverage.sites == (old @coverage.sites).without(at)
 
+  proof each_villager_counts_once(@coverage)
   before = @coverage.people
   change = Change.removed(@coverage.sites[at])
   @coverage.close(at)
+  proof each_villager_counts_once(@coverage)
   @steps.push(step_since(before, @coverage, change))
 }
 

@@ -61,7 +61,6 @@ pub fn Planner.advance(edit self) -> Bool {
         is some(site) {
     @plan.add(site)
     shift_gains(edit @gains, @plan.coverage, @plan.coverage.sites.size - 1, -1)
-    proof each_villager_counts_once(@plan.coverage)
     @kept_in_a_row = 0
     return true
   }
@@ -101,12 +100,10 @@ fn try_to_replace(edit plan: Plan, edit gains: [Int], at: Size) -> Bool {
   proof loss_is_the_difference(plan.coverage, at)
   if best_site(gains, plan.coverage, proof_only(others), to_beat: loss) is some(better) {
     plan.swap(at, better)
-    proof each_villager_counts_once(plan.coverage)
     shift_gains(edit gains, plan.coverage, plan.coverage.sites.size - 1, -1)
     true
   } else if loss == 0 {
     plan.remove(at)
-    proof each_villager_counts_once(plan.coverage)
     true
   } else {
     shift_gains(edit gains, plan.coverage, at, -1)

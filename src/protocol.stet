@@ -1,8 +1,8 @@
 // The messages on the wire. Each is one line of JSON, whose "type" names its case.
 import json { Json }
-import ./plan { Plan, Step }
+import ./plan { Plan, Step, each_villager_counts_once, people_within_reach, unserved }
 import ./refusal { Refusal }
-import ./region { Name, Names, Region, Survey }
+import ./region { Name, Names, Region, Survey, Village }
 import ./travel { Metres, Season }
 import ./travel_cache { Work }
 
@@ -44,6 +44,8 @@ pub Reply is Json { tag = :member("type") }
 
 // Unknown fields are refused, since a misspelled "seasonal" would leave a crossing open all year.
 pub fn parse_request(line: [u8]) -> Request fails Refusal {
+  claim if succeeds { json.means_strictly(json.unmarked(line), result) }
+
   json.decode_strict<Request>(line) catch e { fail Refusal { code: :bad_request, message: "{e}" } }
 }
 
@@ -53,9 +55,52 @@ pub fn starts_with_stop(input: [u8]) -> Bool {
   rest is not none and (parse_request(line) catch _ { return false }) is :stop
 }
 
-pub fn Reply.line(self) -> Text { "{json.encode(self)}\n" }
+pub fn Reply.line(self) -> Text {
+  claim json.means(result, self)
+
+  "{json.encode(self)}\n"
+}
+
+spec fn is_named(villages: [Village], at: Int, name: Str) -> Bool {
+  0 <= at < villages.size and villages[at].name == name
+}
+
+// Whether the reply tells of this step's change, with its numbers and its villages' names.
+pub spec fn Reply.tells(self, step: Step, villages: [Village]) -> Bool {
+  match (self, step.change) {
+    (:required(told), :required(site))
+        | (:added(told), :added(site))
+        | (:removed(told), :removed(site)) => {
+      is_named(villages, site, told.site) and (told.gain, told.covered) == (step.gain, step.covered)
+    }
+    (:swapped(told), :swapped(from, to)) => {
+      is_named(villages, from, told.from)
+        and is_named(villages, to, told.to)
+        and (told.gain, told.covered) == (step.gain, step.covered)
+    }
+    else => false
+  }
+}
+
+// Whether this names the plan's sites, and the inhabited villages that can't walk to a post, each
+// once and in order.
+pub spec fn Done.tells(self, plan: Plan) -> Bool {
+  catchments = plan.coverage.catchments
+  villages = catchments.region().villages
+  left_out = unserved(catchments, plan.coverage.sites)
+  @covered == people_within_reach(catchments, plan.coverage.sites)
+    and @sites.size == plan.coverage.sites.size
+    and (every i, site in plan.coverage.sites { is_named(villages, site, @sites[i]) })
+    and @left_out.size == left_out.size
+    and every i, at in left_out {
+      is_named(villages, at, @left_out[i].name)
+        and villages[at].population == @left_out[i].population
+    }
+}
 
 pub fn report_step(region: Region, step: Step) -> Reply {
+  claim result.tells(step, region.villages)
+
   Step { change, gain, covered } = step
   match change {
     :required(site) => :required(AtSite { site: region.name_of(site), gain, covered })
@@ -68,6 +113,7 @@ pub fn report_step(region: Region, step: Step) -> Reply {
 }
 
 pub fn report_end(plan: Plan, stopped: Bool) -> Done {
+  claim result.tells(plan), result.stopped == stopped
   claim result.sites.size <= plan.budget
   claim every site in plan.required {
     result.sites.has(plan.coverage.catchments.region().name_of(site))
@@ -77,6 +123,7 @@ pub fn report_end(plan: Plan, stopped: Bool) -> Done {
   claim result.covered + result.left_out.sum(village => village.population)
     == plan.coverage.catchments.region().villages.sum(village => village.population)
 
+  proof each_villager_counts_once(plan.coverage)
   region = plan.coverage.catchments.region()
   Done {
     stopped,
