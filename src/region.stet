@@ -136,6 +136,11 @@ pub fn Region.position_of(self, name: Str) -> Size fails Refusal {
   look_up(@positions, name)
 }
 
+// Whether the two have the same villages, paths and posts, and so would get the same plans.
+pub fn Region.is_same_as(self, other: Region) -> Bool {
+  @villages == other.villages and @paths == other.paths and @posts == other.posts
+}
+
 pub fn Region.name_of(self, village: Size) -> Text { @villages[village].name }
 
 pub fn Region.people(self) -> Int { @villages.sum(village => village.population) }

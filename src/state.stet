@@ -19,6 +19,13 @@ pub fn new() -> SharedState<State> { shared_state.new(State {}, State.visit_tabl
 
 // Adds a region, or replaces the one that has its name. Plans in progress keep the old one.
 pub fn State.put(edit self, name: Str, region: Frozen<Region>) fails Refusal {
+  claim succeeds == (old @regions.size() < max_regions or (old @regions).has(name))
+  claim if succeeds {
+    @regions.get(name) is some(loaded) and identical(loaded.region, region)
+  }
+
+  claim @keeps_others(old self, name)
+
   if @regions.size() >= max_regions and not @regions.has(name) {
     fail Refusal { code: :full, message: "the server holds {max_regions} regions, so drop one" }
   }
@@ -28,11 +35,25 @@ pub fn State.put(edit self, name: Str, region: Frozen<Region>) fails Refusal {
 }
 
 pub fn State.drop(edit self, name: Str) fails Refusal {
+  claim not @regions.has(name), @keeps_others(old self, name)
+
   if not @regions.has(name) { fail unknown_region(name) }
   @regions.remove(name)
 }
 
+spec fn State.keeps_others(self, before: State, name: Str) -> Bool {
+  every other: Text {
+    other == name or identical(@regions.get(other), before.regions.get(other))
+  }
+}
+
 pub fn State.region(self, name: Str) -> LoadedRegion fails Refusal {
+  claim if @regions.get(name) is some(loaded) {
+    succeeds and identical(result, loaded)
+  } else {
+    fails
+  }
+
   @regions.get(name) else fail unknown_region(name)
 }
 

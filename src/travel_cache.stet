@@ -7,6 +7,7 @@ import server/config
 import server/listener { EndReason }
 import server/slots
 import ./refusal { Refusal }
+import ./region { Region }
 import ./state { LoadedRegion }
 import ./travel { Metres, Season, Travel }
 
@@ -37,17 +38,35 @@ fn Cache.put(edit self, key: TravelKey, travel: Frozen<Travel>, bytes: Size) {
 
 // Returns travel whose limit is at least `limit`.
 pub fn travel_for(loaded: LoadedRegion, season: Season, limit: Metres) -> (Frozen<Travel>, Work) {
+  // This holds whatever other calls have put in the cache.
+  claim if succeeds {
+    result.0.region.villages == loaded.region.villages
+      and result.0.region.paths == loaded.region.paths
+      and result.0.region.posts == loaded.region.posts
+      and result.0.season == season
+      and result.0.limit >= limit
+  }
+
   key = TravelKey { version: loaded.version, season }
-  if Travels.get(key) is some(travel) and travel.limit >= limit { return (travel, :shared) }
+  if look_up(key, loaded.region.value) is some(travel) and travel.limit >= limit {
+    return (travel, :shared)
+  }
 
   in_turn("travel {key.version} {season}", 1, () => {
     // The call that this one waited for may have done some or all of the work.
-    known = Travels.get(key)
+    known = look_up(key, loaded.region.value)
     if known is some(travel) and travel.limit >= limit { return (travel, Work.shared) }
     travel = calculate(known else Frozen.of(Travel(loaded.region, season)), limit)
     Travels.put(key, travel, estimated_bytes(travel.value))
     (travel, if known is none { Work.calculated } else { Work.extended })
   })
+}
+
+// The key only says where to look, so that a slip in versions would cost time and not give a wrong
+// plan. Comparing the regions takes far less than planning does.
+fn look_up(key: TravelKey, region: Region) -> Frozen<Travel>? {
+  travel = try Travels.get(key)
+  if travel.season == key.season and travel.region.value.is_same_as(region) { travel } else { none }
 }
 
 fn calculate(known: Frozen<Travel>, limit: Metres) -> Frozen<Travel> {
