@@ -4,19 +4,100 @@ import shared_state
 import tasks
 import server/listener { Connection, EndReason }
 import ./coverage { Catchments }
-import ./plan { Plan }
+import ./plan { Plan, each_villager_counts_once }
 import ./planner { Planner }
 import ./protocol { Question, Reply, Started }
-import ./state { Regions }
-import ./travel_cache
+import ./region { Region }
+import ./state { Regions, State }
+import ./transcript { Transcript }
+import ./travel_cache { Work }
+import ./usefulness { is_finished }
 
 const never_woken = tasks.Notify.new()
 
+// Whether the plan is for this region, on the terms that the caller gave.
+spec fn is_as_asked(plan: Plan, region: Region, question: Question) -> Bool {
+  catchments = plan.coverage.catchments
+  catchments.region().villages == region.villages
+    and catchments.region().paths == region.paths
+    and catchments.region().posts == region.posts
+    and catchments.travel.season == question.season
+    and catchments.limit == question.walk_metres
+    and plan.budget == question.budget
+    and plan.required.size == question.required.size
+    and every i, site in plan.required {
+      protocol.is_named(region.villages, site, question.required[i])
+    }
+}
+
+// Whether the replies are the plan's start, and then its first `count` steps.
+spec fn tell_steps(replies: [Reply], plan: Plan, count: Int) -> Bool {
+  villages = plan.coverage.catchments.region().villages
+  0 <= count <= plan.steps.size
+    and replies.size == 1 + count
+    and replies[0] is :started(started)
+    and started.people == villages.sum(village => village.population)
+    and started.covered == plan.baseline
+    and every at in 0..count { replies[1 + at].tells(plan.steps[at], villages) }
+}
+
+// Whether the replies are the plan's start, all of its steps and its end, which admits to any stop.
+spec fn tell_all(replies: [Reply], plan: Plan) -> Bool {
+  replies.last() is some(:done(done))
+    and tell_steps(replies[..replies.size - 1], plan, plan.steps.size)
+    and done.tells(plan)
+    and (done.stopped or is_finished(plan))
+}
+
+spec fn gain_told(reply: Reply) -> Int {
+  match reply {
+    :required(told) | :added(told) | :removed(told) => told.gain
+    :swapped(told) => told.gain
+    else => 0
+  }
+}
+
+// The rules as a caller can check them, from nothing but their question and the replies.
+pub proof fn replies_keep_the_rules(
+  question: Question,
+  replies: [Reply],
+  region: Region,
+  plan: Plan,
+) {
+  require is_as_asked(plan, region, question), tell_all(replies, plan)
+  claim replies[0] is :started(started)
+    and replies[replies.size - 1] is :done(done)
+    and done.sites.size <= question.budget
+    and (every i, name in question.required { done.sites.get(i) == name })
+    and started.covered + replies.sum(reply => gain_told(reply)) == done.covered
+    and done.covered + done.left_out.sum(village => village.population) == started.people
+
+  each_villager_counts_once(plan.coverage)
+  steps = replies[1..replies.size - 1]
+  prove steps.map(reply => gain_told(reply)) == plan.steps.map(step => step.gain)
+  prove replies == [replies[0]] + steps + [replies[replies.size - 1]]
+}
+
 // A refusal comes before anything has been sent.
 pub fn answer(edit connection: Connection, question: Question) {
+  // The caller is sent one plan, which is the one that they asked for.
+  claim before send_plan(_, planner, _) {
+    any State.region(_, name) returned loaded {
+      name == question.region and is_as_asked(planner.plan, loaded.region.value, question)
+    }
+  }
+
+  claim send_plan.calls.size <= 1
+  claim if succeeds { send_plan returned _ }
+  claim never uses Connection.send except [send_plan]
+
   loaded = shared_state.read(Regions, state => state.region(question.region))
   region = loaded.region.value
   required = question.required.map(name => region.position_of(name))
+
+  prove every i, site in required {
+    protocol.is_named(region.villages, site, question.required[i])
+  }
 
   connection.flush()
   (travel, work) = travel_cache.travel_for(loaded, question.season, question.walk_metres)
@@ -24,21 +105,52 @@ pub fn answer(edit connection: Connection, question: Question) {
     Planner(Plan(Catchments(travel, question.walk_metres), question.budget, required))
   }) else fail EndReason.draining
 
-  started = Started { people: region.people(), covered: planner.plan.baseline, travel: work }
-  connection.send(Reply.started(started).line())
-  stopped = stream_steps(edit connection, edit planner)
-  connection.send(Reply.done(protocol.report_end(planner.plan, stopped)).line())
+  prove is_as_asked(planner.plan, region, question)
+  _ = send_plan(edit connection, edit planner, work)
+}
+
+fn send_plan(edit connection: Connection, edit planner: Planner, work: Work) -> Transcript {
+  claim if succeeds {
+    planner.plan.has_terms_of(old planner.plan) and tell_all(result.replies, planner.plan)
+  }
+
+  claim never uses Connection.send except [Transcript.send]
+
+  people = planner.plan.coverage.catchments.region().people()
+  var sent = Transcript()
+  sent.send(edit connection, :started(Started {
+    people,
+    covered: planner.plan.baseline,
+    travel: work,
+  }))
+
+  stopped = stream_steps(edit connection, edit planner, edit sent)
+  sent.send(edit connection, :done(protocol.report_end(planner.plan, stopped)))
+  sent
 }
 
 // Sends each of the plan's steps, and returns whether the search was stopped before its end.
-fn stream_steps(edit connection: Connection, edit planner: Planner) -> Bool {
-  var sent = 0
+fn stream_steps(edit connection: Connection, edit planner: Planner, edit sent: Transcript) -> Bool {
+  proved require tell_steps(sent.replies, planner.plan, 0)
+  claim if succeeds {
+    planner.plan.has_terms_of(old planner.plan)
+      and tell_steps(sent.replies, planner.plan, planner.plan.steps.size)
+      and (result or is_finished(planner.plan))
+  }
+
+  var count = 0
   loop {
-    for step in planner.plan.steps[sent..] {
-      connection.send(protocol.report_step(planner.plan.coverage.catchments.region(), step).line())
+    invariant planner.plan.has_terms_of(old planner.plan),
+      tell_steps(sent.replies, planner.plan, count)
+
+    region = planner.plan.coverage.catchments.region()
+    for at, step in planner.plan.steps[count..] {
+      invariant tell_steps(sent.replies, planner.plan, count + at)
+
+      sent.send(edit connection, protocol.report_step(region, step))
     }
 
-    sent = planner.plan.steps.size
+    count = planner.plan.steps.size
     connection.flush()
     if not tasks.yield_now() or should_stop(edit connection) { return true }
     if not planner.advance() { return false }

@@ -61,7 +61,7 @@ pub fn Reply.line(self) -> Text {
   "{json.encode(self)}\n"
 }
 
-spec fn is_named(villages: [Village], at: Int, name: Str) -> Bool {
+pub spec fn is_named(villages: [Village], at: Int, name: Str) -> Bool {
   0 <= at < villages.size and villages[at].name == name
 }
 
@@ -89,6 +89,8 @@ pub spec fn Done.tells(self, plan: Plan) -> Bool {
   villages = catchments.region().villages
   left_out = unserved(catchments, plan.coverage.sites)
   @covered == people_within_reach(catchments, plan.coverage.sites)
+    and @covered + @left_out.sum(village => village.population)
+      == villages.sum(village => village.population)
     and @sites.size == plan.coverage.sites.size
     and (every i, site in plan.coverage.sites { is_named(villages, site, @sites[i]) })
     and @left_out.size == left_out.size

@@ -9,7 +9,7 @@ import ./planning
 import ./protocol { Loaded, Reply, Request }
 import ./refusal { Code, Refusal }
 import ./region { Region, Survey }
-import ./state { Regions }
+import ./state { Regions, State }
 
 const max_line_size = 64 << 20  // enough for the largest region, with the longest names
 
@@ -54,6 +54,14 @@ fn answer(edit connection: Connection, request: Request) {
 }
 
 fn load(survey: Survey) -> Loaded {
+  // What's kept under the survey's name is the region that was made from it.
+  claim before State.put(_, name, kept) {
+    name == survey.region
+      and any Region.new(given) returned made { given == survey and identical(kept.value, made) }
+  }
+
+  claim if succeeds { State.put returned _ }
+
   if not config.has_memory_for_growth() {
     fail Refusal { code: :full, message: "the server is short of memory" }
   }
