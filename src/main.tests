@@ -1,7 +1,13 @@
 // These tests run the real main on a simulated network and clock.
 import json
+import random
 import tasks
 import server/scenarios { checkpoint, close, send_sigterm, wait, write_bytes }
+import ./audit
+import ./model { Few, Limit, Places, Sketch, SketchedPath }
+import ./protocol { Question, RegionName, Request }
+import ./region { Survey }
+import ./travel { Season }
 
 fn with_server(scenario: fn()) {
   scenarios.run(main, settings: ["--listen", "127.0.0.1:8090"], scenario)
@@ -321,5 +327,124 @@ test "a client that leaves partway doesn't take its travel with it" with scenari
     start_long_plan("a")
     close("a")
     expect travel_of(send("b", plan(`"budget":1,"walk_metres":0`))) == "shared"
+  })
+}
+
+type Area = north | south
+
+data Terms { area: Area, season: Season, limit: Limit, budget: Few, required: Places }
+
+type Action =
+  | load(Area, Sketch)
+  | drop(Area)
+  | ask(Terms)
+  | ask_and_stop(Terms)
+  | ask_at_once([Terms; 3])
+
+type Actions = List<Action> where it.size <= 12
+
+fn Terms.question(self) -> Question {
+  Question {
+    region: @area.name,
+    budget: @budget,
+    walk_metres: @limit,
+    season: @season,
+    required: @required.map(site => "{site}"),
+  }
+}
+
+fn Terms.line(self) -> Text { json.encode(Request.plan(@question())) }
+
+fn load_sketch(edit surveys: Map<Area, Survey>, area: Area, sketch: Sketch) {
+  survey = Survey { ..sketch.survey(), region: area.name }
+  expect send("a", json.encode(Request.load(survey)))[0].contains(`"type":"loaded"`)
+  surveys[area] = survey
+}
+
+// Takes the action, and holds its replies against the surveys that have been loaded.
+fn act(edit surveys: Map<Area, Survey>, action: Action) {
+  match action {
+    :load(area, sketch) => load_sketch(edit surveys, area, sketch)
+    :drop(area) => {
+      replies = send("a", json.encode(Request.drop(RegionName { region: area.name })))
+      expect replies[0].contains(`"type":"dropped"`) == (surveys.swap_remove(area) is not none)
+    }
+    :ask(terms) =>
+      audit.check_replies(surveys.get(terms.area), terms.question(), send("b", terms.line()))
+    :ask_and_stop(terms) => {
+      replies = send("b", "{terms.line()}\n{stop}")
+      audit.check_replies(surveys.get(terms.area), terms.question(), replies, is_stopped: true)
+    }
+    :ask_at_once(calls) => {
+      together = tasks.map_index(calls.size, i => send("c{i}", calls[i].line()))
+      for i, terms in calls {
+        audit.check_replies(surveys.get(terms.area), terms.question(), together[i])
+      }
+    }
+  }
+}
+
+test "whatever came before, a call gets the model's answer to its own question" (
+  north: Sketch,
+  south: Sketch,
+  actions: Actions,
+) with scenarios {
+  with_server(() => {
+    var surveys = Map<Area, Survey>()
+    load_sketch(edit surveys, :north, north)
+    load_sketch(edit surveys, :south, south)
+    for action in actions { act(edit surveys, action) }
+  })
+}
+
+// Generated regions are mostly sparse, and generated terms are often refused. These are a row of
+// villages with some fords and shortcuts, where seasons and limits matter.
+fn draw_sketch(edit rng: random.Rng) -> Sketch {
+  var populations = [Few(0); 8], paths = List<SketchedPath>()
+  for edit population in populations { population = Few(rng.below(6)) }
+  for i in 0..9 {
+    (from, to) = if i < 7 { (i, i + 1) } else { (rng.below(8), rng.below(8)) }
+    paths.push(SketchedPath { from, to, extra_metres: rng.below(3), seasonal: rng.below(4) == 0 })
+  }
+
+  Sketch { populations, paths, posts: draw_places(edit rng), barred: draw_places(edit rng) }
+}
+
+fn draw_places(edit rng: random.Rng) -> Places {
+  List.filled_by(max(rng.below(5) - 2, 0), _ => rng.below(8))
+}
+
+fn draw_terms(edit rng: random.Rng) -> Terms {
+  Terms {
+    area: Area.all[rng.below(2)],
+    season: Season.all[rng.below(2)],
+    limit: rng.below(6),
+    budget: 1 + rng.below(4),
+    required: draw_places(edit rng),
+  }
+}
+
+test "calls that race on two regions get the model's answers, and those they'd get alone" (
+  seed: u16,
+) with scenarios {
+  var rng = random.new(seed)
+  sketches = List.filled_by(2, _ => draw_sketch(edit rng))
+  calls = List.filled_by(6, _ => draw_terms(edit rng))
+  with_server(() => {
+    var surveys = Map<Area, Survey>(), alone = List<List<Text>>()
+    for terms in calls {
+      load_sketch(edit surveys, terms.area, sketches[Int(terms.area)])
+      alone.push(send("a", terms.line()))
+    }
+
+    for area in Area.all { load_sketch(edit surveys, area, sketches[Int(area)]) }
+    together = simulate(only: [], () => {
+      tasks.map_index(calls.size, i => send("c{i}", calls[i].line()))
+    })
+
+    for i, terms in calls {
+      audit.check_replies(surveys.get(terms.area), terms.question(), together[i])
+      expect together[i][1..] == alone[i][1..]
+    }
   })
 }

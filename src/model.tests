@@ -85,3 +85,10 @@ pub fn Model.people(self, sites: [Text]) -> Int {
 
   people
 }
+
+// The first of the sites that would cover the most people along with `sites`, and that number.
+pub fn Model.best_addition(self, sites: [Text]) -> (Text, Int) {
+  hosts = @survey.villages.filter(village => village.can_host).map(village => village.name)
+  most = hosts.map(host => @people(sites + [host])).max() else panic("nowhere can host")
+  (hosts.filter(host => @people(sites + [host]) == most)[0], most)
+}

@@ -11,13 +11,6 @@ fn start(sketch: Sketch, season: Season, limit: Limit, budget: Size, required: [
 
 fn names(sites: [Size]) -> List<Text> { sites.map(site => "{site}") }
 
-// The first of the sites that would cover the most people along with `sites`, and that number.
-fn Model.best_addition(self, sites: [Text]) -> (Text, Int) {
-  hosts = @survey.villages.filter(village => village.can_host).map(village => village.name)
-  most = hosts.map(host => @people(sites + [host])).max() else panic("nowhere can host")
-  (hosts.filter(host => @people(sites + [host]) == most)[0], most)
-}
-
 // Runs the search to its end, and holds each step and the final plan against the model.
 fn check_search(
   sketch: Sketch,

@@ -1,0 +1,94 @@
+// Holds the lines that a caller is sent against the model. It reads only the survey, the question
+// and those lines.
+import json
+import ./model { Model }
+import ./protocol { Done, LeftOut, Question, Reply }
+import ./refusal { Code }
+import ./region { Survey }
+
+fn expected_refusal(survey: Survey, question: Question) -> Code? {
+  required = question.required
+  if required.size > question.budget { return :over_budget }
+  free = survey.villages.filter(village => village.can_host and not survey.posts.has(village.name))
+  are_free = required.all(name => free.any(village => village.name == name))
+  if are_free and Set.of(required).size == required.size { none } else { :bad_required_site }
+}
+
+// `survey` is none if the region isn't loaded. If `is_stopped`, a stop came with the question.
+pub fn check_replies(survey: Survey?, question: Question, lines: [Text], is_stopped: Bool = false) {
+  replies = lines.map(line => json.decode_strict<Reply>(line))
+  code = if survey is some(loaded) {
+    expected_refusal(loaded, question)
+  } else {
+    Code.unknown_region
+  }
+
+  if survey is some(loaded) and code is none {
+    check_plan(Model(loaded, question.season, question.walk_metres), question, replies, is_stopped)
+  } else {
+    expect replies is [:error(refusal)] and refusal.code == code
+  }
+}
+
+fn check_plan(model: Model, question: Question, replies: [Reply], is_stopped: Bool) {
+  expect replies[0] is :started(started)
+    and started.people == model.survey.villages.sum(village => village.population)
+    and started.covered == model.people([])
+
+  var sites = List<Text>()
+  for reply in replies[1..replies.size - 1] {
+    before = model.people(sites)
+    expect (reply is :required(_)) == (sites.size < question.required.size)
+    (gain, covered) = follow_step(model, edit sites, reply)
+    expect covered == model.people(sites) and gain == covered - before
+    expect sites.size <= question.budget
+    expect sites.first_items(question.required.size) == question.required.first_items(sites.size)
+  }
+
+  var left_out = List<LeftOut>()
+  for at, village in model.survey.villages {
+    if village.population > 0 and not model.covers(sites, at) {
+      left_out.push(LeftOut { name: village.name, population: village.population })
+    }
+  }
+
+  covered = model.people(sites)
+  expect replies[replies.size - 1] == :done(Done { stopped: is_stopped, sites, covered, left_out })
+  if is_stopped {
+    expect sites == question.required
+    return
+  }
+
+  expect sites.size == question.budget or model.best_addition(sites).1 == covered
+  for optional in sites[question.required.size..] {
+    others = sites.filter(site => site != optional)
+    expect model.people(others) < covered and model.best_addition(others).1 == covered
+  }
+}
+
+// Changes the sites as a caller would, and returns the step's gain and its number covered.
+fn follow_step(model: Model, edit sites: List<Text>, reply: Reply) -> (Int, Int) {
+  match reply {
+    :required(step) => {
+      sites.push(step.site)
+      (step.gain, step.covered)
+    }
+    :added(step) => {
+      expect step.site == model.best_addition(sites).0 and step.gain > 0
+      sites.push(step.site)
+      (step.gain, step.covered)
+    }
+    :swapped(step) => {
+      sites.retain(site => site != step.from)
+      expect step.to == model.best_addition(sites).0 and step.gain > 0
+      sites.push(step.to)
+      (step.gain, step.covered)
+    }
+    :removed(step) => {
+      expect sites.has(step.site) and step.gain == 0
+      sites.retain(site => site != step.site)
+      (step.gain, step.covered)
+    }
+    else => panic("a reply in the middle of a plan isn't a step")
+  }
+}
