@@ -271,6 +271,26 @@ test "a stop is for just the plan before it" with scenarios {
   })
 }
 
+test "a bad line that's waiting behind a plan doesn't stop it" with scenarios {
+  with_server(() => {
+    _ = send("a", row)
+    request = plan(`"budget":2,"walk_metres":1000`)
+    whole = send("a", request)
+    replies = send("a", "{request}\nstop")
+    expect replies[1..whole.size] == whole[1..] and replies.size == whole.size + 1
+    expect json.parse(replies[whole.size]).at("code").text() == "bad_request"
+  })
+}
+
+test "a connection is closed after 10 idle minutes, with no reply" with scenarios {
+  with_server(() => {
+    _ = send("a", valley)
+    expect not write_bytes("a", "", 590s).is_closed()
+    reply = write_bytes("a", "", 20s)
+    expect reply.is_closed() and reply.bytes().is_empty()
+  })
+}
+
 const long_plan_sites = 1500
 
 // Starts a plan whose steps overflow the connection's buffer, so that it's still in progress when
@@ -306,6 +326,15 @@ test "a plan can be stopped partway, and a slow reader holds up nobody else" wit
     start_long_plan("a")
     expect send("b", "{row}\n" + plan(`"budget":1,"walk_metres":1000`)).size == 4
     expect_partial_plan(send("a", stop))
+  })
+}
+
+test "a plan in progress keeps its region when that's dropped" with scenarios {
+  with_server(() => {
+    start_long_plan("a")
+    expect send("b", drop_valley)[0].contains(`"type":"dropped"`)
+    done = json.parse(send("a", "").last() else panic("there was no reply"))
+    expect not done.at("stopped").bool() and done.at("covered").int() == long_plan_sites
   })
 }
 

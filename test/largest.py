@@ -134,7 +134,9 @@ def stops_partway(region):
 
 
 def holds_to_its_limits(region):
+    before = plan(ask(region, 5, 8000, "dry"))
     assert plan(ask(region, 5, 1_000_000, "dry"))[0]["code"] == "too_large"
+    assert plan(ask(region, 5, 8000, "dry")) == before, "a refused call changed the shared travel"
     assert load(survey("crowded", 50_001, 0, 1))["code"] == "bad_request"
     assert load(survey("tangled", 10, 200_001, 1))["code"] == "bad_request"
     assert plan(ask(region, 5, 0, "dry") | {"required": ["a"] * 50_001})[0]["code"] == "bad_request"
@@ -144,6 +146,15 @@ def holds_to_its_limits(region):
     assert load(district)["type"] == "loaded"
     question = ask(district, 5, 1_000_000, "dry")
     check(district, question, plan(question))
+
+
+def refuses_a_long_line():
+    client = Client()
+    client.socket.sendall(b'{"type":"drop","region":"nowhere"}'.ljust(64 << 20) + b"\n")
+    assert client.read()["code"] == "unknown_region"
+    client.socket.sendall(b'{"type":"drop","region":"nowhere"}'.ljust((64 << 20) + 1) + b"\n")
+    assert client.read()["code"] == "too_large"
+    assert client.replies.readline() == b""
 
 
 def main():
@@ -156,6 +167,7 @@ def main():
             compares_plans_at_once(country)
             stops_partway(country)
             holds_to_its_limits(country)
+            refuses_a_long_line()
         finally:
             server.terminate()
     assert server.returncode == 0
