@@ -114,7 +114,9 @@ fn send_plan(edit connection: Connection, edit planner: Planner, work: Work) -> 
     planner.plan.has_terms_of(old planner.plan) and tell_all(result.replies, planner.plan)
   }
 
+  // Nothing is sent that the transcript leaves out.
   claim never uses Connection.send except [Transcript.send]
+  claim Transcript.new.calls.size <= 1
 
   people = planner.plan.coverage.catchments.region().people()
   var sent = Transcript()
