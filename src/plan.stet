@@ -97,7 +97,9 @@ pub proof fn each_villager_counts_once(coverage: Coverage) {
 pub fn Plan.new(catchments: Catchments, budget: Size, required: [Size]) -> Plan fails Refusal {
   claim if succeeds { result.budget == budget and result.required == required }
   claim if succeeds { identical(result.coverage.catchments, catchments) }
-  claim if succeeds { result.coverage.sites == required }
+  claim if succeeds {
+    result.coverage.sites == required and result.steps.size == required.size
+  }
 
   // Nothing is refused that could be planned.
   claim succeeds

@@ -91,6 +91,11 @@ pub fn answer(edit connection: Connection, question: Question) {
   claim if succeeds { send_plan returned _ }
   claim never uses Connection.send except [send_plan]
 
+  // Each step after the required ones is one that `advance` has proved to be good.
+  claim never uses Plan.add except [Planner.advance]
+  claim never uses Plan.swap except [Planner.advance]
+  claim never uses Plan.remove except [Planner.advance]
+
   loaded = shared_state.read(Regions, state => state.region(question.region))
   region = loaded.region.value
   required = question.required.map(name => region.position_of(name))
