@@ -60,15 +60,23 @@ The server holds 64 regions, each of up to 50,000 villages and 200,000 paths. A 
 
 ## What's proved, and what's tested
 
-Proved, for every plan after every step, and so wherever it's stopped:
-- It's within its budget, and has all of its required sites.
-- The number covered is the population of the villages that were found to be in reach of a post, each counted once.
-- Each step's gain is the change in that number, and the gains add up to it from what the existing posts cover. With the villages left out, that makes the region's whole population.
-- Each inhabited village that isn't left out has a real walk to a post, within the limit, along the paths that were loaded. In a year-round plan, that walk has no seasonal path.
+A village is *in reach* if there's a way to it from a post, within your limit, along the paths that were loaded. For a year-round plan, that way has no seasonal path. The proofs go by that, and not by what the search found.
 
-Checked on every call: a new post never goes where there is one, or where one can't be hosted.
+Proved, wherever a plan is stopped:
+- **The region is the one that you loaded,** with just its villages, paths, seasonal marks and existing posts. Loading or dropping another leaves it alone.
+- **The plan is the one that you asked for,** with your region, season, limit, budget and required sites. It's within that budget, and has all of those sites. A new post never goes where there is one, or where one can't be hosted.
+- **Shared travel misses no walk and invents none,** however it was extended and whatever other calls left in the cache. A cached table is compared with your region and season each time, and is worked out again if they differ.
+- **The numbers are exact.** `covered` is the population of the villages in reach, each counted once. Each gain is the change in it, and the gains add up to it from what the existing posts cover.
+- **`left_out` names just the inhabited villages that aren't in reach,** once each and in the region's order. With `covered`, they make the whole population.
+- **Each added site is the most useful one,** the first listed if there's a tie, and gains somebody. A swap moves a post to the best site for it and gains somebody, and a removal loses nobody.
+- **A plan that isn't marked `stopped`** can't be improved by one more site within its budget, or by one swap. Each of its sites is required, or has somebody who relies on it.
+- **You're sent what was planned:** the start, each step once and in order, and the end, with the right names and numbers. Following the steps gives the sites in `done`.
+
+The proofs are about calls that finish, and stop where a line is handed to the connection. They don't say that the plan is the best possible one, or rule out a panic, which would close that connection.
 
 Only tested:
-- That no walk is missed, that each added site is the most useful, that swaps gain, and that none is left at the end. These are compared with a slow model on small regions, and the largest regions' coverage with an independent search.
-- That a request gets a plan for its own region, season, limit, budget and required sites, and that each step is sent as it was made.
-- Sharing, calls that race, stopping and shutdown.
+- That a valid request gets a plan, that the search ends, and that it's stopped only by a `stop` or a shutdown. Generated loads, drops and calls are run on the server and held against a slow model, and the largest regions' coverage against an independent search.
+- That travel is reused, and that calls which race get the very steps that they'd get alone.
+- Reading lines and passing each request to its handler, the JSON's field names and defaults, the `loaded` reply, the `travel` field, the error codes, the limits on sizes and idle time, and shutdown.
+
+Not tested: refusing work when the server is short of memory or connections, and closing a call whose travel isn't ready at a shutdown.
