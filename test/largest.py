@@ -133,6 +133,17 @@ def stops_partway(region):
     assert replies[-1]["stopped"] and replies[-1]["left_out"]
 
 
+def refuses_many_budgets_as_soon_as_one(region):
+    def time_refusal(budget):
+        assert plan(ask(region, budget, 100_000, "year_round"))[0]["code"] == "too_large"
+        return time.monotonic() - start
+
+    start = time.monotonic()
+    with ThreadPoolExecutor(6) as pool:
+        seconds = list(pool.map(time_refusal, range(1, 7)))
+    assert max(seconds) < 2 * min(seconds), "each call worked out the refused travel for itself"
+
+
 def holds_to_its_limits(region):
     before = plan(ask(region, 5, 8000, "dry"))
     assert plan(ask(region, 5, 1_000_000, "dry"))[0]["code"] == "too_large"
@@ -166,6 +177,7 @@ def main():
             assert load(country)["villages"] == 50_000
             compares_plans_at_once(country)
             stops_partway(country)
+            refuses_many_budgets_as_soon_as_one(country)
             holds_to_its_limits(country)
             refuses_a_long_line()
         finally:
