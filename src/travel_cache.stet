@@ -9,7 +9,7 @@ import server/slots
 import ./refusal { Refusal }
 import ./region { Region }
 import ./state { LoadedRegion }
-import ./travel { Metres, Season, Travel }
+import ./travel { Metres, Season, Travel, max_walks }
 
 const max_entries = 128
 const max_bytes = 1 << 30
@@ -24,11 +24,16 @@ pub Work is Json
 // A region that's loaded again has a new version, so its old travel is never found, and ages out.
 data TravelKey { version: Int, season: Season }
 
-pub locked port Travels = Cache { get, put }
+pub locked port Travels = Cache { quota, get, put }
 
-pub type Cache { entries: Lru<TravelKey, Frozen<Travel>> }
+pub type Cache { walks_allowed: Int, entries: Lru<TravelKey, Frozen<Travel>> }
 
-pub fn new() -> Cache { Cache { entries: Lru.new(max_entries, max_bytes) } }
+pub fn new(quota: Int = max_walks) -> Cache {
+  Cache { walks_allowed: quota, entries: Lru.new(max_entries, max_bytes) }
+}
+
+// The most walks that one `Travel` may have.
+fn Cache.quota(self) -> Int { @walks_allowed }
 
 fn Cache.get(edit self, key: TravelKey) -> Frozen<Travel>? { @entries.get(key) }
 
@@ -75,7 +80,8 @@ fn calculate(known: Frozen<Travel>, limit: Metres) -> Frozen<Travel> {
       fail Refusal { code: :full, message: "the server is short of memory" }
     }
 
-    cores.compute(() => Frozen.of(known.value.extended(limit))) else fail EndReason.draining
+    quota = Travels.quota()
+    cores.compute(() => Frozen.of(known.value.extended(limit, quota))) else fail EndReason.draining
   })
 }
 

@@ -1,4 +1,5 @@
-import ./model { Sketch, SketchedPath }
+import tasks
+import ./model { Limit, Sketch, SketchedPath }
 
 const ford = SketchedPath { from: 0, to: 1, extra_metres: 0, seasonal: true }
 
@@ -26,4 +27,49 @@ test "travel that's filed under the wrong key isn't used" with Travels = new() {
 
   Travels.put(key, Frozen.of(other), 1)
   expect look_up(key, region.value) is none
+}
+
+// Regions this small have from 8 to 64 walks.
+const small_quota = 14
+
+data Ask { is_reloaded: Bool, season: Season, limit: Limit }
+
+// Each calculation reads the quota, once.
+fn calculations() -> Int { Travels.quota.calls.size }
+
+fn is_granted(loaded: LoadedRegion, season: Season, limit: Limit) -> Bool {
+  _ = travel_for(loaded, season, limit) catch Refusal { code: :too_large, .. } { return false }
+  true
+}
+
+// A load of eight villages in a row, each a little further from the last, with one ford.
+fn load_row(version: Int, spacing: Int) -> (Sketch, LoadedRegion) {
+  paths = List.filled_by(7, i => {
+    SketchedPath { from: i, to: i + 1, extra_metres: min(spacing + i, 5), seasonal: i == 1 }
+  })
+
+  sketch = Sketch { ..hamlets(), paths }
+  (sketch, LoadedRegion { region: region_of(sketch), version })
+}
+
+test "travel is refused just if it's too large, and worked out only if no earlier call settled it" (
+  asks: List<Ask>,
+) with Travels = new(small_quota) {
+  var answered = List<(Ask, Bool)>()
+  for ask in asks {
+    (sketch, loaded) = if ask.is_reloaded { load_row(2, 2) } else { load_row(1, 0) }
+    walks = model.distances(sketch.survey(), ask.season)
+      .sum(row => row.count(metres => metres <= ask.limit))
+    is_settled = answered.any(((earlier, was_granted)) => {
+      (earlier.is_reloaded, earlier.season) == (ask.is_reloaded, ask.season)
+        and if was_granted { ask.limit <= earlier.limit } else { ask.limit >= earlier.limit }
+    })
+
+    // Several callers ask at once, as they do to compare budgets.
+    before = calculations()
+    answers = tasks.map_index(3, _ => is_granted(loaded, ask.season, ask.limit))
+    expect answers.all(answer => answer == (walks <= small_quota))
+    expect calculations() - before == if is_settled { 0 } else { 1 }
+    answered.push((ask, answers[0]))
+  }
 }
