@@ -144,15 +144,16 @@ pub fn Travel.extended(self, limit: Metres, quota: Int = max_walks) -> Travel fa
       proof_only(Ground { region: @region.value, season: @season, known_limit: @limit }),
     )
     count += found.size
-    if count > quota {
-      message = "more than {quota} pairs of villages are within {limit} metres of each other"
-      fail Refusal { code: :too_large, message }
-    }
-
+    if count > quota { fail too_many_walks(limit, quota) }
     walks.push(found)
   }
 
   Travel { region: @region, season: @season, limit, walks }
+}
+
+pub fn too_many_walks(limit: Metres, quota: Int) -> Refusal {
+  message = "more than {quota} pairs of villages are within {limit} metres of each other"
+  Refusal { code: :too_large, message }
 }
 
 // One direction of a path that's open.

@@ -1,5 +1,6 @@
 // Lets calls share their travel. There's one `Travel` for each region and season, for the longest
 // limit that has been asked for. Only one call at a time extends it, and those who need more wait.
+// They share a refusal too, since it takes as long to find as the largest travel does.
 import cores
 import json { Json }
 import lru { Lru }
@@ -9,7 +10,7 @@ import server/slots
 import ./refusal { Refusal }
 import ./region { Region }
 import ./state { LoadedRegion }
-import ./travel { Metres, Season, Travel, max_walks }
+import ./travel { Metres, Season, Travel, max_walks, too_many_walks }
 
 const max_entries = 128
 const max_bytes = 1 << 30
@@ -24,12 +25,20 @@ pub Work is Json
 // A region that's loaded again has a new version, so its old travel is never found, and ages out.
 data TravelKey { version: Int, season: Season }
 
-pub locked port Travels = Cache { quota, get, put }
+pub locked port Travels = Cache { quota, get, put, refusal, put_refused }
 
-pub type Cache { walks_allowed: Int, entries: Lru<TravelKey, Frozen<Travel>> }
+pub type Cache {
+  walks_allowed: Int,
+  entries: Lru<TravelKey, Frozen<Travel>>,
+  refused: Lru<TravelKey, Metres>,  // the shortest limit that has been found too large
+}
 
 pub fn new(quota: Int = max_walks) -> Cache {
-  Cache { walks_allowed: quota, entries: Lru.new(max_entries, max_bytes) }
+  Cache {
+    walks_allowed: quota,
+    entries: Lru.new(max_entries, max_bytes),
+    refused: Lru.new(max_entries, 0),
+  }
 }
 
 // The most walks that one `Travel` may have.
@@ -39,6 +48,16 @@ fn Cache.get(edit self, key: TravelKey) -> Frozen<Travel>? { @entries.get(key) }
 
 fn Cache.put(edit self, key: TravelKey, travel: Frozen<Travel>, bytes: Size) {
   _ = @entries.put(key, travel, weight: bytes)
+}
+
+// A longer limit has all the walks of a shorter one, so it's too large as well.
+fn Cache.refusal(edit self, key: TravelKey, limit: Metres) -> Refusal? {
+  shortest = try @refused.get(key)
+  if limit >= shortest { too_many_walks(limit, @walks_allowed) } else { none }
+}
+
+fn Cache.put_refused(edit self, key: TravelKey, limit: Metres) {
+  _ = @refused.put(key, limit, weight: 0)
 }
 
 // Returns travel whose limit is at least `limit`.
@@ -61,20 +80,21 @@ pub fn travel_for(loaded: LoadedRegion, season: Season, limit: Metres) -> (Froze
     // The call that this one waited for may have done some or all of the work.
     known = look_up(key, loaded.region.value)
     if known is some(travel) and travel.limit >= limit { return (travel, Work.shared) }
-    travel = calculate(known else Frozen.of(Travel(loaded.region, season)), limit)
+    travel = calculate(key, known else Frozen.of(Travel(loaded.region, season)), limit)
     Travels.put(key, travel, estimated_bytes(travel.value))
     (travel, if known is none { Work.calculated } else { Work.extended })
   })
 }
 
-// The key only says where to look, so that a slip in versions would cost time and not give a wrong
-// plan. Comparing the regions takes far less than planning does.
+// The key only says where to look, so that a slip in versions couldn't give a wrong plan. Comparing
+// the regions takes far less than planning does.
 fn look_up(key: TravelKey, region: Region) -> Frozen<Travel>? {
   travel = try Travels.get(key)
   if travel.season == key.season and travel.region.value.is_same_as(region) { travel } else { none }
 }
 
-fn calculate(known: Frozen<Travel>, limit: Metres) -> Frozen<Travel> {
+fn calculate(key: TravelKey, known: Frozen<Travel>, limit: Metres) -> Frozen<Travel> {
+  if Travels.refusal(key, limit) is some(refusal) { fail refusal }
   in_turn("calculations", max_calculations, () => {
     if not config.has_memory_for_growth() {
       fail Refusal { code: :full, message: "the server is short of memory" }
@@ -82,7 +102,10 @@ fn calculate(known: Frozen<Travel>, limit: Metres) -> Frozen<Travel> {
 
     quota = Travels.quota()
     cores.compute(() => Frozen.of(known.value.extended(limit, quota))) else fail EndReason.draining
-  })
+  }) catch Refusal(refusal) {
+    if refusal.code is :too_large { Travels.put_refused(key, limit) }
+    fail refusal
+  }
 }
 
 // Runs `work` once fewer than `at_once` others are running under this name.
