@@ -1,0 +1,56 @@
+#!/usr/bin/env python3
+"""Runs the built server under a memory limit, as it would be in a small container."""
+import contextlib
+import json
+import os
+import socket
+import subprocess
+
+PORT = int(os.environ["PORT"])
+
+
+@contextlib.contextmanager
+def server_with(memory):
+    """Gives a function that sends a request on one connection, and returns its last reply."""
+    command = [os.environ["PROGRAM"], "--listen", f"127.0.0.1:{PORT}"]
+    environment = os.environ | {"STET_MEMORY": memory}
+    with subprocess.Popen(command, stdout=subprocess.PIPE, env=environment) as server:
+        try:
+            assert server.stdout.readline().startswith(b"listening")
+            with socket.create_connection(("127.0.0.1", PORT), timeout=300) as connection:
+                replies = map(json.loads, connection.makefile("rb"))
+
+                def call(request):
+                    connection.sendall(json.dumps(request).encode() + b"\n")
+                    return next(r for r in replies if r["type"] in ("loaded", "done", "error"))
+
+                yield call
+        finally:
+            server.terminate()
+    assert server.returncode == 0
+
+
+def load_row(village_count, path_count):
+    """Villages in a row, 1 metre apart, with one person each and the longest names."""
+    names = [f"{i:0100}" for i in range(village_count)]
+    starts = [i % (village_count - 1) for i in range(path_count)]
+    return {"type": "load", "region": "row",
+            "villages": [{"name": name, "population": 1} for name in names],
+            "paths": [{"from": names[i], "to": names[i + 1], "metres": 1} for i in starts]}
+
+
+def plan(walk_metres):
+    return {"type": "plan", "region": "row", "budget": 1, "walk_metres": walk_metres}
+
+
+def old_travel_gives_way(memory):
+    """Each load leaves behind 200 MB of travel that nobody can use again."""
+    with server_with(memory) as call:
+        for _ in range(5):
+            assert call(load_row(5000, 4999))["type"] == "loaded"
+            assert call(plan(5000))["covered"] == 5000
+        assert call(load_row(50_000, 200_000))["type"] == "loaded"
+
+
+if __name__ == "__main__":
+    old_travel_gives_way("1G")
