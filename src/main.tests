@@ -1,6 +1,7 @@
 // These tests run the real main on a simulated network and clock.
 import json
 import random
+import runtime
 import tasks
 import server/scenarios { checkpoint, close, send_sigterm, wait, write_bytes }
 import ./audit
@@ -202,6 +203,26 @@ test "a region that's loaded again doesn't use its old travel" with scenarios {
     if each(false, true) { _ = send("a", drop_valley) }
     _ = send("a", valley)
     expect send("a", request)[1].contains(`"gain":600`)
+  })
+}
+
+test "nothing is refused for lack of memory while travel is kept" with scenarios {
+  cached = plan(`"budget":1,"walk_metres":3000`)
+  request = each(
+    empty_region("other"),
+    valley,
+    plan(`"budget":1,"walk_metres":6000`),
+    plan(`"budget":1,"walk_metres":3000,"season":"dry"`),
+  )
+  with_server(() => {
+    _ = send("a", valley)
+    first = send("a", cached)
+
+    // This shortage lasts whatever is freed, so the cache has to give up everything.
+    runtime.simulate_memory_shortage(true)
+    expect refusal_of(request) == "full"
+    runtime.simulate_memory_shortage(false)
+    expect travel_of(first) == "calculated" and send("a", cached) == first
   })
 }
 

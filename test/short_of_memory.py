@@ -3,6 +3,7 @@
 import contextlib
 import json
 import os
+import random
 import socket
 import subprocess
 
@@ -39,8 +40,9 @@ def load_row(village_count, path_count):
             "paths": [{"from": names[i], "to": names[i + 1], "metres": 1} for i in starts]}
 
 
-def plan(walk_metres):
-    return {"type": "plan", "region": "row", "budget": 1, "walk_metres": walk_metres}
+def plan(walk_metres, season="year_round"):
+    return {"type": "plan", "region": "row", "budget": 1, "walk_metres": walk_metres,
+            "season": season}
 
 
 def old_travel_gives_way(memory):
@@ -52,5 +54,20 @@ def old_travel_gives_way(memory):
         assert call(load_row(50_000, 200_000))["type"] == "loaded"
 
 
+def earlier_calls_take_no_room(memory):
+    """Each of these requests fits in a fresh server, so it has to fit after any of the others."""
+    rng = random.Random(memory)
+    with server_with(memory) as call:
+        for _ in range(6):
+            villages = rng.choice([1000, 3000, 4000, 5000])
+            assert call(load_row(villages, rng.choice([villages, 20_000])))["type"] == "loaded"
+            for season in rng.choices(["dry", "year_round"], k=2):
+                metres = rng.choice([300, 1000, 5000])
+                assert call(plan(metres, season))["covered"] == min(2 * metres + 1, villages)
+
+
 if __name__ == "__main__":
+    old_travel_gives_way("512M")
     old_travel_gives_way("1G")
+    for limit in ("512M", "640M", "768M"):
+        earlier_calls_take_no_room(limit)
