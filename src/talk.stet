@@ -10,6 +10,7 @@ import ./protocol { Loaded, Reply, Request }
 import ./refusal { Code, Refusal }
 import ./region { Region, Survey }
 import ./state { Regions, State }
+import ./travel_cache
 
 const max_line_size = 64 << 20  // enough for the largest region, with the longest names
 
@@ -38,6 +39,7 @@ pub fn handle_connection(edit connection: Connection) {
 
 // A large survey takes long enough to parse that it would hold up other connections.
 fn parse(line: [u8]) -> Request {
+  travel_cache.make_room(4 * line.size)  // for a survey, the region that's made from it, and copies
   cores.compute(() => protocol.parse_request(line)) else fail EndReason.draining
 }
 

@@ -4,6 +4,7 @@
 import cores
 import json { Json }
 import lru { Lru }
+import runtime
 import server/config
 import server/listener { EndReason }
 import server/slots
@@ -15,7 +16,11 @@ import ./travel { Metres, Season, Travel, max_walks, too_many_walks }
 const max_entries = 128
 const max_bytes = 1 << 30
 
-// Each calculation can take 200 MB, so only a few run at once.
+// A walk takes 8 bytes, and freezing copies it. Half of the copy fits in the memory that the server
+// holds back from growth.
+const bytes_to_find_a_walk = 12
+
+// Each calculation can take 400 MB, so only a few run at once.
 const max_calculations = 4
 
 // What a call had to do for its travel.
@@ -25,7 +30,7 @@ pub Work is Json
 // A region that's loaded again has a new version, so its old travel is never found, and ages out.
 data TravelKey { version: Int, season: Season }
 
-pub locked port Travels = Cache { quota, get, put, refusal, put_refused }
+pub locked port Travels = Cache { quota, get, put, evict_oldest, refusal, put_refused }
 
 pub type Cache {
   walks_allowed: Int,
@@ -34,9 +39,16 @@ pub type Cache {
 }
 
 pub fn new(quota: Int = max_walks) -> Cache {
+  // A request has to be read before room can be made for it, so the cache never fills the memory.
+  bytes = if runtime.read(:memory_limit) is some(limit) {
+    min(limit / 2, max_bytes)
+  } else {
+    max_bytes
+  }
+
   Cache {
     walks_allowed: quota,
-    entries: Lru.new(max_entries, max_bytes),
+    entries: Lru.new(max_entries, bytes),
     refused: Lru.new(max_entries, 0),
   }
 }
@@ -50,6 +62,9 @@ fn Cache.put(edit self, key: TravelKey, travel: Frozen<Travel>, bytes: Size) {
   _ = @entries.put(key, travel, weight: bytes)
 }
 
+// Returns false if there's no travel left.
+fn Cache.evict_oldest(edit self) -> Bool { @entries.pop_oldest() is not none }
+
 // A longer limit has all the walks of a shorter one, so it's too large as well.
 fn Cache.refusal(edit self, key: TravelKey, limit: Metres) -> Refusal? {
   shortest = try @refused.get(key)
@@ -58,6 +73,11 @@ fn Cache.refusal(edit self, key: TravelKey, limit: Metres) -> Refusal? {
 
 fn Cache.put_refused(edit self, key: TravelKey, limit: Metres) {
   _ = @refused.put(key, limit, weight: 0)
+}
+
+// Travel is kept only to save time, so it gives way to work that may need this much memory.
+pub fn make_room(bytes: Int) {
+  while not config.has_memory_for_growth(bytes) and Travels.evict_oldest() {}
 }
 
 // Returns travel whose limit is at least `limit`.
@@ -96,11 +116,12 @@ fn look_up(key: TravelKey, region: Region) -> Frozen<Travel>? {
 fn calculate(key: TravelKey, known: Frozen<Travel>, limit: Metres) -> Frozen<Travel> {
   if Travels.refusal(key, limit) is some(refusal) { fail refusal }
   in_turn("calculations", max_calculations, () => {
+    quota = Travels.quota()
+    make_room(bytes_to_find_a_walk * min(known.walks.size * known.walks.size, quota))
     if not config.has_memory_for_growth() {
       fail Refusal { code: :full, message: "the server is short of memory" }
     }
 
-    quota = Travels.quota()
     cores.compute(() => Frozen.of(known.value.extended(limit, quota))) else fail EndReason.draining
   }) catch Refusal(refusal) {
     if refusal.code is :too_large { Travels.put_refused(key, limit) }
