@@ -66,7 +66,15 @@ def earlier_calls_take_no_room(memory):
                 assert call(plan(metres, season))["covered"] == min(2 * metres + 1, villages)
 
 
+def refuses_travel_that_does_not_fit():
+    with server_with("200M") as call:
+        assert call(load_row(5000, 4999))["type"] == "loaded"
+        assert call(plan(5000))["code"] == "full"
+        assert call(plan(10))["covered"] == 21
+
+
 if __name__ == "__main__":
+    refuses_travel_that_does_not_fit()
     old_travel_gives_way("512M")
     old_travel_gives_way("1G")
     for limit in ("512M", "640M", "768M"):
