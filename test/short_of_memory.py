@@ -73,8 +73,28 @@ def refuses_travel_that_does_not_fit():
         assert call(plan(10))["covered"] == 21
 
 
+def answers_wherever_memory_runs_out(memory):
+    """The requests grow until they don't fit. Each gets its right answer, or is refused as full."""
+    with server_with(memory) as call:
+        refusals = 0
+        for villages, paths in [(2000, 2000), (5000, 5000), (20_000, 40_000), (50_000, 100_000)]:
+            reply = call(load_row(villages, paths))
+            assert reply.get("villages") == villages or reply["code"] == "full"
+            if reply["type"] == "error":
+                continue
+            for metres in (0, 50, 10_000_000 // villages):
+                reply = call(plan(metres))
+                refusals += reply["type"] == "error"
+                covered = min(2 * metres + 1, villages)
+                assert reply.get("covered") == covered or reply["code"] == "full"
+        assert refusals > 0
+        assert call(load_row(2, 1))["type"] == "loaded" and call(plan(1))["covered"] == 2
+
+
 if __name__ == "__main__":
     refuses_travel_that_does_not_fit()
+    for limit in ("96M", "128M", "192M", "256M"):
+        answers_wherever_memory_runs_out(limit)
     old_travel_gives_way("512M")
     old_travel_gives_way("1G")
     for limit in ("512M", "640M", "768M"):
