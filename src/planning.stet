@@ -1,9 +1,9 @@
 // Answers one planning call, streaming each step as it's found.
-import cores
 import shared_state
 import tasks
-import server/listener { Connection, EndReason }
+import server/listener { Connection }
 import ./coverage { Catchments }
+import ./heavy
 import ./plan { Plan, each_villager_counts_once }
 import ./planner { Planner }
 import ./protocol { Question, Reply, Started }
@@ -106,9 +106,9 @@ pub fn answer(edit connection: Connection, question: Question) {
 
   connection.flush()
   (travel, work) = travel_cache.travel_for(loaded, question.season, question.walk_metres)
-  var planner = cores.compute(() => {
+  var planner = heavy.compute(() => {
     Planner(Plan(Catchments(travel, question.walk_metres), question.budget, required))
-  }) else fail EndReason.draining
+  })
 
   prove is_as_asked(planner.plan, region, question)
   _ = send_plan(edit connection, edit planner, work)

@@ -1,10 +1,9 @@
 // Handles one connection: it reads each request, and sends the replies.
-import cores
 import net
 import shared_state
 import tasks
-import server/config
 import server/listener { Connection, EndReason }
+import ./heavy
 import ./planning
 import ./protocol { Loaded, Reply, Request }
 import ./refusal { Code, Refusal }
@@ -29,10 +28,11 @@ pub fn handle_connection(edit connection: Connection) {
     line = connection.read_line(max_line_size)
     if line.trim().is_empty() { continue }
 
-    // A bad line closes the connection, since the client may be speaking some other protocol.
-    request = parse(line) catch Refusal(refusal) { return send(edit connection, :error(refusal)) }
-    answer(edit connection, request) catch Refusal(refusal) {
+    answer(edit connection, parse(line)) catch Refusal(refusal) {
       send(edit connection, :error(refusal))
+
+      // A bad line closes the connection, since the client may be speaking some other protocol.
+      if refusal.code is :bad_request { return }
     }
   }
 }
@@ -40,7 +40,7 @@ pub fn handle_connection(edit connection: Connection) {
 // A large survey takes long enough to parse that it would hold up other connections.
 fn parse(line: [u8]) -> Request {
   travel_cache.make_room(4 * line.size)  // for a survey, the region that's made from it, and copies
-  cores.compute(() => protocol.parse_request(line)) else fail EndReason.draining
+  heavy.compute(() => protocol.parse_request(line))
 }
 
 fn answer(edit connection: Connection, request: Request) {
@@ -64,11 +64,8 @@ fn load(survey: Survey) -> Loaded {
 
   claim if succeeds { State.put returned _ }
 
-  if not config.has_memory_for_growth() {
-    fail Refusal { code: :full, message: "the server is short of memory" }
-  }
-
-  region = cores.compute(() => Frozen.of(Region(survey))) else fail EndReason.draining
+  heavy.check_memory()
+  region = heavy.compute(() => Frozen.of(Region(survey)))
   shared_state.change(Regions, (state, _) => state.put(survey.region, region))
   Loaded { region: survey.region, villages: region.villages.size, people: region.people() }
 }

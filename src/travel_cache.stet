@@ -1,13 +1,13 @@
 // Lets calls share their travel. There's one `Travel` for each region and season, for the longest
 // limit that has been asked for. Only one call at a time extends it, and those who need more wait.
 // They share a refusal too, since it takes as long to find as the largest travel does.
-import cores
 import json { Json }
 import lru { Lru }
 import runtime
 import server/config
 import server/listener { EndReason }
 import server/slots
+import ./heavy
 import ./refusal { Refusal }
 import ./region { Region }
 import ./state { LoadedRegion }
@@ -118,11 +118,8 @@ fn calculate(key: TravelKey, known: Frozen<Travel>, limit: Metres) -> Frozen<Tra
   in_turn("calculations", max_calculations, () => {
     quota = Travels.quota()
     make_room(bytes_to_find_a_walk * min(known.walks.size * known.walks.size, quota))
-    if not config.has_memory_for_growth() {
-      fail Refusal { code: :full, message: "the server is short of memory" }
-    }
-
-    cores.compute(() => Frozen.of(known.value.extended(limit, quota))) else fail EndReason.draining
+    heavy.check_memory()
+    heavy.compute(() => Frozen.of(known.value.extended(limit, quota)))
   }) catch Refusal(refusal) {
     if refusal.code is :too_large { Travels.put_refused(key, limit) }
     fail refusal
