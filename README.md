@@ -30,16 +30,16 @@ Send it with any TCP client. In bash:
 
 ## The protocol
 
-Each message is one line of JSON over TCP, with a `type`. A connection's requests are answered in order, so open one for each call that should run at the same time.
+Each message is one line of JSON over TCP, with a `type`, and ends with a newline. A connection's requests are answered in order, so open one for each call that should run at the same time.
 
 | Request | Fields, with defaults in brackets | Reply |
 |-|-|-|
 | `load` | `region`, a name; `villages`, each with `name`, `population` and `can_host` [true]; `paths`, each with `from`, `to`, `metres` and `seasonal` [false]; `posts`, the villages that have one [none] | `loaded`. It replaces a region of that name |
 | `drop` | `region` | `dropped` |
 | `plan` | `region`; `budget`, in new posts; `walk_metres`; `season`, `dry` or `year_round` [`year_round`]; `required`, a list of villages [none] | The stream below |
-| `stop` | | None of its own. The plan just before it on this connection ends early, if it hasn't ended already |
+| `stop` | | None of its own. If the request just before it on this connection is a plan, that ends early, unless it has ended already |
 
-Mark a path `seasonal` if it has a crossing that closes in the rains. For a junction, add a village with a population of 0.
+Mark a path `seasonal` if it has a crossing that closes in the rains. For a junction, add a village with a population of 0, and set `can_host` to false unless a post may go there.
 
 A plan's replies come in this order. Each step has its `gain`, and the number `covered` after it.
 
@@ -56,7 +56,9 @@ A plan that runs to its end can't be improved by any one swap. It may still not 
 
 A refused request gets one `error`, with a `message` and a `code`: `bad_request`, `duplicate_village`, `unknown_village`, `unknown_region`, `bad_required_site`, `over_budget`, `too_large` or `full`. A `bad_request`, which includes an unknown field or a number out of range, also closes the connection.
 
-The server holds 64 regions, each of up to 50,000 villages and 200,000 paths. A plan is `too_large` if over 25 million pairs of a site and a village are within its walking limit, which can't happen with 5,000 villages or fewer. At those sizes, travel takes a few seconds and 200 MB. Up to 1 GB of it is kept for sharing.
+The server holds 64 regions, each of up to 50,000 villages and 200,000 paths. A plan is `too_large` if over 25 million pairs of villages are within its walking limit. That counts each pair both ways, and includes villages that can't host. It can't happen with 5,000 villages or fewer. At those sizes, travel usually takes 3 to 20 seconds. It needs 400 MB while it's worked out, and 200 MB to keep.
+
+Up to 1 GB of travel is kept for sharing, or half of the server's memory if that's less, and it's given up when a request needs the room. A request that still doesn't fit is refused as `full`. The server's memory is its container's or its machine's, unless you set it, as in `STET_MEMORY=2G`.
 
 ## What's proved, and what's tested
 
@@ -75,8 +77,10 @@ Proved, wherever a plan is stopped:
 The proofs are about calls that finish, and stop where a line is handed to the connection. They don't say that the plan is the best possible one, or rule out a panic, which would close that connection.
 
 Only tested:
-- That a valid request gets a plan, that the search ends, and that it's stopped only by a `stop` or a shutdown. Generated loads, drops and calls are run on the server and held against a slow model, and the largest regions' coverage against an independent search.
+- That a valid request gets a plan, that the search ends, and that a `stop` or a shutdown stops it, and nothing else does. Generated loads, drops and calls are run on the server and held against a slow model, and the largest regions' coverage against an independent search.
 - That travel is reused, and that calls which race get the very steps that they'd get alone.
+- That a plan is `too_large` just if it has too many pairs, though calls share that refusal too.
+- That kept travel gives way when memory is short, and that work which doesn't fit is refused as `full`.
 - Reading lines and passing each request to its handler, the JSON's field names and defaults, the `loaded` reply, the `travel` field, the error codes, the limits on sizes and idle time, and shutdown.
 
-Not tested: refusing work when the server is short of memory or connections, and closing a call whose travel isn't ready at a shutdown.
+Not tested: refusing a caller when the server is out of connections, the limit on a stalled caller, and closing a call whose travel isn't ready at a shutdown.
