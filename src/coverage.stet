@@ -1,5 +1,5 @@
 // Counts the people who are within reach of a post, as new posts open and close.
-import ./region { Region, Village, max_metres }
+import ./region { Capacity, Region, Village, max_metres }
 import ./travel {
   Metres, Travel, Walk, are_nearest_first, are_real, can_walk, has_no_repeats, walks_go_both_ways,
 }
@@ -8,7 +8,8 @@ import ./travel {
 pub type Catchments {
   pub readonly travel: Frozen<Travel>,
   pub readonly limit: Metres,
-  sizes: List<Size>,  // how many of each site's walks are within the limit
+  pub readonly capacity: Capacity?,  // none if posts can serve any number
+  sizes: List<Size>,                 // how many of each site's walks are within the limit
 }
   claim @limit <= @travel.limit
   claim @sizes.size == @travel.walks.size
@@ -19,12 +20,16 @@ spec fn starts_within(walks: [Walk], size: Int, limit: Int) -> Bool {
   0 <= size <= walks.size and every at, walk in walks { (walk.metres <= limit) == (at < size) }
 }
 
-pub fn Catchments.new(travel: Frozen<Travel>, limit: Metres) -> Catchments {
+pub fn Catchments.new(
+  travel: Frozen<Travel>,
+  limit: Metres,
+  capacity: Capacity? = none,
+) -> Catchments {
   require limit <= travel.limit
-  claim identical(result.travel, travel), result.limit == limit
+  claim identical(result.travel, travel), result.limit == limit, result.capacity == capacity
 
   sizes = travel.walks.map(walks => count_within(walks, limit))
-  Catchments { travel, limit, sizes }
+  Catchments { travel, limit, capacity, sizes }
 }
 
 fn count_within(walks: [Walk], limit: Metres) -> Size {
@@ -42,6 +47,12 @@ pub fn Catchments.of(self, site: Size) -> [Walk] {
   claim every village: Int { leads_to(result, village) == @serves(site, village) }
 
   @travel.walks[site][..@sizes[site]]
+}
+
+// The most people that a post at this site can serve. Only a call with a capacity may ask.
+pub fn Catchments.capacity_at(self, site: Size) -> Capacity {
+  usual = @capacity else panic("the call has no capacity")
+  @region().villages[site].capacity else usual
 }
 
 // Whether there's a way from the site to the village, in this season and within this call's limit.

@@ -62,6 +62,9 @@ test "a survey whose names don't fit together is refused, and isn't kept" with s
 
 test "a line that isn't a request closes the connection" with scenarios {
   line = each(
+    valley.replace(`"population":70`, `"population":70,"capacity":0`),
+    valley.replace(`"population":70`, `"population":70,"capacity":1000000001`),
+    valley.replace(`"population":70`, `"population":70,"capacity":null`),
     "hello",
     valley.replace("seasonal", "seasonnal"),
     valley.replace(`"population":70`, `"population":-70`),

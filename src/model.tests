@@ -1,13 +1,15 @@
 // Small regions for generated tests, and a slow, plain account of who can walk where. It's written
 // from the spec, and reads only the survey.
-import ./region { Survey, SurveyedPath, Village }
-import ./travel { Season }
+import ./coverage { Catchments }
+import ./region { Capacity, Region, Survey, SurveyedPath, Village }
+import ./travel { Season, Travel }
 
 pub const village_count = 8
 
 pub type Place = Int where 0 <= it < village_count
 pub type Few = Int where 0 <= it <= 5
 pub type Limit = Int where 0 <= it <= 12
+pub type Room = Int where 1 <= it <= 12
 
 pub data SketchedPath { from: Place, to: Place, extra_metres: Few, seasonal: Bool }
 
@@ -15,7 +17,13 @@ pub data SketchedPath { from: Place, to: Place, extra_metres: Few, seasonal: Boo
 pub type Places = List<Place> where it.size <= 3
 
 // The numbers are small, so that ties, loops, parallel paths and empty villages are common.
-pub data Sketch { populations: [Few; 8], paths: List<SketchedPath>, posts: Places, barred: Places }
+pub data Sketch {
+  populations: [Few; 8],
+  paths: List<SketchedPath>,
+  posts: Places,
+  barred: Places,
+  capacities: [Room?; 8] = [none; 8],
+}
 
 pub fn Sketch.survey(self) -> Survey {
   Survey {
@@ -24,6 +32,7 @@ pub fn Sketch.survey(self) -> Survey {
       name: "{at}",
       population: @populations[at],
       can_host: not @barred.has(at),
+      capacity: if @capacities[at] is some(room) { Capacity(room) } else { none },
     }),
     paths: @paths.map(path => SurveyedPath {
       from: "{path.from}",
@@ -33,6 +42,15 @@ pub fn Sketch.survey(self) -> Survey {
     }),
     posts: @posts.map(at => "{at}"),
   }
+}
+
+pub fn catchments_of(
+  survey: Survey,
+  season: Season,
+  limit: Int,
+  capacity: Capacity?,
+) -> Catchments {
+  Catchments(Frozen.of(Travel(Frozen.of(Region(survey)), season).extended(limit)), limit, capacity)
 }
 
 const no_way = 1 << 40

@@ -10,9 +10,17 @@ pub const max_metres = 1_000_000
 pub type Name = Text where 1 <= it.size <= 100
 pub type Population = Int where 0 <= it <= 100_000_000
 pub type Length = Int where 1 <= it <= max_metres
+pub type Capacity = Int where 1 <= it <= 1_000_000_000
 
 // A place where paths meet and nobody lives is a village with a population of 0.
-pub data Village is Json { name: Name, population: Population, can_host: Bool = true }
+pub data Village {
+  name: Name,
+  population: Population,
+  can_host: Bool = true,
+  capacity: Capacity? = none,  // what a post here has in place of the plan's capacity
+}
+
+pub Village is Json { null_is_none = false }
 
 // A path can be walked both ways. One that's `seasonal` has a crossing that closes in the rains.
 pub data SurveyedPath is Json { from: Name, to: Name, metres: Length, seasonal: Bool = false }
