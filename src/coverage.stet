@@ -1,5 +1,6 @@
-// Counts the people who are within reach of a post, as new posts open and close.
+// Counts the people who have a post, as new posts open and close.
 import ./region { Capacity, Region, Village, max_metres }
+import ./sharing { Sharing }
 import ./travel {
   Metres, Travel, Walk, are_nearest_first, are_real, can_walk, has_no_repeats, walks_go_both_ways,
 }
@@ -86,7 +87,9 @@ pub type Coverage {
   pub readonly catchments: Catchments,
   pub readonly sites: List<Size>,
   pub readonly nearby: List<Int>,  // how many posts serve each village
-  pub readonly people: Int,        // how many people have at least one
+  pub readonly in_reach: Int,      // how many people have at least one
+  pub readonly sharing: Sharing?,  // who goes to which, if the call has a capacity
+  pub readonly people: Int,        // how many people are covered
 }
   claim @nearby.size == @catchments.region().villages.size
   claim every village, count in @nearby {
@@ -94,7 +97,7 @@ pub type Coverage {
       == posts_serving(@catchments, @catchments.region().posts, village)
         + posts_serving(@catchments, @sites, village)
   }
-  claim @people == people_with_a_post(@catchments.region().villages, @nearby)
+  claim @in_reach == people_with_a_post(@catchments.region().villages, @nearby)
 
 pub spec fn posts_serving(catchments: Catchments, posts: [Size], village: Int) -> Int {
   posts.count(post => catchments.serves(post, village))
@@ -117,23 +120,29 @@ pub fn Coverage.new(take catchments: Catchments) -> Coverage {
   claim identical(result.catchments, catchments), result.sites.is_empty()
 
   region = catchments.region()
-  var nearby = List.filled(region.villages.size, 0), people = 0
+  var nearby = List.filled(region.villages.size, 0), in_reach = 0
   for at, post in region.posts {
     invariant every village, count in nearby {
       count == posts_serving(catchments, region.posts[..at], village)
     }
 
-    people += recount(edit nearby, region.villages, catchments.of(post), 1)
+    in_reach += recount(edit nearby, region.villages, catchments.of(post), 1)
   }
 
-  Coverage { catchments, sites: [], nearby, people }
+  sharing = if catchments.capacity is none { none } else { Sharing(catchments) }
+  people = count_covered(in_reach, sharing)
+  Coverage { catchments, sites: [], nearby, in_reach, sharing, people }
 }
+
+fn count_covered(in_reach: Int, sharing: Sharing?) -> Int { sharing?.roster.served else in_reach }
 
 pub fn Coverage.open(edit self, site: Size) {
   claim identical(@catchments, old @catchments), @sites == old @sites + [site]
 
-  @people += recount(edit @nearby, @catchments.region().villages, @catchments.of(site), 1)
+  @in_reach += recount(edit @nearby, @catchments.region().villages, @catchments.of(site), 1)
   @sites.push(site)
+  if edit @sharing is some(sharing) { sharing.open(site) }
+  @people = count_covered(@in_reach, @sharing)
 }
 
 // Closes the post at `sites[at]`.
@@ -141,7 +150,9 @@ pub fn Coverage.close(edit self, at: Size) {
   claim identical(@catchments, old @catchments), @sites == (old @sites).without(at)
 
   site = @sites.remove(at)
-  @people += recount(edit @nearby, @catchments.region().villages, @catchments.of(site), -1)
+  @in_reach += recount(edit @nearby, @catchments.region().villages, @catchments.of(site), -1)
+  if edit @sharing is some(sharing) { sharing.close(site) }
+  @people = count_covered(@in_reach, @sharing)
 }
 
 // Adds `change` to the count of each village that the walks lead to, and returns the change in the

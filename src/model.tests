@@ -1,7 +1,9 @@
 // Small regions for generated tests, and a slow, plain account of who can walk where. It's written
 // from the spec, and reads only the survey.
+import graph
+import random
 import ./coverage { Catchments }
-import ./region { Capacity, Region, Survey, SurveyedPath, Village }
+import ./region { Capacity, Name, Region, Survey, SurveyedPath, Village }
 import ./travel { Season, Travel }
 
 pub const village_count = 8
@@ -80,10 +82,10 @@ pub fn distances(survey: Survey, season: Season) -> List<List<Int>> {
 }
 
 // Who a set of new posts would cover, together with the existing ones.
-pub data Model { survey: Survey, distances: List<List<Int>>, limit: Int }
+pub data Model { survey: Survey, distances: List<List<Int>>, limit: Int, capacity: Capacity? }
 
-pub fn Model.new(survey: Survey, season: Season, limit: Int) -> Model {
-  Model { survey, distances: distances(survey, season), limit }
+pub fn Model.new(survey: Survey, season: Season, limit: Int, capacity: Capacity? = none) -> Model {
+  Model { survey, distances: distances(survey, season), limit, capacity }
 }
 
 pub fn Model.covers(self, sites: [Text], village: Int) -> Bool {
@@ -96,6 +98,7 @@ pub fn Model.covers(self, sites: [Text], village: Int) -> Bool {
 }
 
 pub fn Model.people(self, sites: [Text]) -> Int {
+  if @capacity is not none { return @share_out(sites).people }
   var people = 0
   for at, village in @survey.villages {
     if @covers(sites, at) { people += village.population }
@@ -104,9 +107,68 @@ pub fn Model.people(self, sites: [Text]) -> Int {
   people
 }
 
+// `walking` is people times metres, summed.
+pub data Outcome { people: Int, walking: Int }
+
+// The most people who can be shared out among the posts, and the least walking that serves them.
+// They flow from a source to their villages, on to the posts in reach, and from those to a sink.
+pub fn Model.share_out(self, sites: [Text]) -> Outcome {
+  count = @survey.villages.size
+  (source, sink) = (2 * count, 2 * count + 1)
+  var edges = List<(Int, Int, u32, u32)>()  // from, to, the most people, and the metres
+  for at, site in @survey.villages {
+    edges.push((source, at, u32(site.population), 0))
+    if not sites.has(site.name) and not @survey.posts.has(site.name) { continue }
+    edges.push((count + at, sink, u32(@capacity_of(site)), 0))
+    for village, metres in @distances[at] {
+      if metres <= @limit {
+        edges.push((village, count + at, u32.max_value(), u32(metres)))
+      }
+    }
+  }
+
+  network = graph.Network.from_edges(sink + 1, edges.map(edge => (edge.0, edge.1)))
+    else panic("an edge leads nowhere")
+  metres = edges.map(edge => edge.3)
+  flow = network.min_cost_flow(source, sink, edges.map(edge => edge.2), metres, Int.max_value())
+  Outcome { people: flow.total, walking: Int(flow.cost(metres)) }
+}
+
+pub fn Model.capacity_of(self, site: Village) -> Int {
+  site.capacity else @capacity else panic("there's no capacity")
+}
+
 // The first of the sites that would cover the most people along with `sites`, and that number.
 pub fn Model.best_addition(self, sites: [Text]) -> (Text, Int) {
   hosts = @survey.villages.filter(village => village.can_host).map(village => village.name)
   most = hosts.map(host => @people(sites + [host])).max() else panic("nowhere can host")
   (hosts.filter(host => @people(sites + [host]) == most)[0], most)
+}
+
+// A winding road with some shortcuts and fords. Posts of about 10 people often fill here, and have
+// to pass people along several others.
+pub fn draw_district(edit rng: random.Rng, size: Size) -> Survey {
+  var villages = List<Village>(), paths = List<SurveyedPath>(), posts = List<Name>()
+  for at in 0..size {
+    capacity: Capacity? = if rng.below(5) == 0 { Capacity(1 + rng.below(20)) } else { none }
+    villages.push(Village {
+      name: "{at}",
+      population: rng.below(9),
+      can_host: rng.below(8) > 0,
+      capacity,
+    })
+
+    if rng.below(8) == 0 { posts.insert(rng.below(posts.size + 1), "{at}") }
+    for _ in 0..1 + rng.below(2) {
+      to = max(at - 1 - rng.below(3), 0)
+      paths.push(SurveyedPath {
+        from: "{at}",
+        to: "{to}",
+        metres: 1 + rng.below(3),
+        seasonal: rng.below(8) == 0,
+      })
+    }
+  }
+
+  Survey { region: "district", villages, paths, posts }
 }

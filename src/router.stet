@@ -1,0 +1,110 @@
+// Fills posts that have room, by moving people along chains: a post takes people from a second one,
+// which takes others from a third, and so on to a post that takes people who were waiting. This is
+// Dinic's algorithm. It isn't graph.Network.max_flow, which can't carry on from a roster.
+import ./roster { Roster }
+
+// Room for the search to work in. Each round has higher levels than the last, so nothing needs to
+// be cleared between rounds, and each costs only as much as it visits.
+pub type Router {
+  post_levels: List<Int>,  // rises by 1 along each of the shortest chains
+  village_levels: List<Int>,  // the level of the first post that reached each village
+  cursors: List<Size>,  // for each post, the first village in its catchment that may still help
+  next_level: Int = 1,
+}
+
+pub fn Router.new(villages: Size) -> Router {
+  Router {
+    post_levels: List.filled(villages, 0),
+    village_levels: List.filled(villages, 0),
+    cursors: List.filled(villages, Size(0)),
+  }
+}
+
+// Gives these posts as many more people as possible, and leaves the other posts as full as they
+// were. It doesn't look in the villages that are settled.
+pub fn Router.fill(edit self, edit roster: Roster, is_settled: [Bool], posts: [Size]) {
+  loop {
+    starts = posts.filter(post => roster.rooms[post] > 0)
+    if not @find_levels(roster, is_settled, starts) { return }
+    for start in starts { @follow_chains(edit roster, is_settled, start) }
+  }
+}
+
+// Searches outward until it has seen enough waiting people to fill the posts at `starts`. Returns
+// whether it saw any.
+fn Router.find_levels(edit self, roster: Roster, is_settled: [Bool], starts: [Size]) -> Bool {
+  first_level = @next_level
+  wanted = starts.sum(post => roster.rooms[post])
+  var posts = copy starts, seen = 0
+  for post in posts { (@post_levels[post], @cursors[post]) = (first_level, 0) }
+  while not posts.is_empty() and seen < wanted {
+    level = @next_level
+    @next_level += 1
+    var onward = List<Size>()
+    for post in posts {
+      for walk in roster.catchments.of(post) {
+        if @village_levels[walk.village] >= first_level or is_settled[walk.village] { continue }
+        @village_levels[walk.village] = level
+        seen += roster.waiting[walk.village]
+        for share in roster.shares[walk.village] {
+          if @post_levels[share.post] >= first_level { continue }
+          (@post_levels[share.post], @cursors[share.post]) = (level + 1, 0)
+          onward.push(share.post)
+        }
+      }
+    }
+
+    posts = onward
+  }
+
+  @next_level += 1
+  seen > 0
+}
+
+// Moves people along chains from `start` that rise through the levels, until none is left.
+fn Router.follow_chains(edit self, edit roster: Roster, is_settled: [Bool], start: Size) {
+  var chain: List<Size> = [start]
+  while roster.rooms[start] > 0 and chain.last() is some(post) {
+    if roster.catchments.of(post).get(@cursors[post]) is not some(walk) {
+      chain.pop()
+    } else if roster.waiting[walk.village] > 0 {
+      move_along(edit roster, is_settled, chain, @cursors)
+      chain.truncate(1)
+    } else if @next_in_chain(roster, post, walk.village) is some(next) {
+      chain.push(next)
+    } else {
+      @cursors[post] += 1
+    }
+  }
+}
+
+// Returns a post one level up, from which `post` could take some of this village's people.
+fn Router.next_in_chain(self, roster: Roster, post: Size, village: Size) -> Size? {
+  level = @post_levels[post]
+  if @village_levels[village] != level { return none }
+  share = try roster.shares[village].first_where(share => {
+    @post_levels[share.post] == level + 1
+      and @cursors[share.post] < roster.catchments.of(share.post).size
+  })
+
+  share.post
+}
+
+// Each post in the chain takes as many people as it can from the village at its cursor. The last
+// takes people who were waiting, and each of the others takes them from the next post.
+fn move_along(edit roster: Roster, is_settled: [Bool], chain: [Size], cursors: [Size]) {
+  villages = chain.map(post => Size(roster.catchments.of(post)[cursors[post]].village))
+  if villages.any(village => is_settled[village]) { panic("a chain has a settled village") }
+
+  var people = min(roster.rooms[chain[0]], roster.waiting[villages[chain.size - 1]])
+  for i in 1..chain.size {
+    people = min(people, roster.share_of(villages[i - 1], chain[i]))
+  }
+
+  for i in reverse 1..chain.size {
+    roster.release(villages[i - 1], chain[i], people)
+    roster.admit(chain[i], cursors[chain[i]], people)
+  }
+
+  roster.admit(chain[0], cursors[chain[0]], people)
+}
