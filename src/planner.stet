@@ -6,22 +6,35 @@ import ./gains {
   only_a_new_post_gains, shift_gains,
 }
 import ./plan { Plan, each_villager_counts_once, is_free, people_within_reach }
+import ./trials { Trials }
 import ./usefulness {
   adds_the_best, has_nothing_to_add, is_finished, is_most_useful, is_worth_keeping, none_beats,
   removes_the_needless, swaps_for_the_best,
 }
 
+// How many more people a post in each village would cover. With a capacity, that can't be counted.
+type Gains = counted(List<Int>) | tried(Trials)
+
 pub type Planner {
   pub readonly plan: Plan,
-  gains: List<Int>,         // how many more people a post in each village would cover
+  gains: Gains,
   next_to_try: Size = 0,    // the position in the plan of the next site to try replacing
   kept_in_a_row: Size = 0,  // how many sites have been tried since the plan last changed
 }
-  claim are_gains(@gains, @plan.coverage.catchments, @plan.coverage.sites)
+  claim @gains.are_for(@plan)
   claim @kept_in_a_row == 0 or @plan.required.size < @next_to_try <= @plan.coverage.sites.size
   claim @kept_in_a_row == 0 or every at in @plan.required.size..@plan.coverage.sites.size {
     if tries_since(@plan, at, @next_to_try) <= @kept_in_a_row { is_worth_keeping(@plan, at) }
   }
+
+spec fn Gains.are_for(self, plan: Plan) -> Bool {
+  catchments = plan.coverage.catchments
+  match self {
+    :counted(gains) =>
+      catchments.capacity is none and are_gains(gains, catchments, plan.coverage.sites)
+    :tried(_) => catchments.capacity is not none
+  }
+}
 
 // How many tries ago `sites[at]` had its turn, if the optional sites have been tried in a circle.
 spec fn tries_since(plan: Plan, at: Int, next_to_try: Int) -> Int {
@@ -33,7 +46,11 @@ spec fn tries_since(plan: Plan, at: Int, next_to_try: Int) -> Int {
 pub fn Planner.new(take plan: Plan) -> Planner {
   claim identical(result.plan, plan)
 
-  gains = count_gains(plan.coverage)
+  gains: Gains = match plan.coverage.sharing {
+    none => :counted(count_gains(plan.coverage))
+    some(sharing) => :tried(Trials(sharing))
+  }
+
   Planner { plan, gains }
 }
 
@@ -56,22 +73,49 @@ pub fn Planner.advance(edit self) -> Bool {
   claim @plan.coverage.people >= old @plan.coverage.people
 
   proof each_villager_counts_once(@plan.coverage)
-  if @plan.has_room()
-      and best_site(@gains, @plan.coverage, proof_only(@plan.coverage.sites), to_beat: 0)
-        is some(site) {
-    @plan.add(site)
-    shift_gains(edit @gains, @plan.coverage, @plan.coverage.sites.size - 1, -1)
+  if @plan.has_room() and try_to_add(edit @plan, edit @gains) {
     @kept_in_a_row = 0
     return true
   }
 
   if @kept_in_a_row >= @plan.coverage.sites.size - @plan.required.size { return false }
   if not @plan.is_optional(@next_to_try) { @next_to_try = @plan.required.size }
-  if try_to_replace(edit @plan, edit @gains, @next_to_try) {
+  has_changed = match edit @gains {
+    :counted(gains) => try_to_replace(edit @plan, edit gains, @next_to_try)
+    :tried(trials) => replace_by_trials(edit @plan, edit trials, @next_to_try)
+  }
+
+  if has_changed {
     @kept_in_a_row = 0  // The following site has moved up to `next_to_try`.
   } else {
     @kept_in_a_row += 1
     @next_to_try += 1
+  }
+
+  true
+}
+
+// Adds the most useful site, if any gains somebody. Returns whether it did.
+fn try_to_add(edit plan: Plan, edit gains: Gains) -> Bool {
+  match edit gains {
+    :counted(counts) => {
+      site = best_site(counts, plan.coverage, proof_only(plan.coverage.sites), to_beat: 0)
+        else return false
+      plan.add(site)
+      shift_gains(edit counts, plan.coverage, plan.coverage.sites.size - 1, -1)
+    }
+    :tried(trials) => plan.add(trials.open_best(to_beat: 0) else return false)
+  }
+
+  true
+}
+
+// Does for a plan with a capacity what `try_to_replace` does for one without.
+fn replace_by_trials(edit plan: Plan, edit trials: Trials, at: Size) -> Bool {
+  match trials.reconsider(plan.coverage.sites[at]) {
+    :move_to(better) => plan.swap(at, better)
+    :remove => plan.remove(at)
+    :keep => return false
   }
 
   true

@@ -1,30 +1,33 @@
 import random
 import ./coverage { Catchments }
-import ./model { Few, Limit, Model, Places, Sketch, SketchedPath }
-import ./region { Region }
-import ./travel { Season, Travel }
+import ./model {
+  Few, Limit, Model, Places, Room, Sketch, SketchedPath, catchments_of, draw_district,
+}
+import ./region { Capacity, Survey }
+import ./travel { Season }
 
-fn start(sketch: Sketch, season: Season, limit: Limit, budget: Size, required: [Size]) -> Planner {
-  travel = Travel(Frozen.of(Region(sketch.survey())), season).extended(limit)
-  Planner(Plan(Catchments(Frozen.of(travel), limit), budget, required))
+fn search(catchments: Catchments, budget: Size, required: [Size]) -> Plan {
+  var planner = Planner(Plan(catchments, budget, required))
+  while planner.advance() {}
+  planner.plan
 }
 
 fn names(sites: [Size]) -> List<Text> { sites.map(site => "{site}") }
 
 // Runs the search to its end, and holds each step and the final plan against the model.
 fn check_search(
-  sketch: Sketch,
+  survey: Survey,
   season: Season,
   limit: Limit,
   budget: Size,
   required: [Size],
+  capacity: Capacity? = none,
 ) -> Plan {
-  model = Model(sketch.survey(), season, limit)
-  var planner = start(sketch, season, limit, budget, required)
-  while planner.advance() {}
+  model = Model(survey, season, limit, capacity)
+  plan = search(catchments_of(survey, season, limit, capacity), budget, required)
 
   var sites = names(required), is_adding = true
-  for step in planner.plan.steps[required.size..] {
+  for step in plan.steps[required.size..] {
     before = model.people(sites)
     if step.change is not :added(_) and is_adding {
       expect sites.size == budget or model.best_addition(sites).1 == before
@@ -53,7 +56,7 @@ fn check_search(
   }
 
   covered = model.people(sites)
-  expect names(planner.plan.coverage.sites) == sites
+  expect names(plan.coverage.sites) == sites
   expect sites.size == budget or model.best_addition(sites).1 == covered
   for optional in sites[required.size..] {
     others = sites.filter(site => site != optional)
@@ -65,8 +68,8 @@ fn check_search(
       and not model.covers(sites, village.name.to_int() else panic("no number"))
   })
 
-  expect planner.plan.left_out() == left_out
-  planner.plan
+  expect plan.left_out() == left_out
+  plan
 }
 
 test "each site is the most useful one, and at the end no swap would help" (
@@ -75,13 +78,15 @@ test "each site is the most useful one, and at the end no swap would help" (
   limit: Limit,
   spare_budget: Few,
   wanted: Places,
+  capacity: Room,
 ) {
   var required = List<Size>()
   for site in wanted {
     if not sketch.posts.has(site) and not sketch.barred.has(site) { required.push_unique(site) }
   }
 
-  _ = check_search(sketch, season, limit, required.size + spare_budget, required)
+  _ = check_search(sketch.survey(), season, limit, required.size + spare_budget, required)
+  _ = check_search(sketch.survey(), season, limit, required.size + spare_budget, required, capacity)
 }
 
 // Eight villages in a row, 1 metre apart.
@@ -101,7 +106,7 @@ test "the search agrees with the model on many rows of villages" {
     for edit population in populations { population = Few(rng.below(6)) }
     sketch = row(populations)
     required: List<Size> = if rng.below(4) == 0 { [rng.below(8)] } else { [] }
-    plan = check_search(sketch, :dry, 1 + rng.below(2), 2 + rng.below(3), required)
+    plan = check_search(sketch.survey(), :dry, 1 + rng.below(2), 2 + rng.below(3), required)
     swaps += plan.steps.count(step => step.change is :swapped(_, _))
     removals += plan.steps.count(step => step.change is :removed(_))
   }
@@ -111,7 +116,30 @@ test "the search agrees with the model on many rows of villages" {
 
 test "a site in the middle is swapped out, unless it's required" {
   sketch = row([1, 2, 5, 5, 2, 2, 0, 0])
-  expect check_search(sketch, :dry, 1, 2, []).steps.map(step => step.change)
+  expect check_search(sketch.survey(), :dry, 1, 2, []).steps.map(step => step.change)
     == [:added(2), :added(4), :swapped(2, 1)]
-  expect check_search(sketch, :dry, 1, 2, [2]).coverage.sites == [2, 4]
+  expect check_search(sketch.survey(), :dry, 1, 2, [2]).coverage.sites == [2, 4]
+}
+
+test "with a capacity, the search agrees with the model on many districts" {
+  set_time_limit(120s)
+  var rng = random.new(1), swaps = 0, removals = 0
+  for _ in 0..600 {
+    var survey = draw_district(edit rng, 24)
+    survey.posts.truncate(rng.below(3))
+    capacity = Capacity(12 + rng.below(16))
+    plan = check_search(survey, :year_round, 2 + rng.below(3), 3 + rng.below(6), [], capacity)
+    swaps += plan.steps.count(step => step.change is :swapped(_, _))
+    removals += plan.steps.count(step => step.change is :removed(_))
+  }
+
+  expect swaps > 50 and removals > 5
+}
+
+test "where no post could fill, the steps are those of a plan with no capacity" (seed: u16) {
+  var rng = random.new(seed), survey = draw_district(edit rng, 100)
+  (limit, budget) = (1 + rng.below(6), rng.below(30))
+  unlimited = search(catchments_of(survey, :dry, limit, none), budget, [])
+  for edit village in survey.villages { village.capacity = none }
+  expect search(catchments_of(survey, :dry, limit, 1000), budget, []).steps == unlimited.steps
 }

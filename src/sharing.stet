@@ -47,6 +47,17 @@ pub fn Sharing.close(edit self, site: Size) {
   }
 }
 
+// How many more people would be served with a post at this site. The same number are served
+// afterward as before, though they may be different people.
+pub fn Sharing.gain_of(edit self, site: Size) -> Int {
+  served = @roster.served
+  @roster.open(site)
+  @router.fill(edit @roster, @is_settled, [site])
+  gain = @roster.served - served
+  @roster.close(site)
+  gain
+}
+
 // Marks the villages that those of `posts` with room could take people from. It panics if anyone is
 // waiting there, since the router should have moved them.
 fn settle(roster: Roster, edit is_settled: [Bool], edit is_done: [Bool], posts: [Size]) {

@@ -1,0 +1,132 @@
+// Finds the most useful sites for a call with a capacity. What a post gains then depends on whom
+// the others could pass to it, so it's found by trying one there. Few sites need a trial, since
+// opening a post never makes another site gain more.
+import ./sharing { Sharing }
+import ./travel { Walk }
+
+pub type Trials {
+  sharing: Sharing,  // among the plan's posts
+  // at least as much as a post in each village would gain, or 0 if none may go there
+  bounds: List<Int>,
+}
+
+// What to do with one of the plan's posts.
+pub type Verdict = keep | remove | move_to(Size)
+
+data Candidate { site: Size, gain: Int }
+
+fn is_better(a: Candidate, b: Candidate) -> Bool {
+  a.gain > b.gain or (a.gain == b.gain and a.site < b.site)
+}
+
+pub fn Trials.new(take sharing: Sharing) -> Trials {
+  bounds = List.filled_by(sharing.is_settled.size, site => {
+    if is_open_to(sharing, site) { gain_range(sharing, site).1 } else { 0 }
+  })
+
+  Trials { sharing, bounds }
+}
+
+// Whether a new post may go at this site.
+fn is_open_to(sharing: Sharing, site: Size) -> Bool {
+  sharing.roster.catchments.region().villages[site].can_host and not sharing.roster.has_post(site)
+}
+
+// The least and the most that a post here could gain. It can take those who are waiting, and taking
+// anyone from a settled village wouldn't help.
+fn gain_range(sharing: Sharing, site: Size) -> (Int, Int) {
+  catchments = sharing.roster.catchments
+  var waiting = 0, unsettled = 0
+  for walk in catchments.of(site) {
+    if sharing.is_settled[walk.village] { continue }
+    waiting += sharing.roster.waiting[walk.village]
+    unsettled += catchments.region().villages[walk.village].population
+  }
+
+  capacity = catchments.capacity_at(site)
+  (min(waiting, capacity), min(unsettled, capacity))
+}
+
+// Opens a post at the first of the sites that gain the most, if that's more than `to_beat`.
+pub fn Trials.open_best(edit self, to_beat: Int) -> Size? {
+  var candidates = List<Candidate>()
+  for site, gain in @bounds {
+    if gain > to_beat { candidates.push(Candidate { site, gain }) }
+  }
+
+  // A site that comes first by its real gain beats the others, whose numbers may be too high.
+  var queue = Heap.of(candidates, is_better), is_tried = Set<Size>()
+  while queue.pop(is_better) is some(Candidate { site, gain: bound }) {
+    if is_tried.has(site) {
+      @sharing.open(site)
+      @bounds[site] = 0
+      return site
+    }
+
+    (least, most) = gain_range(@sharing, site)
+    if most < bound {
+      @bounds[site] = most
+    } else {
+      if least < bound { @bounds[site] = @sharing.gain_of(site) }
+      is_tried.add(site)
+    }
+
+    if @bounds[site] > to_beat {
+      queue.push(Candidate { site, gain: @bounds[site] }, is_better)
+    }
+  }
+
+  none
+}
+
+// Moves the post at `site` to the best other site, if more people are served that way. Failing
+// that, removes it if the other posts can serve as many without it.
+pub fn Trials.reconsider(edit self, site: Size) -> Verdict {
+  served = @sharing.roster.served
+  @sharing.close(site)
+  loss = served - @sharing.roster.served
+  bounds_with_post = copy @bounds
+  if @might_beat(loss) {
+    @raise_bounds(site, loss)
+    if @open_best(to_beat: loss) is some(better) {
+      @bounds[site] = loss
+      return :move_to(better)
+    }
+  }
+
+  if loss == 0 { return :remove }
+  @sharing.open(site)
+  for other, edit bound in @bounds { bound = min(bound, bounds_with_post[other]) }
+  :keep
+}
+
+// A site can only replace a post if it would help beside that post too, and is large enough.
+fn Trials.might_beat(self, loss: Int) -> Bool {
+  for site, bound in @bounds {
+    if bound > 0 and @sharing.roster.catchments.capacity_at(site) > loss { return true }
+  }
+
+  false
+}
+
+// Allows for the closing of a post. A site may now gain up to `loss` more, but only if a chain of
+// unsettled villages and posts leads to it from the one that closed. Paths go both ways, so the
+// sites that can serve a village are its own catchment.
+fn Trials.raise_bounds(edit self, closed: Size, loss: Int) {
+  roster = @sharing.roster
+  var is_visited = copy @sharing.is_settled, is_raised = List.filled(@bounds.size, false)
+  var posts: List<Size> = [closed]
+  while posts.pop() is some(post) {
+    for walk in roster.catchments.of(post) {
+      if replace(edit is_visited[walk.village], true) { continue }
+      for Walk { village: site, .. } in roster.catchments.of(walk.village) {
+        if replace(edit is_raised[site], true) { continue }
+        if roster.has_post(site) {
+          posts.push(site)
+        } else if is_open_to(@sharing, site) {
+          @bounds[site] = min(@bounds[site] + loss, roster.catchments.capacity_at(site))
+        }
+      }
+    }
+  }
+}
