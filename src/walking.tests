@@ -1,0 +1,29 @@
+import random
+import ./model { Limit, Model, Outcome, Room, Sketch, catchments_of, draw_district }
+import ./region { Capacity, Survey }
+import ./travel { Season }
+
+fn check_walking(survey: Survey, season: Season, limit: Int, capacity: Capacity) {
+  roster = shortest_roster(Sharing(catchments_of(survey, season, limit, capacity)))
+  walking = roster.shares.flatten().sum(share => Int(share.people) * share.metres)
+  expect Outcome { people: roster.served, walking }
+    == Model(survey, season, limit, capacity).share_out([])
+}
+
+test "the most people are served, with the least walking" (
+  sketch: Sketch,
+  season: Season,
+  limit: Limit,
+  capacity: Room,
+) {
+  check_walking(sketch.survey(), season, limit, capacity)
+}
+
+test "the walking is least where many posts compete for people, or people for posts" {
+  var rng = random.new(1)
+  for _ in 0..2000 {
+    var survey = draw_district(edit rng, 40)
+    for _ in 0..rng.below(15) { survey.posts.push("{rng.below(40)}") }
+    check_walking(survey, :year_round, 1 + rng.below(12), 4 + rng.below(20))
+  }
+}
