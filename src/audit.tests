@@ -1,8 +1,8 @@
 // Holds the lines that a caller is sent against the model. It reads only the survey, the question
 // and those lines.
 import json
-import ./model { Model }
-import ./protocol { Done, LeftOut, Question, Reply }
+import ./model { Model, Outcome }
+import ./protocol { Done, LeftOut, Post, Question, Reason, Reply }
 import ./refusal { Code }
 import ./region { Survey }
 
@@ -24,7 +24,8 @@ pub fn check_replies(survey: Survey?, question: Question, lines: [Text], is_stop
   }
 
   if survey is some(loaded) and code is none {
-    check_plan(Model(loaded, question.season, question.walk_metres), question, replies, is_stopped)
+    model = Model(loaded, question.season, question.walk_metres, question.capacity)
+    check_plan(model, question, replies, is_stopped)
   } else {
     expect replies is [:error(refusal)] and refusal.code == code
   }
@@ -45,15 +46,16 @@ fn check_plan(model: Model, question: Question, replies: [Reply], is_stopped: Bo
     expect sites.first_items(question.required.size) == question.required.first_items(sites.size)
   }
 
-  var left_out = List<LeftOut>()
-  for at, village in model.survey.villages {
-    if village.population > 0 and not model.covers(sites, at) {
-      left_out.push(LeftOut { name: village.name, population: village.population })
-    }
+  :done(done) = replies[replies.size - 1] else panic("the last reply isn't `done`")
+  expect (done.posts is none) == (question.capacity is none)
+  left_out = if done.posts is some(posts) {
+    check_posts(model, sites, posts)
+  } else {
+    out_of_reach(model, sites)
   }
 
   covered = model.people(sites)
-  expect replies[replies.size - 1] == :done(Done { stopped: is_stopped, sites, covered, left_out })
+  expect done == Done { stopped: is_stopped, sites, covered, left_out, posts: done.posts }
   if is_stopped {
     expect sites == question.required
     return
@@ -64,6 +66,51 @@ fn check_plan(model: Model, question: Question, replies: [Reply], is_stopped: Bo
     others = sites.filter(site => site != optional)
     expect model.people(others) < covered and model.best_addition(others).1 == covered
   }
+}
+
+fn out_of_reach(model: Model, sites: [Text]) -> List<LeftOut> {
+  var left_out = List<LeftOut>()
+  for at, village in model.survey.villages {
+    if village.population > 0 and not model.covers(sites, at) {
+      left_out.push(LeftOut { name: village.name, population: village.population })
+    }
+  }
+
+  left_out
+}
+
+// Checks who is sent to each post, and returns who that leaves out.
+fn check_posts(model: Model, sites: [Text], posts: [Post]) -> List<LeftOut> {
+  villages = model.survey.villages
+  names = villages.map(village => "{village.name}")
+  expect posts.map(post => post.site) == names.filter(name => model.survey.posts.has(name)) + sites
+
+  var waiting = villages.map(village => Int(village.population)), walking = 0
+  for post in posts {
+    site = names.find(post.site) else panic("no such village")
+    expect post.people == post.villages.sum(served => served.people)
+    expect post.people <= model.capacity_of(villages[site])
+    listed = post.villages.map(served => served.name)
+    expect listed == names.filter(name => listed.has(name))
+    for served in post.villages {
+      at = names.find(served.name) else panic("no such village")
+      expect served.metres == model.distances[at][site] and served.metres <= model.limit
+      expect 1 <= served.people <= waiting[at]
+      waiting[at] -= served.people
+      walking += served.people * served.metres
+    }
+  }
+
+  expect Outcome { people: posts.sum(post => post.people), walking } == model.share_out(sites)
+  var left_out = List<LeftOut>()
+  for at, population in waiting {
+    reason: Reason = if model.covers(sites, at) { :posts_full } else { :too_far }
+    if population > 0 {
+      left_out.push(LeftOut { name: names[at], population, reason })
+    }
+  }
+
+  left_out
 }
 
 // Changes the sites as a caller would, and returns the step's gain and its number covered.

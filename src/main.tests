@@ -5,9 +5,9 @@ import runtime
 import tasks
 import server/scenarios { checkpoint, close, send_sigterm, wait, write_bytes }
 import ./audit
-import ./model { Few, Limit, Places, Sketch, SketchedPath }
-import ./protocol { Question, RegionName, Request }
-import ./region { Survey }
+import ./model { Few, Limit, Places, Room, Sketch, SketchedPath }
+import ./protocol { Done, Question, RegionName, Reply, Request }
+import ./region { Capacity, Survey }
 import ./travel { Season }
 
 fn with_server(scenario: fn()) {
@@ -383,9 +383,200 @@ test "a client that leaves partway doesn't take its travel with it" with scenari
   })
 }
 
+// Sends a plan that has a capacity, and returns the replies in few words: a line for the start and
+// for each step, then one for each post, and one for who is left out.
+fn outline(request: Str) -> List<Text> {
+  send("a", request)
+    .map(line => match json.decode_strict<Reply>(line) {
+      :started(started) => "starts at {started.covered}"
+      :required(step) => "required {step.site} +{step.gain} = {step.covered}"
+      :added(step) => "added {step.site} +{step.gain} = {step.covered}"
+      :swapped(step) => "swapped {step.from} to {step.to} +{step.gain} = {step.covered}"
+      :done(done) => outline_end(done).join("\n")
+      else => panic("the reply isn't one that these plans have")
+    })
+    .join("\n")
+    .lines()
+    .map(line => copy line)
+}
+
+fn outline_end(done: Done) -> List<Text> {
+  posts = done.posts else panic("there are no posts")
+  expect not done.stopped and done.covered == posts.sum(post => post.people)
+  expect posts.last_items(done.sites.size).map(post => post.site) == done.sites
+  var lines = posts.map(post => {
+    served = post.villages.map(village => "{village.name} {village.people} at {village.metres}")
+    "{post.site} serves {post.people}: {served.join(", ")}"
+  })
+
+  left_out = done.left_out.map(village => {
+    "{village.name} {village.population} {village.reason else panic("there's no reason")}"
+  })
+
+  lines.push("left out: {left_out.join(", ")}")
+  lines
+}
+
+test "a plan with a capacity ends by saying who goes to which post" with scenarios {
+  with_server(() => {
+    _ = send("a", valley)
+    expect send("a", plan(`"budget":2,"walk_metres":3000,"season":"dry","capacity":500`)) == [
+      `{"type":"started","people":1120,"covered":70,"travel":"calculated"}`,
+      `{"type":"added","site":"Bele","gain":500,"covered":570}`,
+      `{"type":"added","site":"Cheka","gain":500,"covered":1070}`,
+      [
+        `{"type":"done","stopped":false,"sites":["Bele","Cheka"],"covered":1070,`,
+        `"left_out":[{"name":"Embu","population":50,"reason":"too_far"}],"posts":[`,
+        `{"site":"Fika","people":70,"villages":[{"name":"Fika","people":70,"metres":0}]},`,
+        `{"site":"Bele","people":500,"villages":[{"name":"Amba","people":100,"metres":3000},`,
+        `{"name":"Bele","people":200,"metres":0},{"name":"Cheka","people":200,"metres":3000}]},`,
+        `{"site":"Cheka","people":500,"villages":[{"name":"Cheka","people":100,"metres":0},`,
+        `{"name":"Dodo","people":400,"metres":1000}]}]}`,
+      ].join(""),
+    ]
+  })
+}
+
+test "a post that fills takes the nearest people, and the rest are told why they have none"
+    with scenarios {
+  with_server(() => {
+    _ = send("a", valley)
+    expect outline(plan(`"budget":1,"walk_metres":3000,"capacity":400,"required":["Cheka"]`)) == [
+      "starts at 70",
+      "required Cheka +400 = 470",
+      "Fika serves 70: Fika 70 at 0",
+      "Cheka serves 400: Bele 100 at 3000, Cheka 300 at 0",
+      "left out: Amba 100 too_far, Bele 100 posts_full, Dodo 400 too_far, Embu 50 too_far",
+    ]
+  })
+}
+
+test "an existing post has a capacity too, and calls share travel whatever theirs is"
+    with scenarios {
+  with_server(() => {
+    _ = send("a", valley)
+    _ = send(
+      "a",
+      plan(`"budget":2,"walk_metres":3000,"season":"dry"` + each("", `,"capacity":500`)),
+    )
+    request = plan(`"budget":0,"walk_metres":3000,"season":"dry","capacity":50`)
+    expect travel_of(send("a", request)) == "shared"
+    expect outline(request) == [
+      "starts at 50",
+      "Fika serves 50: Fika 50 at 0",
+      "left out: Amba 100 too_far, Bele 200 too_far, Cheka 300 too_far, Dodo 400 too_far, "
+        + "Embu 50 too_far, Fika 20 posts_full",
+    ]
+  })
+}
+
+const ridge: Text = [
+  `{"type":"load","region":"valley","posts":["Pala"],"villages":[{"name":"Pala","population":100},`,
+  `{"name":"Quri","population":100,"can_host":false},{"name":"Rusa","population":0}],"paths":[`,
+  `{"from":"Pala","to":"Quri","metres":1000},{"from":"Pala","to":"Rusa","metres":1000}]}`,
+].join("")
+
+test "a new post can take people from another, to make room there" with scenarios {
+  with_server(() => {
+    _ = send("a", ridge)
+    expect outline(plan(`"budget":1,"walk_metres":1000,"capacity":100`)) == [
+      "starts at 100",
+      "added Rusa +100 = 200",
+      "Pala serves 100: Quri 100 at 1000",
+      "Rusa serves 100: Pala 100 at 1000",
+      "left out: ",
+    ]
+    expect send("a", plan(`"budget":1,"walk_metres":1000`)) == [
+      `{"type":"started","people":200,"covered":200,"travel":"shared"}`,
+      `{"type":"done","stopped":false,"sites":[],"covered":200,"left_out":[]}`,
+    ]
+  })
+}
+
+const road: Text = [
+  `{"type":"load","region":"valley","villages":[{"name":"Mid","population":0},`,
+  `{"name":"West","population":0},{"name":"East","population":0},`,
+  `{"name":"A","population":40,"can_host":false},{"name":"B","population":50,"can_host":false},`,
+  `{"name":"C","population":50,"can_host":false},{"name":"D","population":40,"can_host":false}],`,
+  `"paths":[{"from":"A","to":"West","metres":500},{"from":"West","to":"B","metres":1000},`,
+  `{"from":"B","to":"Mid","metres":1000},{"from":"Mid","to":"C","metres":1000},`,
+  `{"from":"C","to":"East","metres":1000},{"from":"East","to":"D","metres":500}]}`,
+].join("")
+
+test "a swap goes by the people who can be served" with scenarios {
+  with_server(() => {
+    _ = send("a", road)
+    expect outline(plan(`"budget":2,"walk_metres":1000,"capacity":80`)) == [
+      "starts at 0",
+      "added Mid +80 = 80",
+      "added West +60 = 140",
+      "swapped Mid to East +20 = 160",
+      "West serves 80: A 40 at 500, B 40 at 1000",
+      "East serves 80: C 40 at 1000, D 40 at 500",
+      "left out: B 10 posts_full, C 10 posts_full",
+    ]
+  })
+}
+
+test "the largest capacity changes no step, and a tie in walking always goes the same way"
+    with scenarios {
+  with_server(() => {
+    terms = `"budget":2,"walk_metres":3000,"season":"dry"`
+    request = plan(terms + `,"capacity":1000000000`)
+    _ = send("a", valley)
+    first = send("a", request)
+    expect first[1..first.size - 1] == [
+      `{"type":"added","site":"Cheka","gain":900,"covered":970}`,
+      `{"type":"added","site":"Amba","gain":100,"covered":1070}`,
+    ]
+    expect send("a", plan(terms))[1..3] == first[1..3]
+
+    :load(survey) = json.decode<Request>(valley) else panic("it isn't a load")
+    :plan(question) = json.decode<Request>(request) else panic("it isn't a plan")
+    audit.check_replies(survey, question, first)
+
+    _ = send("a", plan(`"budget":1,"walk_metres":9000,"season":"dry"`))
+    expect send("b", request)[1..] == first[1..]
+  })
+}
+
+test "a village's own capacity counts only in a plan that has one" with scenarios {
+  with_dodo = valley.replace(`"population":400`, `"population":400,"capacity":800`)
+  terms = `"budget":1,"walk_metres":3000,"season":"dry"`
+  with_server(() => {
+    _ = send("a", valley)
+    unlimited = send("a", plan(terms))
+    _ = send("a", with_dodo)
+    expect send("a", plan(terms)) == unlimited
+    expect send("b", with_dodo.replace("800", "0"))[0].contains(`"code":"bad_request"`)
+    expect outline(plan(terms + `,"capacity":500`)) == [
+      "starts at 70",
+      "added Dodo +700 = 770",
+      "Fika serves 70: Fika 70 at 0",
+      "Dodo serves 700: Cheka 300 at 1000, Dodo 400 at 0",
+      "left out: Amba 100 too_far, Bele 200 too_far, Embu 50 too_far",
+    ]
+  })
+}
+
+test "a capacity that isn't a whole number in range is refused" with scenarios {
+  capacity = each("0", "-1", "2.5", "1000000001", "null", `"500"`)
+  with_server(() => {
+    _ = send("a", valley)
+    expect refusal_of(plan(`"budget":1,"walk_metres":9,"capacity":` + capacity)) == "bad_request"
+  })
+}
+
 type Area = north | south
 
-data Terms { area: Area, season: Season, limit: Limit, budget: Few, required: Places }
+data Terms {
+  area: Area,
+  season: Season,
+  limit: Limit,
+  budget: Few,
+  required: Places,
+  capacity: Room?,
+}
 
 type Action =
   | load(Area, Sketch)
@@ -403,6 +594,7 @@ fn Terms.question(self) -> Question {
     walk_metres: @limit,
     season: @season,
     required: @required.map(site => "{site}"),
+    capacity: if @capacity is some(room) { Capacity(room) } else { none },
   }
 }
 
@@ -474,6 +666,7 @@ fn draw_terms(edit rng: random.Rng) -> Terms {
     limit: rng.below(6),
     budget: 1 + rng.below(4),
     required: draw_places(edit rng),
+    capacity: if rng.below(2) == 0 { Room(1 + rng.below(12)) } else { none },
   }
 }
 
@@ -482,7 +675,7 @@ test "calls that race on two regions get the model's answers, and those they'd g
 ) with scenarios {
   var rng = random.new(seed)
   sketches = List.filled_by(2, _ => draw_sketch(edit rng))
-  calls = List.filled_by(6, _ => draw_terms(edit rng))
+  calls = List.filled_by(8, _ => draw_terms(edit rng))
   with_server(() => {
     var surveys = Map<Area, Survey>(), alone = List<List<Text>>()
     for terms in calls {

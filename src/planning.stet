@@ -23,6 +23,7 @@ spec fn is_as_asked(plan: Plan, region: Region, question: Question) -> Bool {
     and catchments.region().posts == region.posts
     and catchments.travel.season == question.season
     and catchments.limit == question.walk_metres
+    and catchments.capacity == question.capacity
     and plan.budget == question.budget
     and plan.required.size == question.required.size
     and every i, site in plan.required {
@@ -107,7 +108,8 @@ pub fn answer(edit connection: Connection, question: Question) {
   connection.flush()
   (travel, work) = travel_cache.travel_for(loaded, question.season, question.walk_metres)
   var planner = heavy.compute(() => {
-    Planner(Plan(Catchments(travel, question.walk_metres), question.budget, required))
+    catchments = Catchments(travel, question.walk_metres, question.capacity)
+    Planner(Plan(catchments, question.budget, required))
   })
 
   prove is_as_asked(planner.plan, region, question)

@@ -2,22 +2,27 @@
 import json { Json }
 import ./plan { Plan, Step, each_villager_counts_once, people_within_reach, unserved }
 import ./refusal { Refusal }
-import ./region { Name, Names, Region, Survey, Village }
+import ./region { Capacity, Name, Names, Region, Survey, Village }
+import ./roster { Roster }
 import ./travel { Metres, Season }
 import ./travel_cache { Work }
+import ./walking
 
 // A plan looks for a `stop` before each step, so it mustn't parse a long request every time.
 const max_stop_size = 256
 
 pub data RegionName is Json { region: Name }
 
-pub data Question is Json {
+pub data Question {
   region: Name,
   budget: Size,  // the number of new posts
   walk_metres: Metres,
   season: Season = :year_round,
   required: Names = [],
+  capacity: Capacity? = none,  // the most people that one post can serve
 }
+
+pub Question is Json { null_is_none = false }
 
 pub type Request = load(Survey) | drop(RegionName) | plan(Question) | stop
 pub Request is Json { tag = :member("type") }
@@ -26,8 +31,20 @@ pub data Loaded is Json { region: Text, villages: Int, people: Int }
 pub data Started is Json { people: Int, covered: Int, travel: Work }
 pub data AtSite is Json { site: Text, gain: Int, covered: Int }
 pub data Swapped is Json { from: Text, to: Text, gain: Int, covered: Int }
-pub data LeftOut is Json { name: Text, population: Int }
-pub data Done is Json { stopped: Bool, sites: List<Text>, covered: Int, left_out: List<LeftOut> }
+
+// Only a plan with a capacity has `reason` and `posts`.
+pub type Reason = too_far | posts_full
+pub data LeftOut is Json { name: Text, population: Int, reason: Reason? = none }
+pub data Served is Json { name: Text, people: Int, metres: Int }
+pub data Post is Json { site: Text, people: Int, villages: List<Served> }
+
+pub data Done is Json {
+  stopped: Bool,
+  sites: List<Text>,
+  covered: Int,
+  left_out: List<LeftOut>,
+  posts: List<Post>? = none,
+}
 
 pub type Reply =
   | loaded(Loaded)
@@ -127,11 +144,54 @@ pub fn report_end(plan: Plan, stopped: Bool) -> Done {
 
   proof each_villager_counts_once(plan.coverage)
   region = plan.coverage.catchments.region()
-  Done {
-    stopped,
-    sites: plan.coverage.sites.map(site => region.name_of(site)),
-    covered: plan.coverage.people,
-    left_out: plan.left_out()
-      .map(village => LeftOut { name: village.name, population: village.population }),
+  sites = plan.coverage.sites.map(site => region.name_of(site))
+  covered = plan.coverage.people
+  if plan.coverage.sharing is some(sharing) {
+    roster = walking.shortest_roster(sharing)
+    left_out = report_waiting(roster, plan.coverage.nearby)
+    return Done {
+      stopped,
+      sites,
+      covered,
+      left_out,
+      posts: report_posts(roster, plan.coverage.sites),
+    }
   }
+
+  left_out =
+    plan.left_out().map(village => LeftOut { name: village.name, population: village.population })
+  Done { stopped, sites, covered, left_out }
+}
+
+// `nearby` has the number of posts within reach of each village.
+fn report_waiting(roster: Roster, nearby: [Int]) -> List<LeftOut> {
+  var left_out = List<LeftOut>()
+  for at, village in roster.catchments.region().villages {
+    if roster.waiting[at] == 0 { continue }
+    reason: Reason = if nearby[at] == 0 { :too_far } else { :posts_full }
+    left_out.push(LeftOut { name: village.name, population: roster.waiting[at], reason })
+  }
+
+  left_out
+}
+
+// Lists the existing posts in the region's order, and then the new ones.
+fn report_posts(roster: Roster, sites: [Size]) -> List<Post> {
+  region = roster.catchments.region()
+  var served = List.filled(region.villages.size, List<Served>())
+  for at, village in region.villages {
+    for share in roster.shares[at] {
+      served[share.post].push(Served {
+        name: village.name,
+        people: share.people,
+        metres: share.metres,
+      })
+    }
+  }
+
+  (region.posts.sorted() + sites).map(site => Post {
+    site: region.name_of(site),
+    people: roster.capacities[site] - roster.rooms[site],
+    villages: served[site],
+  })
 }
