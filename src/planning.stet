@@ -1,12 +1,12 @@
 // Answers one planning call, streaming each step as it's found.
 import shared_state
 import tasks
-import server/listener { Connection }
+import server/listener { Connection, EndReason }
 import ./coverage { Catchments }
 import ./heavy
 import ./plan { Plan, each_villager_counts_once }
 import ./planner { Planner }
-import ./protocol { Question, Reply, Started }
+import ./protocol { Done, Question, Reply, Started }
 import ./region { Region }
 import ./state { Regions, State }
 import ./transcript { Transcript }
@@ -14,6 +14,7 @@ import ./travel_cache { Work }
 import ./usefulness { is_finished }
 
 const never_woken = tasks.Notify.new()
+const stop_interval = 20ms
 
 // Whether the plan is for this region, on the terms that the caller gave.
 spec fn is_as_asked(plan: Plan, region: Region, question: Question) -> Bool {
@@ -107,6 +108,7 @@ pub fn answer(edit connection: Connection, question: Question) {
 
   connection.flush()
   (travel, work) = travel_cache.travel_for(loaded, question.season, question.walk_metres)
+  if question.capacity is not none { make_room_for(region) }
   var planner = heavy.compute(() => {
     catchments = Catchments(travel, question.walk_metres, question.capacity)
     Planner(Plan(catchments, question.budget, required))
@@ -134,9 +136,19 @@ fn send_plan(edit connection: Connection, edit planner: Planner, work: Work) -> 
   }))
 
   stopped = stream_steps(edit connection, edit planner, edit sent)
-  sent.send(edit connection, :done(protocol.report_end(planner.plan, stopped)))
+  sent.send(edit connection, :done(report_end(planner.plan, stopped)))
   sent
 }
+
+// With a capacity, finding the least walking is heavy work.
+fn report_end(plan: Plan, stopped: Bool) -> Done {
+  if plan.coverage.sharing is none { return protocol.report_end(plan, stopped) }
+  make_room_for(plan.coverage.catchments.region())
+  heavy.compute(() => protocol.report_end(plan, stopped))
+}
+
+// A plan with a capacity needs room for rosters and their copies, and at its end for many names.
+fn make_room_for(region: Region) { travel_cache.make_room(2000 * region.villages.size) }
 
 // Sends each of the plan's steps, and returns whether the search was stopped before its end.
 fn stream_steps(edit connection: Connection, edit planner: Planner, edit sent: Transcript) -> Bool {
@@ -162,7 +174,29 @@ fn stream_steps(edit connection: Connection, edit planner: Planner, edit sent: T
     count = planner.plan.steps.size
     connection.flush()
     if not tasks.yield_now() or should_stop(edit connection) { return true }
-    if not planner.advance() { return false }
+    if planner.plan.coverage.sharing is none {
+      if not planner.advance() { return false }
+    } else {
+      advanced = advance_unless_stopped(edit connection, planner) else return true
+      planner = advanced else return false
+    }
+  }
+}
+
+// With a capacity, even one step can take long, so the search runs on a helper thread while this
+// one listens. A stop drops what the helper was doing, and then this returns none.
+fn advance_unless_stopped(edit connection: Connection, planner: Planner) -> Planner?? {
+  tasks.cancel_when_with(
+    edit connection,
+    () => some(heavy.compute(() => planner.advanced()) catch EndReason.draining { return none }),
+    (edit listening) => wait_for_stop(edit listening),
+  )
+}
+
+// It also returns if the connection breaks, which the next reply will find.
+fn wait_for_stop(edit connection: Connection) {
+  while tasks.sleep(stop_interval) is :woke {
+    if should_stop(edit connection) catch _ { true } { return }
   }
 }
 

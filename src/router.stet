@@ -10,6 +10,7 @@ pub type Router {
   village_levels: List<Int>,  // the level of the first post that reached each village
   cursors: List<Size>,  // for each post, the first village in its catchment that may still help
   next_level: Int = 1,
+  pub readonly effort: Int = 0,  // how many walks its rounds have looked at
 }
 
 pub fn Router.new(villages: Size) -> Router {
@@ -42,6 +43,7 @@ fn Router.find_levels(edit self, roster: Roster, is_settled: [Bool], starts: [Si
     @next_level += 1
     var onward = List<Size>()
     for post in posts {
+      @effort += roster.catchments.of(post).size
       for walk in roster.catchments.of(post) {
         if @village_levels[walk.village] >= first_level or is_settled[walk.village] { continue }
         @village_levels[walk.village] = level

@@ -27,6 +27,9 @@ pub fn Sharing.new(catchments: Catchments) -> Sharing {
   Sharing { roster, is_settled, is_done, posts, router }
 }
 
+// Roughly how many walks it has looked at.
+pub fn Sharing.effort(self) -> Int { @router.effort }
+
 pub fn Sharing.open(edit self, site: Size) {
   @posts.push(site)
   @roster.open(site)

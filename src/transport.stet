@@ -1,165 +1,226 @@
-// Meets each row's need from the columns' supplies, with the least people times metres. Rows and
-// columns are both places in the region, and a row can draw on the columns in its catchment.
+// Sends the most people to posts with the least walking, by the network simplex method. It isn't
+// graph.Network.min_cost_flow, which needs a copy of every walk, and can't use a region's shape.
 //
-// This is the Hungarian method. A column that runs out gets a price, and each row draws only on the
-// columns for which metres plus price is least. It isn't graph.Network.min_cost_flow, which
-// searches the whole region for each chain, where this one stays nearby.
+// The nodes are the villages, the posts and a root. People go from a village to a post, or to the
+// root if they're left out, and the root fills the posts' empty places. Only the links of one
+// spanning tree carry anyone. Each pivot brings in a link that lowers the cost, and drops another.
+import random
 import ./coverage { Catchments }
 
-pub data Link { column: u32, metres: u32, people: u32 = 0 }
+// Village v is node 1 + v, and the posts come after the villages. The root is nobody's child, so it
+// also stands for no node in `first_child`, `next` and `previous`.
+const root = 0
 
-// One of a row's links.
-data Place { row: u32, at: u32 }
+// A node's link to its parent.
+data Link { parent: u32 = root, people: u32, cost: Int }
 
-// What a search may look at next. Of those that cost the same, it takes them in this order.
-type Lead = spare_column(u32) | full_column(u32) | links_from(Place)
+// Most villages are leaves, and moving a branch mustn't have to visit them. So a leaf village isn't
+// listed among its parent's children, and no village's depth or potential is stored.
+data Node { depth: u32 = 1, first_child: u32 = root, next: u32 = root, previous: u32 = root }
 
-data Step { cost: Int, lead: Lead }
-
-fn is_cheaper(a: Step, b: Step) -> Bool {
-  a.cost < b.cost
-    or (a.cost == b.cost and a.lead is :spare_column(_) and b.lead is not :spare_column(_))
+type Tree {
+  links: List<Link>,
+  nodes: List<Node>,
+  potentials: List<Int>,  // on each link, a village's potential is a post's plus the cost
+  first_post: Size,
+  penalty: Int,  // the cost of leaving someone out, in metres
 }
 
-type Row {
-  links: List<Link>,  // nearest first
-  search: Int = 0,  // the latest search that reached it, which the next two are for
-  cost: Int = 0,  // what it costs to get here, not counting the next link and its column's price
-  gives_up: u32 = 0,  // the link that the search came by
+// A link that the tree could bring in. Either end may be the root. `saving` is the fall in the
+// total cost for each person who is sent along it.
+data Shortcut { village: Size, post: Size, cost: Int, saving: Int }
+
+// Returns how many people go from each village to each site, where any do. A site has a post if its
+// capacity is above 0.
+pub fn solve(catchments: Catchments, capacities: [Int]) -> Map<(Int, Int), Int> {
+  // Taking the posts in the region's order would push people ahead in waves, and take far longer.
+  var sites = List.filled_by(capacities.size, site => site).filter(site => capacities[site] > 0)
+  var rng = random.new(0)
+  rng.shuffle(edit sites)
+
+  var tree = Tree(catchments, sites.map(site => capacities[site])), scan = Scan(catchments, sites)
+  while scan.find_shortcut(catchments, tree) is some(shortcut) { tree.pivot(shortcut) }
+
+  var going = Map<(Int, Int), Int>()
+  for node, link in tree.links {
+    if link.parent == root or link.people == 0 { continue }
+    (village, post) = (min(node, link.parent), max(node, link.parent))
+    going[(village - 1, sites[post - tree.first_post])] = link.people
+  }
+
+  going
 }
 
-type Column {
-  supply: Int,  // what's left of it
-  price: Int = 0,
-  users: List<Place> = [],  // the links that have people on them
-  search: Int = 0,          // the latest search that reached it, which the next two are for
-  cost: Int = 0,
-  taken_by: Place = Place { row: 0, at: 0 },  // the link that the search came by
+// Starts with everyone left out. That costs more than any chain of walks could, so serving one more
+// person always comes before saving walking.
+fn Tree.new(catchments: Catchments, capacities: [Int]) -> Tree {
+  penalty = capacities.size * catchments.limit + 1
+  var links: List<Link> = [Link { people: 0, cost: 0 }]
+  for village in catchments.region().villages {
+    // With no penalty, a village where nobody lives is never linked to a post.
+    cost = if village.population > 0 { penalty } else { 0 }
+    links.push(Link { people: u32(village.population), cost })
+  }
+
+  first_post = links.size
+  links.extend(capacities.map(capacity => Link { people: u32(capacity), cost: 0 }))
+  var nodes = List.filled(links.size, Node {})
+  nodes[root].depth = 0
+  var tree = Tree { links, nodes, potentials: List.filled(nodes.size, 0), first_post, penalty }
+  for post in first_post..tree.nodes.size { tree.list(post) }
+  tree
 }
 
-type Solver { rows: List<Row>, columns: List<Column>, search: Int = 0, steps: Heap<Step> = Heap() }
+fn Tree.is_post(self, node: Size) -> Bool { node >= @first_post }
 
-// Returns each row's links, with the people on them. It must be possible to meet all of the needs.
-pub fn solve(catchments: Catchments, needs: [Int], supplies: [Int]) -> List<List<Link>> {
-  rows = List.filled_by(needs.size, row => {
-    var links = List<Link>()
-    if needs[row] > 0 {
-      for walk in catchments.of(row) {
-        if supplies[walk.village] > 0 {
-          links.push(Link { column: walk.village, metres: walk.metres })
-        }
-      }
+fn Tree.is_village(self, node: Size) -> Bool { root < node < @first_post }
+
+fn Tree.is_leaf_village(self, node: Size) -> Bool {
+  @is_village(node) and @nodes[node].first_child == root
+}
+
+fn Tree.depth_of(self, node: Size) -> u32 {
+  if @is_village(node) { @nodes[@links[node].parent].depth + 1 } else { @nodes[node].depth }
+}
+
+fn Tree.potential_of_village(self, village: Size) -> Int {
+  @potentials[@links[village].parent] + @links[village].cost
+}
+
+// Goes round and round the walks from posts to villages, a block at a time.
+type Scan { sites: List<Int>, walks: Int, block: Int, post: Size = 0, at: Size = 0 }
+
+fn Scan.new(catchments: Catchments, sites: [Int]) -> Scan {
+  walks = sites.sum(site => catchments.of(site).size)
+  Scan { sites: copy sites, walks, block: walks.isqrt() }
+}
+
+// Returns the best shortcut in the next block that has any which saves something.
+fn Scan.find_shortcut(edit self, catchments: Catchments, tree: Tree) -> Shortcut? {
+  var best = Shortcut { village: root, post: root, cost: 0, saving: 0 }, seen = 0
+  while seen < if best.saving > 0 { @block } else { @walks } {
+    rest = catchments.of(@sites[@post])[@at..]
+    post = tree.first_post + @post
+    potential = tree.potentials[post]
+    if -potential > best.saving {
+      best = Shortcut { village: root, post, cost: 0, saving: -potential }
     }
 
-    links.shrink_to_fit()
-    Row { links }
-  })
-
-  var solver = Solver { rows, columns: supplies.map(supply => Column { supply }) }
-  for row, need in needs {
-    var unmet = need
-    while unmet > 0 { unmet -= solver.meet(row, unmet) }
-  }
-
-  solver.rows.map(row => row.links.filter(link => link.people > 0))
-}
-
-// Meets some of the need along the cheapest chains to columns with supply, and returns how much.
-// It's Dijkstra's algorithm, which goes on for as long as each such column gets used up.
-fn Solver.meet(edit self, start: Size, need: Int) -> Int {
-  @search += 1
-  @steps.clear()
-  @reach_row(Place { row: u32(start), at: 0 }, 0)
-  var passed = List<u32>(), met = 0
-  loop {
-    Step { cost, lead } = @steps.pop(is_cheaper) else panic("a need can't be met")
-    match lead {
-      :links_from(place) => @follow_links(place)
-      :spare_column(column) | :full_column(column) => {
-        if cost > @columns[column].cost { continue }
-        if lead is :spare_column(_) {
-          met += @move_along(start, column, need - met)
-          if met == need or @columns[column].supply > 0 {
-            for each in passed { @columns[each].price += cost - @columns[each].cost }
-            return met
-          }
-        }
-
-        passed.push(column)
-        @pass_through(column)
-      }
-    }
-  }
-}
-
-// Goes on to the rows that could give up some of this column.
-fn Solver.pass_through(edit self, column: Size) {
-  for i in 0..@columns[column].users.size {
-    user = @columns[column].users[i]
-    if @rows[user.row].search == @search { continue }
-    saved = @rows[user.row].links[user.at].metres + @columns[column].price
-    @reach_row(user, @columns[column].cost - saved)
-  }
-}
-
-fn Solver.reach_row(edit self, by: Place, cost: Int) {
-  edit row = @rows[by.row]
-  (row.search, row.cost, row.gives_up) = (@search, cost, by.at)
-  @follow_links(Place { row: by.row, at: 0 })
-}
-
-// The links beyond one to a column with supply cost at least as much, so they're left for later.
-fn Solver.follow_links(edit self, from: Place) {
-  row = @rows[from.row]
-  for at in from.at..row.links.size {
-    link = row.links[at]
-    edit column = @columns[link.column]
-    cost = row.cost + link.metres + column.price
-    if column.search != @search or cost < column.cost {
-      (column.search, column.cost, column.taken_by) =
-        (@search, cost, Place { row: from.row, at: u32(at) })
-      lead: Lead = if column.supply > 0 {
-        :spare_column(link.column)
+    for walk in rest.first_items(@block) {
+      village = 1 + walk.village
+      saving = tree.potential_of_village(village) - min(potential + walk.metres, tree.penalty)
+      if saving <= best.saving { continue }
+      best = if potential + walk.metres <= tree.penalty {
+        Shortcut { village, post, cost: walk.metres, saving }
       } else {
-        :full_column(link.column)
+        Shortcut { village, post: root, cost: tree.penalty, saving }
+      }
+    }
+
+    seen += min(rest.size, @block)
+    @at += @block
+    if rest.size <= @block { (@post, @at) = ((@post + 1) % @sites.size, 0) }
+  }
+
+  if best.saving > 0 { best } else { none }
+}
+
+// Sends as many people as possible round the cycle that the shortcut makes with the tree. Above
+// each end, the links of that end's kind of node lose them, and the others gain them.
+fn Tree.pivot(edit self, shortcut: Shortcut) {
+  Shortcut { village, post, cost, saving } = shortcut
+  top = @common_ancestor(village, post)
+
+  // Of the links that run out first, the last on the way round from the top is dropped. Otherwise,
+  // pivots that move nobody could go on forever.
+  var people = u32.max_value(), dropped = root
+  for end in [village, post] {
+    var node = end
+    while node != top {
+      left = @links[node].people
+      if @is_post(node) == @is_post(end) and (left < people or (left == people and @is_post(end))) {
+        (people, dropped) = (left, node)
       }
 
-      @steps.push(Step { cost, lead }, is_cheaper)
+      node = @links[node].parent
     }
+  }
 
-    if column.supply > 0 and row.links.get(at + 1) is some(next) {
-      rest = Place { row: from.row, at: u32(at + 1) }
-      @steps.push(Step { cost: row.cost + next.metres, lead: :links_from(rest) }, is_cheaper)
-      return
+  for end in [village, post] {
+    var node = end
+    while node != top {
+      if @is_post(node) == @is_post(end) {
+        @links[node].people -= people
+      } else {
+        @links[node].people += people
+      }
+
+      node = @links[node].parent
     }
+  }
+
+  (end, other_end, change) = if @is_post(dropped) {
+    (post, village, saving)
+  } else {
+    (village, post, -saving)
+  }
+
+  @rehang(end, Link { parent: u32(other_end), people, cost }, dropped)
+  @shift_branch(end, change)
+}
+
+fn Tree.common_ancestor(self, first: Size, second: Size) -> Size {
+  var a = first, b = second
+  while a != b {
+    if @depth_of(a) > @depth_of(b) { a = @links[a].parent } else { b = @links[b].parent }
+  }
+
+  a
+}
+
+// Cuts `dropped` from its parent, and hangs that branch by a new link from `end` instead. The links
+// between `end` and `dropped` are turned upside down.
+fn Tree.rehang(edit self, end: Size, new_link: Link, dropped: Size) {
+  var node = end, link = new_link
+  while link.parent != dropped {
+    old_link = @links[node]
+    if not @is_leaf_village(node) { @unlist(node) }
+    @links[node] = link
+    if not @is_leaf_village(node) { @list(node) }
+    (node, link) = (old_link.parent, Link { ..old_link, parent: u32(node) })
   }
 }
 
-// Moves as many people as fit, up to `most`, along the chain that led to `end`. Returns how many.
-fn Solver.move_along(edit self, start: Size, end: Size, most: Int) -> Int {
-  var people = min(most, @columns[end].supply), chain: List<Place> = [@columns[end].taken_by]
-  while chain.last() is some(taken) and taken.row != start {
-    given_up = @rows[taken.row].links[@rows[taken.row].gives_up]
-    people = min(people, given_up.people)
-    chain.push(@columns[given_up.column].taken_by)
-  }
-
-  if people == 0 { return 0 }
-  for taken in chain {
-    @add_people(taken, people)
-    if taken.row != start {
-      @add_people(Place { row: taken.row, at: @rows[taken.row].gives_up }, -people)
-    }
-  }
-
-  people
+// Adds the node to its parent's children.
+fn Tree.list(edit self, node: Size) {
+  parent = @links[node].parent
+  if @is_leaf_village(parent) { @list(parent) }
+  next = replace(edit @nodes[parent].first_child, u32(node))
+  if next != root { @nodes[next].previous = u32(node) }
+  (@nodes[node].next, @nodes[node].previous) = (next, root)
 }
 
-fn Solver.add_people(edit self, place: Place, change: Int) {
-  edit link = @rows[place.row].links[place.at]
-  edit column = @columns[link.column]
-  if link.people == 0 { column.users.push(place) }
-  link.people = u32(link.people + change)
-  column.supply -= change
-  if link.people == 0 { column.users.retain(user => user != place) }
+fn Tree.unlist(edit self, node: Size) {
+  parent = @links[node].parent
+  Node { next, previous, .. } = @nodes[node]
+  if previous == root { @nodes[parent].first_child = next } else { @nodes[previous].next = next }
+  if next != root { @nodes[next].previous = previous }
+  if @is_leaf_village(parent) { @unlist(parent) }
+}
+
+// Changes the potentials of the posts in a branch that has moved, and works out their depths again.
+fn Tree.shift_branch(edit self, top: Size, change: Int) {
+  var pending: List<u32> = [u32(top)]
+  while pending.pop() is some(node) {
+    if @is_post(node) {
+      @potentials[node] += change
+      @nodes[node].depth = @depth_of(@links[node].parent) + 1
+    }
+
+    var child = @nodes[node].first_child
+    while child != root {
+      pending.push(child)
+      child = @nodes[child].next
+    }
+  }
 }

@@ -8,6 +8,7 @@ pub type Trials {
   sharing: Sharing,  // among the plan's posts
   // at least as much as a post in each village would gain, or 0 if none may go there
   bounds: List<Int>,
+  own_effort: Int = 0,
 }
 
 // What to do with one of the plan's posts.
@@ -26,6 +27,9 @@ pub fn Trials.new(take sharing: Sharing) -> Trials {
 
   Trials { sharing, bounds }
 }
+
+// Roughly how many walks and sites it has looked at.
+pub fn Trials.effort(self) -> Int { @own_effort + @sharing.effort() }
 
 // Whether a new post may go at this site.
 fn is_open_to(sharing: Sharing, site: Size) -> Bool {
@@ -49,6 +53,7 @@ fn gain_range(sharing: Sharing, site: Size) -> (Int, Int) {
 
 // Opens a post at the first of the sites that gain the most, if that's more than `to_beat`.
 pub fn Trials.open_best(edit self, to_beat: Int) -> Size? {
+  @own_effort += @bounds.size
   var candidates = List<Candidate>()
   for site, gain in @bounds {
     if gain > to_beat { candidates.push(Candidate { site, gain }) }
@@ -63,6 +68,7 @@ pub fn Trials.open_best(edit self, to_beat: Int) -> Size? {
       return site
     }
 
+    @own_effort += @sharing.roster.catchments.of(site).size
     (least, most) = gain_range(@sharing, site)
     if most < bound {
       @bounds[site] = most
@@ -82,6 +88,7 @@ pub fn Trials.open_best(edit self, to_beat: Int) -> Size? {
 // Moves the post at `site` to the best other site, if more people are served that way. Failing
 // that, removes it if the other posts can serve as many without it.
 pub fn Trials.reconsider(edit self, site: Size) -> Verdict {
+  @own_effort += @bounds.size
   served = @sharing.roster.served
   @sharing.close(site)
   loss = served - @sharing.roster.served
@@ -119,6 +126,7 @@ fn Trials.raise_bounds(edit self, closed: Size, loss: Int) {
   while posts.pop() is some(post) {
     for walk in roster.catchments.of(post) {
       if replace(edit is_visited[walk.village], true) { continue }
+      @own_effort += roster.catchments.of(walk.village).size
       for Walk { village: site, .. } in roster.catchments.of(walk.village) {
         if replace(edit is_raised[site], true) { continue }
         if roster.has_post(site) {

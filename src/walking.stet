@@ -3,28 +3,9 @@ import ./roster { Roster }
 import ./sharing { Sharing }
 import ./transport
 
-// Any roster that serves the most gives everyone in a settled village a post that's done, and fills
-// the other posts from the other villages. So those are two problems, which can be solved apart.
 pub fn shortest_roster(sharing: Sharing) -> Roster {
   Roster { catchments, capacities, .. } = sharing.roster
-  populations = catchments.region().villages.map(village => Int(village.population))
-  by_village = transport.solve(
-    catchments,
-    needs: only_where(populations, sharing.is_settled, true),
-    supplies: only_where(capacities, sharing.is_done, true),
-  )
-  by_post = transport.solve(
-    catchments,
-    needs: only_where(capacities, sharing.is_done, false),
-    supplies: only_where(populations, sharing.is_settled, false),
-  )
-
-  var going = Map<(Int, Int), Int>()  // by village and post
-  for place in 0..populations.size {
-    for link in by_village[place] { going[(place, link.column)] = link.people }
-    for link in by_post[place] { going[(link.column, place)] = link.people }
-  }
-
+  going = transport.solve(catchments, capacities)
   var roster = Roster(catchments)
   for post, capacity in capacities {
     if capacity == 0 { continue }
@@ -36,8 +17,4 @@ pub fn shortest_roster(sharing: Sharing) -> Roster {
 
   if roster.served != sharing.roster.served { panic("the shortest roster has lost people") }
   roster
-}
-
-fn only_where(amounts: [Int], marks: [Bool], wanted: Bool) -> List<Int> {
-  List.filled_by(amounts.size, at => if marks[at] == wanted { amounts[at] } else { 0 })
 }
