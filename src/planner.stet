@@ -12,8 +12,6 @@ import ./usefulness {
   removes_the_needless, swaps_for_the_best,
 }
 
-const batch_effort = 10_000_000  // which takes some tens of milliseconds
-
 // How many more people a post in each village would cover. With a capacity, that can't be counted.
 type Gains = counted(List<Int>) | tried(Trials)
 
@@ -97,9 +95,8 @@ pub fn Planner.advance(edit self) -> Bool {
   true
 }
 
-// Returns the planner after some more tries, or none if there's nothing left to try. It makes
-// enough of them to be worth a copy, and few enough that their steps are soon reported.
-pub fn Planner.advanced(self, effort: Int = batch_effort) -> Planner? {
+// Returns the planner after about this much more effort, or none if there's nothing left to try.
+pub fn Planner.advanced(self, effort: Int) -> Planner? {
   var next = copy self
   if not next.advance() { return none }
   while next.gains is :tried(trials)

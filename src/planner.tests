@@ -143,3 +143,11 @@ test "where no post could fill, the steps are those of a plan with no capacity" 
   for edit village in survey.villages { village.capacity = none }
   expect search(catchments_of(survey, :dry, limit, 1000), budget, []).steps == unlimited.steps
 }
+
+test "the steps are the same however the search is cut into batches" (seed: u16, effort: u8) {
+  var rng = random.new(seed)
+  catchments = catchments_of(draw_district(edit rng, 40), :dry, 3, 15)
+  var planner = Planner(Plan(catchments, 8, []))
+  while planner.advanced(4 * Int(effort)) is some(next) { planner = next }
+  expect planner.plan.steps == search(catchments, 8, []).steps
+}

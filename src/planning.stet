@@ -10,11 +10,16 @@ import ./protocol { Done, Question, Reply, Started }
 import ./region { Region }
 import ./state { Regions, State }
 import ./transcript { Transcript }
+import ./transport { Transport }
 import ./travel_cache { Work }
 import ./usefulness { is_finished }
 
 const never_woken = tasks.Notify.new()
 const stop_interval = 20ms
+
+// There are few helper threads, so a plan with a capacity uses one for some tens of milliseconds at
+// a time. That's long enough to be worth copying its state.
+const batch_effort = 10_000_000
 
 // Whether the plan is for this region, on the terms that the caller gave.
 spec fn is_as_asked(plan: Plan, region: Region, question: Question) -> Bool {
@@ -142,9 +147,15 @@ fn send_plan(edit connection: Connection, edit planner: Planner, work: Work) -> 
 
 // With a capacity, finding the least walking is heavy work.
 fn report_end(plan: Plan, stopped: Bool) -> Done {
-  if plan.coverage.sharing is none { return protocol.report_end(plan, stopped) }
-  make_room_for(plan.coverage.catchments.region())
-  heavy.compute(() => protocol.report_end(plan, stopped))
+  sharing = plan.coverage.sharing else return protocol.report_end(plan, stopped)
+  catchments = plan.coverage.catchments
+  make_room_for(catchments.region())
+  var transport = Transport(sharing.roster)
+  while heavy.compute(() => transport.improved(catchments, batch_effort)) is some(better) {
+    transport = better
+  }
+
+  heavy.compute(() => protocol.report_end(plan, stopped, transport.trips()))
 }
 
 // A plan with a capacity needs room for rosters and their copies, and at its end for many names.
@@ -188,7 +199,9 @@ fn stream_steps(edit connection: Connection, edit planner: Planner, edit sent: T
 fn advance_unless_stopped(edit connection: Connection, planner: Planner) -> Planner?? {
   tasks.cancel_when_with(
     edit connection,
-    () => some(heavy.compute(() => planner.advanced()) catch EndReason.draining { return none }),
+    () => some(heavy.compute(() => planner.advanced(batch_effort)) catch EndReason.draining {
+      return none
+    }),
     (edit listening) => wait_for_stop(edit listening),
   )
 }

@@ -4,9 +4,9 @@ import ./plan { Plan, Step, each_villager_counts_once, people_within_reach, unse
 import ./refusal { Refusal }
 import ./region { Capacity, Name, Names, Region, Survey, Village }
 import ./roster { Roster }
+import ./transport { Trips }
 import ./travel { Metres, Season }
 import ./travel_cache { Work }
-import ./walking
 
 // A plan looks for a `stop` before each step, so it mustn't parse a long request every time.
 const max_stop_size = 256
@@ -131,7 +131,8 @@ pub fn report_step(region: Region, step: Step) -> Reply {
   }
 }
 
-pub fn report_end(plan: Plan, stopped: Bool) -> Done {
+// `trips` says who goes where, if the plan has a capacity.
+pub fn report_end(plan: Plan, stopped: Bool, trips: Trips = Map()) -> Done {
   claim result.tells(plan), result.stopped == stopped
   claim result.sites.size <= plan.budget
   claim every site in plan.required {
@@ -147,7 +148,7 @@ pub fn report_end(plan: Plan, stopped: Bool) -> Done {
   sites = plan.coverage.sites.map(site => region.name_of(site))
   covered = plan.coverage.people
   if plan.coverage.sharing is some(sharing) {
-    roster = walking.shortest_roster(sharing)
+    roster = sharing.rearranged(trips)
     left_out = report_waiting(roster, plan.coverage.nearby)
     return Done {
       stopped,

@@ -6,6 +6,7 @@
 import ./coverage { Catchments }
 import ./roster { Roster }
 import ./router { Router }
+import ./transport { Trips }
 
 pub type Sharing {
   pub readonly roster: Roster,
@@ -59,6 +60,21 @@ pub fn Sharing.gain_of(edit self, site: Size) -> Int {
   gain = @roster.served - served
   @roster.close(site)
   gain
+}
+
+// Returns another roster for the same posts, in which people make these trips. It panics unless
+// they serve as many.
+pub fn Sharing.rearranged(self, trips: Trips) -> Roster {
+  var roster = Roster(@roster.catchments)
+  for post in @posts {
+    roster.open(post)
+    for at, walk in @roster.catchments.of(post) {
+      if trips.get((walk.village, post)) is some(people) { roster.admit(post, at, people) }
+    }
+  }
+
+  if roster.served != @roster.served { panic("the trips leave out people who could be served") }
+  roster
 }
 
 // Marks the villages that those of `posts` with room could take people from. It panics if anyone is

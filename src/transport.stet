@@ -6,6 +6,7 @@
 // spanning tree carry anyone. Each pivot brings in a link that lowers the cost, and drops another.
 import random
 import ./coverage { Catchments }
+import ./roster { Roster }
 
 // Village v is node 1 + v, and the posts come after the villages. The root is nobody's child, so it
 // also stands for no node in `first_child`, `next` and `previous`.
@@ -24,31 +25,54 @@ type Tree {
   potentials: List<Int>,  // on each link, a village's potential is a post's plus the cost
   first_post: Size,
   penalty: Int,  // the cost of leaving someone out, in metres
+  effort: Int = 0,
 }
 
 // A link that the tree could bring in. Either end may be the root. `saving` is the fall in the
 // total cost for each person who is sent along it.
 data Shortcut { village: Size, post: Size, cost: Int, saving: Int }
 
-// Returns how many people go from each village to each site, where any do. A site has a post if its
-// capacity is above 0.
-pub fn solve(catchments: Catchments, capacities: [Int]) -> Map<(Int, Int), Int> {
+pub type Transport { tree: Tree, scan: Scan }
+
+// How many people go from each village to each site, where any do.
+pub type Trips = Map<(Int, Int), Int>
+
+// It's for the roster's posts, but starts afresh.
+pub fn Transport.new(roster: Roster) -> Transport {
   // Taking the posts in the region's order would push people ahead in waves, and take far longer.
-  var sites = List.filled_by(capacities.size, site => site).filter(site => capacities[site] > 0)
+  var sites =
+    List.filled_by(roster.capacities.size, site => site).filter(site => roster.has_post(site))
   var rng = random.new(0)
   rng.shuffle(edit sites)
 
-  var tree = Tree(catchments, sites.map(site => capacities[site])), scan = Scan(catchments, sites)
-  while scan.find_shortcut(catchments, tree) is some(shortcut) { tree.pivot(shortcut) }
+  tree = Tree(roster.catchments, sites.map(site => roster.capacities[site]))
+  Transport { tree, scan: Scan(roster.catchments, sites) }
+}
 
-  var going = Map<(Int, Int), Int>()
-  for node, link in tree.links {
-    if link.parent == root or link.people == 0 { continue }
-    (village, post) = (min(node, link.parent), max(node, link.parent))
-    going[(village - 1, sites[post - tree.first_post])] = link.people
+// Returns it after about this much more effort, or none if it can't be improved.
+pub fn Transport.improved(self, catchments: Catchments, effort: Int) -> Transport? {
+  var next = copy self
+  next.tree.pivot(try next.scan.find_shortcut(catchments, next.tree))
+  while next.effort() - @effort() < effort
+      and next.scan.find_shortcut(catchments, next.tree) is some(shortcut) {
+    next.tree.pivot(shortcut)
   }
 
-  going
+  next
+}
+
+// Roughly how many walks and nodes it has looked at.
+fn Transport.effort(self) -> Int { @scan.effort + @tree.effort }
+
+pub fn Transport.trips(self) -> Trips {
+  var trips = Map<(Int, Int), Int>()
+  for node, link in @tree.links {
+    if link.parent == root or link.people == 0 { continue }
+    (village, post) = (min(node, link.parent), max(node, link.parent))
+    trips[(village - 1, @scan.sites[post - @tree.first_post])] = link.people
+  }
+
+  trips
 }
 
 // Starts with everyone left out. That costs more than any chain of walks could, so serving one more
@@ -88,7 +112,14 @@ fn Tree.potential_of_village(self, village: Size) -> Int {
 }
 
 // Goes round and round the walks from posts to villages, a block at a time.
-type Scan { sites: List<Int>, walks: Int, block: Int, post: Size = 0, at: Size = 0 }
+type Scan {
+  sites: List<Int>,
+  walks: Int,
+  block: Int,
+  post: Size = 0,
+  at: Size = 0,
+  effort: Int = 0,
+}
 
 fn Scan.new(catchments: Catchments, sites: [Int]) -> Scan {
   walks = sites.sum(site => catchments.of(site).size)
@@ -122,6 +153,7 @@ fn Scan.find_shortcut(edit self, catchments: Catchments, tree: Tree) -> Shortcut
     if rest.size <= @block { (@post, @at) = ((@post + 1) % @sites.size, 0) }
   }
 
+  @effort += seen
   if best.saving > 0 { best } else { none }
 }
 
@@ -212,6 +244,7 @@ fn Tree.unlist(edit self, node: Size) {
 fn Tree.shift_branch(edit self, top: Size, change: Int) {
   var pending: List<u32> = [u32(top)]
   while pending.pop() is some(node) {
+    @effort += 1
     if @is_post(node) {
       @potentials[node] += change
       @nodes[node].depth = @depth_of(@links[node].parent) + 1

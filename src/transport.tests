@@ -1,10 +1,19 @@
 import random
 import ./model { Limit, Model, Outcome, Room, Sketch, catchments_of, draw_district }
 import ./region { Capacity, Survey }
+import ./sharing { Sharing }
 import ./travel { Season }
 
+fn solve(sharing: Sharing, effort: Int) -> Trips {
+  var transport = Transport(sharing.roster)
+  while transport.improved(sharing.roster.catchments, effort) is some(better) { transport = better }
+  transport.trips()
+}
+
 fn check_walking(survey: Survey, season: Season, limit: Int, capacity: Capacity) {
-  roster = shortest_roster(Sharing(catchments_of(survey, season, limit, capacity)))
+  sharing = Sharing(catchments_of(survey, season, limit, capacity))
+  roster = sharing.rearranged(solve(sharing, effort: 100))
+  expect solve(sharing, effort: 1 << 30) == solve(sharing, effort: 0)
   walking = roster.shares.flatten().sum(share => Int(share.people) * share.metres)
   expect Outcome { people: roster.served, walking }
     == Model(survey, season, limit, capacity).share_out([])
