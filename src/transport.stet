@@ -216,9 +216,16 @@ fn Tree.rehang(edit self, end: Size, new_link: Link, dropped: Size) {
   var node = end, link = new_link
   while link.parent != dropped {
     old_link = @links[node]
-    if not @is_leaf_village(node) { @unlist(node) }
-    @links[node] = link
-    if not @is_leaf_village(node) { @list(node) }
+    if @is_leaf_village(node) {
+      @links[node] = link
+    } else {
+      @unlist(node)
+      if @is_leaf_village(old_link.parent) { @unlist(old_link.parent) }
+      @links[node] = link
+      if @is_leaf_village(link.parent) { @list(link.parent) }
+      @list(node)
+    }
+
     (node, link) = (old_link.parent, Link { ..old_link, parent: u32(node) })
   }
 }
@@ -226,7 +233,6 @@ fn Tree.rehang(edit self, end: Size, new_link: Link, dropped: Size) {
 // Adds the node to its parent's children.
 fn Tree.list(edit self, node: Size) {
   parent = @links[node].parent
-  if @is_leaf_village(parent) { @list(parent) }
   next = replace(edit @nodes[parent].first_child, u32(node))
   if next != root { @nodes[next].previous = u32(node) }
   (@nodes[node].next, @nodes[node].previous) = (next, root)
@@ -237,7 +243,6 @@ fn Tree.unlist(edit self, node: Size) {
   Node { next, previous, .. } = @nodes[node]
   if previous == root { @nodes[parent].first_child = next } else { @nodes[previous].next = next }
   if next != root { @nodes[next].previous = previous }
-  if @is_leaf_village(parent) { @unlist(parent) }
 }
 
 // Changes the potentials of the posts in a branch that has moved, and works out their depths again.
