@@ -1,5 +1,6 @@
 // Counts the people who have a post, as new posts open and close.
 import ./region { Capacity, Region, Village, max_metres }
+import ./shares { capacity_of }
 import ./sharing { Sharing }
 import ./travel {
   Metres, Travel, Walk, are_nearest_first, are_real, can_walk, has_no_repeats, walks_go_both_ways,
@@ -52,6 +53,8 @@ pub fn Catchments.of(self, site: Size) -> [Walk] {
 
 // The most people that a post at this site can serve. Only a call with a capacity may ask.
 pub fn Catchments.capacity_at(self, site: Size) -> Capacity {
+  claim result == capacity_of(self, site)
+
   usual = @capacity else panic("the call has no capacity")
   @region().villages[site].capacity else usual
 }
@@ -64,6 +67,22 @@ pub spec fn Catchments.serves(self, site: Int, village: Int) -> Bool {
     and any metres in 0..@limit + 1 {
       can_walk(@region().paths, @travel.season, site, village, metres)
     }
+}
+
+// Whether there's a way of this length in the call's season, and no shorter one.
+pub spec fn Catchments.is_shortest_walk(self, site: Int, village: Int, metres: Int) -> Bool {
+  can_walk(@region().paths, @travel.season, site, village, metres) and every fewer in 0..metres {
+    not can_walk(@region().paths, @travel.season, site, village, fewer)
+  }
+}
+
+pub proof fn walks_are_shortest(catchments: Catchments, site: Size, at: Size) {
+  require site < catchments.region().villages.size, at < catchments.of(site).size
+  claim catchments.is_shortest_walk(
+    site,
+    catchments.of(site)[at].village,
+    catchments.of(site)[at].metres,
+  )
 }
 
 pub proof fn serving_is_mutual(catchments: Catchments, a: Int, b: Int) {

@@ -13,6 +13,17 @@ pub type Router {
   pub readonly effort: Int = 0,  // how many walks its rounds have looked at
 }
 
+// Whether no post has lost people, and nothing has changed for the settled villages.
+pub spec fn is_refilled(roster: Roster, before: Roster, is_settled: [Bool]) -> Bool {
+  identical(roster.catchments, before.catchments)
+    and roster.capacities == before.capacities
+    and (every site, room in roster.rooms { room <= before.rooms[site] })
+    and every village, own in roster.shares {
+      is_settled.get(village) != true
+        or (own == before.shares[village] and roster.waiting[village] == before.waiting[village])
+    }
+}
+
 pub fn Router.new(villages: Size) -> Router {
   Router {
     post_levels: List.filled(villages, 0),
@@ -24,10 +35,18 @@ pub fn Router.new(villages: Size) -> Router {
 // Gives these posts as many more people as possible, and leaves the other posts as full as they
 // were. It doesn't look in the villages that are settled.
 pub fn Router.fill(edit self, edit roster: Roster, is_settled: [Bool], posts: [Size]) {
+  claim is_refilled(roster, old roster, is_settled)
+
   loop {
+    invariant is_refilled(roster, old roster, is_settled)
+
     starts = posts.filter(post => roster.rooms[post] > 0)
     if not @find_levels(roster, is_settled, starts) { return }
-    for start in starts { @follow_chains(edit roster, is_settled, start) }
+    for start in starts {
+      invariant is_refilled(roster, old roster, is_settled)
+
+      @follow_chains(edit roster, is_settled, start)
+    }
   }
 }
 
@@ -65,8 +84,12 @@ fn Router.find_levels(edit self, roster: Roster, is_settled: [Bool], starts: [Si
 
 // Moves people along chains from `start` that rise through the levels, until none is left.
 fn Router.follow_chains(edit self, edit roster: Roster, is_settled: [Bool], start: Size) {
+  claim is_refilled(roster, old roster, is_settled)
+
   var chain: List<Size> = [start]
   while roster.rooms[start] > 0 and chain.last() is some(post) {
+    invariant is_refilled(roster, old roster, is_settled)
+
     if roster.catchments.of(post).get(@cursors[post]) is not some(walk) {
       chain.pop()
     } else if roster.waiting[walk.village] > 0 {
@@ -95,6 +118,8 @@ fn Router.next_in_chain(self, roster: Roster, post: Size, village: Size) -> Size
 // Each post in the chain takes as many people as it can from the village at its cursor. The last
 // takes people who were waiting, and each of the others takes them from the next post.
 fn move_along(edit roster: Roster, is_settled: [Bool], chain: [Size], cursors: [Size]) {
+  claim is_refilled(roster, old roster, is_settled)
+
   villages = chain.map(post => Size(roster.catchments.of(post)[cursors[post]].village))
   if villages.any(village => is_settled[village]) { panic("a chain has a settled village") }
 
@@ -104,6 +129,8 @@ fn move_along(edit roster: Roster, is_settled: [Bool], chain: [Size], cursors: [
   }
 
   for i in reverse 1..chain.size {
+    invariant is_refilled(roster, old roster, is_settled)
+
     roster.release(villages[i - 1], chain[i], people)
     roster.admit(chain[i], cursors[chain[i]], people)
   }

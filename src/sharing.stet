@@ -3,26 +3,80 @@
 // A village is *settled* if a post with room could take its people, directly or along a chain.
 // Everyone there has a post, and every post that an unsettled village can reach is full of people
 // from unsettled villages. That's why no other roster could serve more.
+part proofs/sharing
+
 import ./coverage { Catchments }
-import ./roster { Roster }
+import ./roster { Roster, a_roster_is_a_sharing, goes_to }
 import ./router { Router }
+import ./shares {
+  Share, arriving, is_sharing, leaving, most_served, none_serves_more, sent_to,
+  the_unbeaten_serves_most, total,
+}
 import ./transport { Trips }
 
 pub type Sharing {
   pub readonly roster: Roster,
   pub readonly is_settled: List<Bool>,  // for each village
-  pub readonly is_done: List<Bool>,     // for each post, whether its whole catchment was settled
-  posts: List<Size>,
+  is_done: List<Bool>,                  // for each post, whether its whole catchment was settled
+  pub readonly posts: List<Size>,
   router: Router,
+}
+  claim @roster.is_for(@roster.catchments, @posts)
+  claim are_marks_for(@roster, @is_settled, @is_done, [])
+  claim every site, room in @roster.rooms { room == 0 or @is_done[site] }
+
+// Whether the marks are true, apart from some posts that are yet to be marked as done.
+spec fn are_marks_for(
+  roster: Roster,
+  is_settled: [Bool],
+  is_done: [Bool],
+  pending: [Size],
+) -> Bool {
+  is_settled.size == roster.shares.size
+    and is_done.size == roster.shares.size
+    and (every post in 0..is_done.size {
+      every village in 0..is_settled.size {
+        if is_done[post] and roster.catchments.serves(post, village) { is_settled[village] }
+      }
+    })
+    and (every village, waiting in roster.waiting { not is_settled[village] or waiting == 0 })
+    and every village, own in roster.shares {
+      every share in own {
+        not is_settled[village] or is_done[share.post] or pending.has(Size(share.post))
+      }
+    }
+}
+
+pub proof fn serves_the_most(sharing: Sharing) {
+  spec catchments = sharing.roster.catchments
+
+  claim sharing.roster.served == most_served(catchments, sharing.posts)
+  claim none_serves_more(catchments, sharing.posts, sharing.roster.served)
+
+  prove every other: List<List<Share>> {
+    if is_sharing(catchments, sharing.posts, other) { total(other) <= sharing.roster.served }
+  } by {
+    is_not_beaten(sharing, other)
+  }
+
+  a_roster_is_a_sharing(sharing.roster, sharing.posts)
+  the_unbeaten_serves_most(catchments, sharing.posts, sharing.roster.shares)
 }
 
 // Starts with the existing posts.
 pub fn Sharing.new(catchments: Catchments) -> Sharing {
+  claim identical(result.roster.catchments, catchments), result.posts == catchments.region().posts
+
   posts = catchments.region().posts
   count = catchments.region().villages.size
   var roster = Roster(catchments), router = Router(count)
   var is_settled = List.filled(count, false), is_done = List.filled(count, false)
-  for post in posts { roster.open(post) }
+  for at, post in posts {
+    invariant roster.is_for(catchments, posts[..at])
+
+    roster.open(post)
+  }
+
   router.fill(edit roster, is_settled, posts)
   settle(roster, edit is_settled, edit is_done, posts)
   Sharing { roster, is_settled, is_done, posts, router }
@@ -32,6 +86,8 @@ pub fn Sharing.new(catchments: Catchments) -> Sharing {
 pub fn Sharing.effort(self) -> Int { @router.effort }
 
 pub fn Sharing.open(edit self, site: Size) {
+  claim identical(@roster.catchments, old @roster.catchments), @posts == old @posts + [site]
+
   @posts.push(site)
   @roster.open(site)
   @router.fill(edit @roster, @is_settled, [site])
@@ -39,7 +95,10 @@ pub fn Sharing.open(edit self, site: Size) {
 }
 
 pub fn Sharing.close(edit self, site: Size) {
-  @posts.retain(post => post != site)
+  claim identical(@roster.catchments, old @roster.catchments)
+  claim every at, post in old @posts { post != site or @posts == (old @posts).without(at) }
+
+  _ = @posts.remove(@posts.find(site) else panic("there's no post there"))
   @roster.close(site)
 
   // Its people can go elsewhere only if they were settled, and then any other village may not be.
@@ -65,10 +124,16 @@ pub fn Sharing.gain_of(edit self, site: Size) -> Int {
 // Returns another roster for the same posts, in which people make these trips. It panics unless
 // they serve as many.
 pub fn Sharing.rearranged(self, trips: Trips) -> Roster {
+  claim result.is_for(@roster.catchments, @posts), result.served == @roster.served
+
   var roster = Roster(@roster.catchments)
-  for post in @posts {
+  for opened, post in @posts {
+    invariant roster.is_for(@roster.catchments, @posts[..opened])
+
     roster.open(post)
     for at, walk in @roster.catchments.of(post) {
+      invariant roster.is_for(@roster.catchments, @posts[..opened + 1])
+
       if trips.get((walk.village, post)) is some(people) { roster.admit(post, at, people) }
     }
   }
@@ -80,14 +145,38 @@ pub fn Sharing.rearranged(self, trips: Trips) -> Roster {
 // Marks the villages that those of `posts` with room could take people from. It panics if anyone is
 // waiting there, since the router should have moved them.
 fn settle(roster: Roster, edit is_settled: [Bool], edit is_done: [Bool], posts: [Size]) {
+  proved require are_marks_for(roster, is_settled, is_done, [])
+  proved require every site, room in roster.rooms { room == 0 or is_done[site] or posts.has(site) }
+  claim are_marks_for(roster, is_settled, is_done, [])
+  claim every site, room in roster.rooms { room == 0 or is_done[site] }
+
   var pending = posts.filter(post => roster.rooms[post] > 0)
   while pending.pop() is some(post) {
+    invariant are_marks_for(roster, is_settled, is_done, pending)
+    invariant every site, room in roster.rooms { room == 0 or is_done[site] or pending.has(site) }
+
     if is_done[post] { continue }
-    for walk in roster.catchments.of(post) {
+    walks = roster.catchments.of(post)
+    for at, walk in walks {
+      invariant are_marks_for(roster, is_settled, is_done, pending + [post])
+      invariant every site, room in roster.rooms {
+        room == 0 or is_done[site] or pending.has(site) or site == post
+      }
+
+      invariant every done in walks[..at] { is_settled[done.village] }
+
       if is_settled[walk.village] { continue }
       if roster.waiting[walk.village] > 0 { panic("more people could be served") }
       is_settled[walk.village] = true
-      for share in roster.shares[walk.village] { pending.push(share.post) }
+      spec before = pending
+      for count, share in roster.shares[walk.village] {
+        invariant every site in before { pending.has(site) }
+        invariant every done in roster.shares[walk.village][..count] {
+          pending.has(Size(done.post))
+        }
+
+        pending.push(share.post)
+      }
     }
 
     is_done[post] = true
