@@ -117,6 +117,14 @@ pub type Coverage {
         + posts_serving(@catchments, @sites, village)
   }
   claim @in_reach == people_with_a_post(@catchments.region().villages, @nearby)
+  claim if @sharing is some(sharing) {
+    @catchments.capacity is not none
+      and identical(sharing.roster.catchments, @catchments)
+      and sharing.posts == @catchments.region().posts + @sites
+      and @people == sharing.roster.served
+  } else {
+    @catchments.capacity is none and @people == @in_reach
+  }
 
 pub spec fn posts_serving(catchments: Catchments, posts: [Size], village: Int) -> Int {
   posts.count(post => catchments.serves(post, village))
@@ -167,6 +175,12 @@ pub fn Coverage.open(edit self, site: Size) {
 // Closes the post at `sites[at]`.
 pub fn Coverage.close(edit self, at: Size) {
   claim identical(@catchments, old @catchments), @sites == (old @sites).without(at)
+
+  spec existing = @catchments.region().posts
+  prove if at < @sites.size {
+    (existing + @sites)[existing.size + at] == @sites[at]
+      and (existing + @sites).without(existing.size + at) == existing + @sites.without(at)
+  }
 
   site = @sites.remove(at)
   @in_reach += recount(edit @nearby, @catchments.region().villages, @catchments.of(site), -1)

@@ -27,7 +27,7 @@ pub proof fn loss_is_the_difference(coverage: Coverage, at: Size) {
   spec catchments = coverage.catchments
   spec others = coverage.sites.without(at)
 
-  require at < coverage.sites.size
+  require at < coverage.sites.size, catchments.capacity is none
 
   claim gain_of(catchments, others, coverage.sites[at]) >= 0
   claim people_within_reach(catchments, others + [coverage.sites[at]]) == coverage.people

@@ -3,11 +3,13 @@
 import ./coverage { Catchments, Coverage, people_served_at }
 import ./refusal { Refusal }
 import ./region { Village }
+import ./shares { most_served }
+import ./sharing { serves_the_most }
 import ./travel { can_walk }
 
 pub type Change = required(Size) | added(Size) | swapped(from: Size, to: Size) | removed(Size)
 
-// `covered` is the number of people who are within reach after the change.
+// `covered` is the number of people who are covered after the change.
 pub data Step { change: Change, gain: Int, covered: Int }
 
 pub type Plan {
@@ -22,7 +24,7 @@ pub type Plan {
   claim every at, site in @coverage.sites {
     is_free(@coverage.catchments, @coverage.sites[..at], site)
   }
-  claim @baseline == people_within_reach(@coverage.catchments, [])
+  claim @baseline == people_covered(@coverage.catchments, [])
   claim @baseline + @steps.sum(step => step.gain) == @coverage.people
   // Someone who follows the steps ends up with the plan's sites, and each step's numbers are true.
   claim @coverage.sites == sites_after(@steps)
@@ -50,8 +52,17 @@ spec fn closed(sites: [Size], site: Size) -> [Size] {
 
 // Whether the step's numbers are right for a plan that had these sites.
 spec fn is_true_of(step: Step, catchments: Catchments, sites: [Size]) -> Bool {
-  step.covered == people_within_reach(catchments, changed(sites, step.change))
-    and step.gain == step.covered - people_within_reach(catchments, sites)
+  step.covered == people_covered(catchments, changed(sites, step.change))
+    and step.gain == step.covered - people_covered(catchments, sites)
+}
+
+// How many people the existing posts and these new ones cover between them.
+pub spec fn people_covered(catchments: Catchments, sites: [Size]) -> Int {
+  if catchments.capacity is none {
+    people_within_reach(catchments, sites)
+  } else {
+    most_served(catchments, catchments.region().posts + sites)
+  }
 }
 
 // The people in the villages that at least one post serves, be it an existing one or a new one.
@@ -83,8 +94,10 @@ spec fn is_unserved(catchments: Catchments, sites: [Size], at: Int) -> Bool {
 }
 
 pub proof fn each_villager_counts_once(coverage: Coverage) {
-  claim coverage.people == people_within_reach(coverage.catchments, coverage.sites)
+  claim coverage.in_reach == people_within_reach(coverage.catchments, coverage.sites)
+  claim coverage.people == people_covered(coverage.catchments, coverage.sites)
 
+  if coverage.sharing is some(sharing) { serves_the_most(sharing) }
   villages = coverage.catchments.region().villages
   sum_same(
     range_list(0, villages.size),
@@ -149,6 +162,14 @@ pub spec fn is_free(catchments: Catchments, sites: [Size], site: Size) -> Bool {
 
 fn step_since(before: Int, coverage: Coverage, change: Change) -> Step {
   Step { change, gain: coverage.people - before, covered: coverage.people }
+}
+
+pub fn Plan.has_capacity(self) -> Bool { @coverage.catchments.capacity is not none }
+
+pub fn Plan.is_open_to(self, site: Size) -> Bool {
+  claim result == is_free(@coverage.catchments, @coverage.sites, site)
+
+  @coverage.catchments.region().is_site(site) and not @coverage.sites.has(site)
 }
 
 pub fn Plan.has_room(self) -> Bool { @coverage.sites.size < @budget }
@@ -216,7 +237,7 @@ pub fn Plan.remove(edit self, at: Size) {
 
 // Returns the villages where people live who have no post within reach.
 pub fn Plan.left_out(self) -> List<Village> {
-  claim @coverage.people + result.sum(village => village.population)
+  claim @coverage.in_reach + result.sum(village => village.population)
     == @coverage.catchments.region().villages.sum(village => village.population)
 
   // They're just those villages, each once and in the region's order.

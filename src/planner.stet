@@ -8,8 +8,8 @@ import ./gains {
 import ./plan { Plan, each_villager_counts_once, is_free, people_within_reach }
 import ./trials { Trials }
 import ./usefulness {
-  adds_the_best, has_nothing_to_add, is_finished, is_most_useful, is_worth_keeping, none_beats,
-  removes_the_needless, swaps_for_the_best,
+  adds_the_best, has_nothing_to_add, improves, is_finished, is_most_useful, is_worth_keeping,
+  none_beats, removes_the_needless, swaps_for_the_best,
 }
 
 // How many more people a post in each village would cover. With a capacity, that can't be counted.
@@ -23,9 +23,11 @@ pub type Planner {
 }
   claim @gains.are_for(@plan)
   claim @kept_in_a_row == 0 or @plan.required.size < @next_to_try <= @plan.coverage.sites.size
-  claim @kept_in_a_row == 0 or every at in @plan.required.size..@plan.coverage.sites.size {
-    if tries_since(@plan, at, @next_to_try) <= @kept_in_a_row { is_worth_keeping(@plan, at) }
-  }
+  claim @plan.has_capacity()
+    or @kept_in_a_row == 0
+    or every at in @plan.required.size..@plan.coverage.sites.size {
+      if tries_since(@plan, at, @next_to_try) <= @kept_in_a_row { is_worth_keeping(@plan, at) }
+    }
 
 spec fn Gains.are_for(self, plan: Plan) -> Bool {
   catchments = plan.coverage.catchments
@@ -59,7 +61,9 @@ pub fn Planner.advance(edit self) -> Bool {
   claim @plan.has_terms_of(old @plan), (old @plan.steps).is_prefix_of(@plan.steps)
 
   // Sites are added for as long as one helps, and only then swapped.
-  claim if has_nothing_to_add(old @plan) {
+  claim if @plan.has_capacity() {
+    identical(@plan, old @plan) or improves(old @plan, @plan)
+  } else if has_nothing_to_add(old @plan) {
     identical(@plan, old @plan) or any at in 0..old @plan.coverage.sites.size {
       swaps_for_the_best(old @plan, @plan, at) or removes_the_needless(old @plan, @plan, at)
     }
@@ -67,13 +71,18 @@ pub fn Planner.advance(edit self) -> Bool {
     result and adds_the_best(old @plan, @plan)
   }
 
-  claim result or (identical(@plan, old @plan) and is_finished(@plan))
+  claim result or (identical(@plan, old @plan) and (@plan.has_capacity() or is_finished(@plan)))
 
   // Going on never leaves more people out than stopping would have.
   claim @plan.coverage.people >= old @plan.coverage.people
 
   proof each_villager_counts_once(@plan.coverage)
-  if @plan.has_room() and try_to_add(edit @plan, edit @gains) {
+  has_added = @plan.has_room() and match edit @gains {
+    :counted(gains) => try_to_add(edit @plan, edit gains)
+    :tried(trials) => add_by_trials(edit @plan, edit trials)
+  }
+
+  if has_added {
     @kept_in_a_row = 0
     return true
   }
@@ -97,35 +106,68 @@ pub fn Planner.advance(edit self) -> Bool {
 
 // Returns the planner after about this much more effort, or none if there's nothing left to try.
 pub fn Planner.advanced(self, effort: Int) -> Planner? {
+  claim if result is some(next) {
+    next.plan.has_terms_of(@plan) and @plan.steps.is_prefix_of(next.plan.steps)
+  }
+
   var next = copy self
   if not next.advance() { return none }
   while next.gains is :tried(trials)
-    and @gains is :tried(before)
-    and trials.effort() - before.effort() < effort
-    and next.advance() {}
+      and @gains is :tried(before)
+      and trials.effort() - before.effort() < effort
+      and next.advance() {
+    invariant next.plan.has_terms_of(@plan), @plan.steps.is_prefix_of(next.plan.steps)
+  }
+
   next
 }
 
 // Adds the most useful site, if any gains somebody. Returns whether it did.
-fn try_to_add(edit plan: Plan, edit gains: Gains) -> Bool {
-  match edit gains {
-    :counted(counts) => {
-      site = best_site(counts, plan.coverage, proof_only(plan.coverage.sites), to_beat: 0)
-        else return false
-      plan.add(site)
-      shift_gains(edit counts, plan.coverage, plan.coverage.sites.size - 1, -1)
-    }
-    :tried(trials) => plan.add(trials.open_best(to_beat: 0) else return false)
-  }
+fn try_to_add(edit plan: Plan, edit gains: [Int]) -> Bool {
+  proved require plan.has_room(), not plan.has_capacity()
+  proved require are_gains(gains, plan.coverage.catchments, plan.coverage.sites)
+  claim are_gains(gains, plan.coverage.catchments, plan.coverage.sites)
+  claim result == not has_nothing_to_add(old plan)
+  claim if result { adds_the_best(old plan, plan) } else { identical(plan, old plan) }
 
+  proof each_villager_counts_once(plan.coverage)
+  site =
+    best_site(gains, plan.coverage, proof_only(plan.coverage.sites), to_beat: 0) else return false
+  plan.add(site)
+  proof each_villager_counts_once(plan.coverage)
+  shift_gains(edit gains, plan.coverage, plan.coverage.sites.size - 1, -1)
   true
 }
 
-// Does for a plan with a capacity what `try_to_replace` does for one without.
+// These two do for a plan with a capacity what `try_to_add` and `try_to_replace` do for one
+// without. The trials aren't proved, so what they propose is checked.
+fn add_by_trials(edit plan: Plan, edit trials: Trials) -> Bool {
+  proved require plan.has_room()
+  claim if result { improves(old plan, plan) } else { identical(plan, old plan) }
+
+  before = plan.coverage.people
+  site = trials.open_best(to_beat: 0) else return false
+  if not plan.is_open_to(site) { panic("no post may go there") }
+  plan.add(site)
+  if plan.coverage.people <= before { panic("the site gains nobody") }
+  true
+}
+
 fn replace_by_trials(edit plan: Plan, edit trials: Trials, at: Size) -> Bool {
+  proved require plan.is_optional(at)
+  claim if result { improves(old plan, plan) } else { identical(plan, old plan) }
+
+  before = plan.coverage.people
   match trials.reconsider(plan.coverage.sites[at]) {
-    :move_to(better) => plan.swap(at, better)
-    :remove => plan.remove(at)
+    :move_to(better) => {
+      if not plan.is_open_to(better) { panic("no post may go there") }
+      plan.swap(at, better)
+      if plan.coverage.people <= before { panic("the swap gains nobody") }
+    }
+    :remove => {
+      plan.remove(at)
+      if plan.coverage.people != before { panic("the post was needed") }
+    }
     :keep => return false
   }
 
@@ -136,7 +178,7 @@ fn replace_by_trials(edit plan: Plan, edit trials: Trials, at: Size) -> Bool {
 // Failing that, removes it if the other posts cover all of its people. Returns whether it did
 // either.
 fn try_to_replace(edit plan: Plan, edit gains: [Int], at: Size) -> Bool {
-  proved require plan.is_optional(at)
+  proved require plan.is_optional(at), not plan.has_capacity()
   proved require are_gains(gains, plan.coverage.catchments, plan.coverage.sites)
   claim are_gains(gains, plan.coverage.catchments, plan.coverage.sites)
   claim plan.has_terms_of(old plan), (old plan.steps).is_prefix_of(plan.steps)

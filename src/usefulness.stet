@@ -1,5 +1,5 @@
-// What makes a step or a plan a good one. These terms are for claims, and go only by who is within
-// reach of a set of sites.
+// What makes a step or a plan a good one. These terms are for claims. All but `improves` go only by
+// who is within reach of a set of sites, so they're for plans with no capacity.
 import ./coverage { Catchments }
 import ./plan { Plan, can_host, people_within_reach }
 
@@ -25,6 +25,16 @@ pub spec fn is_most_useful(catchments: Catchments, sites: [Size], site: Size) ->
 pub spec fn has_nothing_to_add(plan: Plan) -> Bool {
   plan.coverage.sites.size == plan.budget
     or none_beats(plan.coverage.catchments, plan.coverage.sites, plan.coverage.people)
+}
+
+// Whether there's one more step, which adds or moves a post and gains somebody, or removes one and
+// loses nobody.
+pub spec fn improves(before: Plan, after: Plan) -> Bool {
+  after.steps.last() is some(step) and after.follows(before, step.change) and match step.change {
+    :added(_) | :swapped(_, _) => step.gain > 0
+    :removed(_) => step.gain == 0
+    :required(_) => false
+  }
 }
 
 pub spec fn adds_the_best(before: Plan, after: Plan) -> Bool {
