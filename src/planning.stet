@@ -53,7 +53,7 @@ spec fn tell_all(replies: [Reply], plan: Plan) -> Bool {
   replies.last() is some(:done(done))
     and tell_steps(replies[..replies.size - 1], plan, plan.steps.size)
     and done.tells(plan)
-    and (done.stopped or is_finished(plan))
+    and (done.stopped or plan.has_capacity() or is_finished(plan))
 }
 
 spec fn gain_told(reply: Reply) -> Int {
@@ -78,6 +78,8 @@ pub proof fn replies_keep_the_rules(
     and (every i, name in question.required { done.sites.get(i) == name })
     and started.covered + replies.sum(reply => gain_told(reply)) == done.covered
     and done.covered + done.left_out.sum(village => village.population) == started.people
+    and (done.posts is none) == (question.capacity is none)
+    and if done.posts is some(posts) { posts.sum(post => post.people) == done.covered }
 
   each_villager_counts_once(plan.coverage)
   steps = replies[1..replies.size - 1]
@@ -147,6 +149,8 @@ fn send_plan(edit connection: Connection, edit planner: Planner, work: Work) -> 
 
 // With a capacity, finding the least walking is heavy work.
 fn report_end(plan: Plan, stopped: Bool) -> Done {
+  claim if succeeds { result.tells(plan) and result.stopped == stopped }
+
   sharing = plan.coverage.sharing else return protocol.report_end(plan, stopped)
   catchments = plan.coverage.catchments
   make_room_for(catchments.region())
@@ -167,7 +171,7 @@ fn stream_steps(edit connection: Connection, edit planner: Planner, edit sent: T
   claim if succeeds {
     planner.plan.has_terms_of(old planner.plan)
       and tell_steps(sent.replies, planner.plan, planner.plan.steps.size)
-      and (result or is_finished(planner.plan))
+      and (result or planner.plan.has_capacity() or is_finished(planner.plan))
   }
 
   var count = 0
@@ -185,7 +189,7 @@ fn stream_steps(edit connection: Connection, edit planner: Planner, edit sent: T
     count = planner.plan.steps.size
     connection.flush()
     if not tasks.yield_now() or should_stop(edit connection) { return true }
-    if planner.plan.coverage.sharing is none {
+    if not planner.plan.has_capacity() {
       if not planner.advance() { return false }
     } else {
       advanced = advance_unless_stopped(edit connection, planner) else return true
@@ -197,6 +201,10 @@ fn stream_steps(edit connection: Connection, edit planner: Planner, edit sent: T
 // With a capacity, even one step can take long, so the search runs on a helper thread while this
 // one listens. A stop drops what the helper was doing, and then this returns none.
 fn advance_unless_stopped(edit connection: Connection, planner: Planner) -> Planner?? {
+  claim if succeeds and result is some(some(next)) {
+    next.plan.has_terms_of(planner.plan) and planner.plan.steps.is_prefix_of(next.plan.steps)
+  }
+
   tasks.cancel_when_with(
     edit connection,
     () => some(heavy.compute(() => planner.advanced(batch_effort)) catch EndReason.draining {

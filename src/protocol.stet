@@ -1,9 +1,15 @@
 // The messages on the wire. Each is one line of JSON, whose "type" names its case.
+part posts
+
 import json { Json }
-import ./plan { Plan, Step, each_villager_counts_once, people_within_reach, unserved }
+import ./coverage { Catchments, Coverage }
+import ./plan {
+  Plan, Step, each_villager_counts_once, is_served, people_covered, population_at, unserved,
+}
 import ./refusal { Refusal }
 import ./region { Capacity, Name, Names, Region, Survey, Village }
-import ./roster { Roster }
+import ./roster { Roster, a_roster_is_a_sharing, goes_to, name_each_post_once }
+import ./shares { Share, arriving, is_sharing, leaving, sent_to, total }
 import ./transport { Trips }
 import ./travel { Metres, Season }
 import ./travel_cache { Work }
@@ -99,22 +105,32 @@ pub spec fn Reply.tells(self, step: Step, villages: [Village]) -> Bool {
   }
 }
 
-// Whether this names the plan's sites, and the inhabited villages that can't walk to a post, each
-// once and in order.
+// Whether this names the plan's sites, and says who is covered and who is left out.
 pub spec fn Done.tells(self, plan: Plan) -> Bool {
   catchments = plan.coverage.catchments
+  sites = plan.coverage.sites
   villages = catchments.region().villages
-  left_out = unserved(catchments, plan.coverage.sites)
-  @covered == people_within_reach(catchments, plan.coverage.sites)
+  @covered == people_covered(catchments, sites)
     and @covered + @left_out.sum(village => village.population)
       == villages.sum(village => village.population)
-    and @sites.size == plan.coverage.sites.size
-    and (every i, site in plan.coverage.sites { is_named(villages, site, @sites[i]) })
-    and @left_out.size == left_out.size
-    and every i, at in left_out {
-      is_named(villages, at, @left_out[i].name)
-        and villages[at].population == @left_out[i].population
+    and @sites.size == sites.size
+    and (every i, site in sites { is_named(villages, site, @sites[i]) })
+    and if plan.has_capacity() {
+      any shares: List<List<Share>> { @tells_sharing(catchments, sites, shares) }
+    } else {
+      @tells_reach(catchments, sites)
     }
+}
+
+// Whether this names the inhabited villages that can't walk to a post, each once and in order.
+spec fn Done.tells_reach(self, catchments: Catchments, sites: [Size]) -> Bool {
+  villages = catchments.region().villages
+  left_out = unserved(catchments, sites)
+  @posts is none and @left_out.size == left_out.size and every i, at in left_out {
+    is_named(villages, at, @left_out[i].name)
+      and villages[at].population == @left_out[i].population
+      and @left_out[i].reason is none
+  }
 }
 
 pub fn report_step(region: Region, step: Step) -> Reply {
@@ -149,50 +165,21 @@ pub fn report_end(plan: Plan, stopped: Bool, trips: Trips = Map()) -> Done {
   covered = plan.coverage.people
   if plan.coverage.sharing is some(sharing) {
     roster = sharing.rearranged(trips)
-    left_out = report_waiting(roster, plan.coverage.nearby)
-    return Done {
+    left_out = report_waiting(roster, plan.coverage)
+    done = Done {
       stopped,
       sites,
       covered,
       left_out,
       posts: report_posts(roster, plan.coverage.sites),
     }
+
+    proof a_roster_is_a_sharing(roster, sharing.posts)
+    prove done.tells_sharing(plan.coverage.catchments, plan.coverage.sites, roster.shares)
+    return done
   }
 
   left_out =
     plan.left_out().map(village => LeftOut { name: village.name, population: village.population })
   Done { stopped, sites, covered, left_out }
-}
-
-// `nearby` has the number of posts within reach of each village.
-fn report_waiting(roster: Roster, nearby: [Int]) -> List<LeftOut> {
-  var left_out = List<LeftOut>()
-  for at, village in roster.catchments.region().villages {
-    if roster.waiting[at] == 0 { continue }
-    reason: Reason = if nearby[at] == 0 { :too_far } else { :posts_full }
-    left_out.push(LeftOut { name: village.name, population: roster.waiting[at], reason })
-  }
-
-  left_out
-}
-
-// Lists the existing posts in the region's order, and then the new ones.
-fn report_posts(roster: Roster, sites: [Size]) -> List<Post> {
-  region = roster.catchments.region()
-  var served = List.filled(region.villages.size, List<Served>())
-  for at, village in region.villages {
-    for share in roster.shares[at] {
-      served[share.post].push(Served {
-        name: village.name,
-        people: share.people,
-        metres: share.metres,
-      })
-    }
-  }
-
-  (region.posts.sorted() + sites).map(site => Post {
-    site: region.name_of(site),
-    people: roster.capacities[site] - roster.rooms[site],
-    villages: served[site],
-  })
 }

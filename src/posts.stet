@@ -1,0 +1,244 @@
+// What `done` says of a plan with a capacity: who goes to which post, and why the rest have none.
+part of protocol
+
+// Whether this tells of these shares, which keep the rules and serve as many as it says.
+spec fn Done.tells_sharing(
+  self,
+  catchments: Catchments,
+  sites: [Size],
+  shares: [List<Share>],
+) -> Bool {
+  is_sharing(catchments, catchments.region().posts + sites, shares)
+    and total(shares) == @covered
+    and @posts is some(posts)
+    and posts.sum(post => post.people) == @covered
+    and tell_posts(posts, catchments, sites, shares)
+    and tell_waiting(@left_out, catchments, sites, shares, shares.size)
+}
+
+// The existing posts come in the region's order, and then the new ones.
+spec fn tell_posts(
+  posts: [Post],
+  catchments: Catchments,
+  sites: [Size],
+  shares: [List<Share>],
+) -> Bool {
+  in_order = catchments.region().posts.sorted() + sites
+  posts.size == in_order.size and every i, site in in_order {
+    is_named(catchments.region().villages, site, posts[i].site)
+      and posts[i].people == arriving(shares, site)
+      and posts[i].people == posts[i].villages.sum(village => village.people)
+      and tell_served(posts[i].villages, catchments, shares, site, shares.size)
+  }
+}
+
+spec fn going(shares: [List<Share>], village: Int, site: Int) -> Int {
+  if 0 <= village < shares.size { sent_to(shares[village], site) } else { 0 }
+}
+
+// Whether these are just those of the first `count` villages that send people to the site, in
+// order.
+spec fn tell_served(
+  served: [Served],
+  catchments: Catchments,
+  shares: [List<Share>],
+  site: Int,
+  count: Int,
+) -> Bool {
+  senders = range_list(0, count).filter(at => going(shares, at, site) > 0)
+  served.size == senders.size and every i, at in senders {
+    is_named(catchments.region().villages, at, served[i].name)
+      and served[i].people == going(shares, at, site)
+      and catchments.is_shortest_walk(site, at, served[i].metres)
+  }
+}
+
+spec fn without_a_post(catchments: Catchments, shares: [List<Share>], village: Int) -> Int {
+  if 0 <= village < shares.size {
+    population_at(catchments, village) - leaving(shares[village])
+  } else {
+    0
+  }
+}
+
+// Whether these are just those of the first `count` villages where somebody has no post, in order.
+spec fn tell_waiting(
+  left_out: [LeftOut],
+  catchments: Catchments,
+  sites: [Size],
+  shares: [List<Share>],
+  count: Int,
+) -> Bool {
+  waiting = range_list(0, count).filter(at => without_a_post(catchments, shares, at) > 0)
+  left_out.size == waiting.size and every i, at in waiting {
+    is_named(catchments.region().villages, at, left_out[i].name)
+      and left_out[i].population == without_a_post(catchments, shares, at)
+      and left_out[i].reason is some(reason)
+      and (reason is :posts_full) == is_served(catchments, sites, at)
+  }
+}
+
+fn report_waiting(roster: Roster, coverage: Coverage) -> List<LeftOut> {
+  spec catchments = coverage.catchments
+  proved require identical(roster.catchments, catchments)
+  claim tell_waiting(result, catchments, coverage.sites, roster.shares, roster.shares.size)
+  claim roster.served + result.sum(village => village.population)
+    == catchments.region().villages.sum(village => village.population)
+
+  villages = roster.catchments.region().villages
+  var left_out = List<LeftOut>()
+  for at, village in villages {
+    invariant tell_waiting(left_out, catchments, coverage.sites, roster.shares, at)
+    invariant total(roster.shares[..at]) + left_out.sum(each => each.population)
+      == villages[..at].sum(each => each.population)
+
+    prove (coverage.nearby[at] == 0) == not is_served(catchments, coverage.sites, at)
+    prove range_list(0, at + 1) == range_list(0, at) + [at]
+    if roster.waiting[at] == 0 { continue }
+    reason: Reason = if coverage.nearby[at] == 0 { :too_far } else { :posts_full }
+    left_out.push(LeftOut { name: village.name, population: roster.waiting[at], reason })
+  }
+
+  left_out
+}
+
+fn report_posts(roster: Roster, sites: [Size]) -> List<Post> {
+  proved require roster.is_for(roster.catchments, roster.catchments.region().posts + sites)
+  claim tell_posts(result, roster.catchments, sites, roster.shares)
+  claim result.sum(post => post.people) == roster.served
+
+  region = roster.catchments.region()
+  served = list_served(roster)
+  in_order = region.posts.sorted() + sites
+  posts = in_order.map(site => Post {
+    site: region.name_of(site),
+    people: roster.capacities[site] - roster.rooms[site],
+    villages: served[site],
+  })
+
+  proof posts_take_everyone(roster, region.posts + sites)
+  proof permutation_sum(region.posts, region.posts.sorted(), site => arriving(roster.shares, site))
+  prove posts.map(post => post.people) == in_order.map(site => arriving(roster.shares, site))
+  posts
+}
+
+// Returns the villages that send people to each site.
+fn list_served(roster: Roster) -> List<List<Served>> {
+  claim result.size == roster.shares.size
+  claim every site, listed in result {
+    tell_served(listed, roster.catchments, roster.shares, site, roster.shares.size)
+      and listed.sum(village => village.people) == arriving(roster.shares, site)
+  }
+
+  var served = List.filled(roster.shares.size, List<Served>())
+  for at, village in roster.catchments.region().villages {
+    invariant served.size == roster.shares.size
+    invariant every site, listed in served {
+      tell_served(listed, roster.catchments, roster.shares, site, at)
+    }
+
+    invariant every site, listed in served {
+      listed.sum(each => each.people) == arriving(roster.shares[..at], site)
+    }
+
+    spec before = served
+    add_served(edit served, village.name, roster.shares[at])
+    prove every site, listed in served {
+      tell_served(listed, roster.catchments, roster.shares, site, at + 1)
+        and listed.sum(each => each.people) == arriving(roster.shares[..at + 1], site)
+    } by {
+      one_more_village(roster, at, site, before[site], listed)
+    }
+  }
+
+  served
+}
+
+fn add_served(edit served: [List<Served>], name: Str, own: [Share]) {
+  proved require name_each_post_once(own)
+  claim every site, listed in served { adds_share((old served)[site], listed, name, own, site) }
+
+  for at, share in own {
+    invariant every site, listed in served {
+      adds_share((old served)[site], listed, name, own[..at], site)
+    }
+
+    served[share.post].push(Served { name, people: share.people, metres: share.metres })
+  }
+}
+
+// Whether `after` is `before`, and then this village's share for the site, if it has one.
+spec fn adds_share(before: [Served], after: [Served], name: Str, own: [Share], site: Int) -> Bool {
+  if not goes_to(own, site) { return after == before }
+  after.size == before.size + 1 and before.is_prefix_of(after) and any share in own {
+    last = after[before.size]
+    share.post == site
+      and last.name == name
+      and last.people == share.people
+      and last.metres == share.metres
+  }
+}
+
+proof fn one_more_village(roster: Roster, at: Size, site: Int, before: [Served], after: [Served]) {
+  require at < roster.shares.size
+  require tell_served(before, roster.catchments, roster.shares, site, at)
+  require before.sum(each => each.people) == arriving(roster.shares[..at], site)
+  require adds_share(
+    before,
+    after,
+    roster.catchments.region().villages[at].name,
+    roster.shares[at],
+    site,
+  )
+  claim tell_served(after, roster.catchments, roster.shares, site, at + 1)
+  claim after.sum(each => each.people) == arriving(roster.shares[..at + 1], site)
+
+  own = roster.shares[at]
+  prove range_list(0, at + 1) == range_list(0, at) + [at]
+  prove every i, share in own { sent_to(own, share.post) == share.people } by {
+    a_share_is_all_that_is_sent(own, i)
+  }
+
+  prove goes_to(own, site) or sent_to(own, site) == 0
+  if goes_to(own, site) { prove after == before + [after[before.size]] }
+}
+
+proof fn a_share_is_all_that_is_sent(own: [Share], at: Size) {
+  require name_each_post_once(own), at < own.size
+  claim sent_to(own, own[at].post) == own[at].people
+
+  prove sent_to(own.without(at), own[at].post) == 0
+}
+
+proof fn posts_take_everyone(roster: Roster, posts: [Size]) {
+  require roster.is_for(roster.catchments, posts)
+  claim posts.sum(post => arriving(roster.shares, post)) == roster.served
+
+  prove every own in roster.shares { leaving(own) == posts.sum(post => sent_to(own, post)) } by {
+    leaving_for_posts(own, posts)
+  }
+
+  sum_by_rows_or_columns(
+    roster.shares,
+    posts,
+    (own, post) => sent_to(own, post),
+    own => leaving(own),
+    post => arriving(roster.shares, post),
+  )
+}
+
+proof fn leaving_for_posts(own: [Share], posts: [Size]) {
+  require every share in own { posts.has(Size(share.post)) }
+  require every i, post in posts {
+    every j in 0..i { posts[j] != post }
+  }
+
+  decreases own.size
+  claim leaving(own) == posts.sum(post => sent_to(own, post))
+
+  if own.last() is some(last) and posts.find(Size(last.post)) is some(at) {
+    others = own[..own.size - 1]
+    leaving_for_posts(others, posts)
+    sum_differs_at(posts, at, post => sent_to(others, post), post => sent_to(own, post))
+  }
+}
