@@ -1,0 +1,41 @@
+import random
+import ./model { catchments_of, draw_district }
+import ./region { Capacity }
+
+// A bound that's too low seldom changes a small plan, so this looks at the bounds themselves.
+fn check_bounds(trials: Trials) {
+  for site, bound in trials.bounds {
+    if not is_open_to(trials.sharing, site) {
+      expect bound == 0
+      continue
+    }
+
+    var opened = copy trials.sharing
+    opened.open(site)
+    gain = opened.roster.served - trials.sharing.roster.served
+    (least, most) = gain_range(trials.sharing, site)
+    expect least <= gain <= min(most, bound)
+  }
+}
+
+test "no site would gain more than its bound, however posts are added and moved" {
+  var rng = random.new(1), moves = 0
+  for _ in 0..200 {
+    survey = draw_district(edit rng, 60)
+    capacity = Capacity(6 + rng.below(20))
+    var trials = Trials(Sharing(catchments_of(survey, :dry, 1 + rng.below(5), capacity)))
+    for _ in 0..20 {
+      // Posts in random places are often worth moving, unlike those that a search would choose.
+      posts = trials.sharing.posts.filter(post => survey.villages[post].can_host)
+      if rng.below(3) > 0 and rng.choice(posts) is some(post) {
+        if trials.reconsider(post) is :move_to(_) { moves += 1 }
+      } else {
+        _ = trials.open_best(to_beat: 0)
+      }
+
+      check_bounds(trials)
+    }
+  }
+
+  expect moves > 200
+}
