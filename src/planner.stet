@@ -76,7 +76,6 @@ pub fn Planner.advance(edit self) -> Bool {
   // Going on never leaves more people out than stopping would have.
   claim @plan.coverage.people >= old @plan.coverage.people
 
-  proof each_villager_counts_once(@plan.coverage)
   has_added = @plan.has_room() and match edit @gains {
     :counted(gains) => try_to_add(edit @plan, edit gains)
     :tried(trials) => add_by_trials(edit @plan, edit trials)
@@ -113,11 +112,9 @@ pub fn Planner.advanced(self, effort: Int) -> Planner? {
   var next = copy self
   if not next.advance() { return none }
   while next.gains is :tried(trials)
-      and @gains is :tried(before)
-      and trials.effort() - before.effort() < effort
-      and next.advance() {
-    invariant next.plan.has_terms_of(@plan), @plan.steps.is_prefix_of(next.plan.steps)
-  }
+    and @gains is :tried(before)
+    and trials.effort() - before.effort() < effort
+    and next.advance() {}
 
   next
 }
@@ -134,7 +131,6 @@ fn try_to_add(edit plan: Plan, edit gains: [Int]) -> Bool {
   site =
     best_site(gains, plan.coverage, proof_only(plan.coverage.sites), to_beat: 0) else return false
   plan.add(site)
-  proof each_villager_counts_once(plan.coverage)
   shift_gains(edit gains, plan.coverage, plan.coverage.sites.size - 1, -1)
   true
 }

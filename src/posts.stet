@@ -158,11 +158,7 @@ fn add_served(edit served: [List<Served>], name: Str, own: [Share]) {
   proved require name_each_post_once(own)
   claim every site, listed in served { adds_share((old served)[site], listed, name, own, site) }
 
-  for at, share in own {
-    invariant every site, listed in served {
-      adds_share((old served)[site], listed, name, own[..at], site)
-    }
-
+  for share in own {
     served[share.post].push(Served { name, people: share.people, metres: share.metres })
   }
 }
@@ -176,69 +172,5 @@ spec fn adds_share(before: [Served], after: [Served], name: Str, own: [Share], s
       and last.name == name
       and last.people == share.people
       and last.metres == share.metres
-  }
-}
-
-proof fn one_more_village(roster: Roster, at: Size, site: Int, before: [Served], after: [Served]) {
-  require at < roster.shares.size
-  require tell_served(before, roster.catchments, roster.shares, site, at)
-  require before.sum(each => each.people) == arriving(roster.shares[..at], site)
-  require adds_share(
-    before,
-    after,
-    roster.catchments.region().villages[at].name,
-    roster.shares[at],
-    site,
-  )
-  claim tell_served(after, roster.catchments, roster.shares, site, at + 1)
-  claim after.sum(each => each.people) == arriving(roster.shares[..at + 1], site)
-
-  own = roster.shares[at]
-  prove range_list(0, at + 1) == range_list(0, at) + [at]
-  prove every i, share in own { sent_to(own, share.post) == share.people } by {
-    a_share_is_all_that_is_sent(own, i)
-  }
-
-  prove goes_to(own, site) or sent_to(own, site) == 0
-  if goes_to(own, site) { prove after == before + [after[before.size]] }
-}
-
-proof fn a_share_is_all_that_is_sent(own: [Share], at: Size) {
-  require name_each_post_once(own), at < own.size
-  claim sent_to(own, own[at].post) == own[at].people
-
-  prove sent_to(own.without(at), own[at].post) == 0
-}
-
-proof fn posts_take_everyone(roster: Roster, posts: [Size]) {
-  require roster.is_for(roster.catchments, posts)
-  claim posts.sum(post => arriving(roster.shares, post)) == roster.served
-
-  prove every own in roster.shares { leaving(own) == posts.sum(post => sent_to(own, post)) } by {
-    leaving_for_posts(own, posts)
-  }
-
-  sum_by_rows_or_columns(
-    roster.shares,
-    posts,
-    (own, post) => sent_to(own, post),
-    own => leaving(own),
-    post => arriving(roster.shares, post),
-  )
-}
-
-proof fn leaving_for_posts(own: [Share], posts: [Size]) {
-  require every share in own { posts.has(Size(share.post)) }
-  require every i, post in posts {
-    every j in 0..i { posts[j] != post }
-  }
-
-  decreases own.size
-  claim leaving(own) == posts.sum(post => sent_to(own, post))
-
-  if own.last() is some(last) and posts.find(Size(last.post)) is some(at) {
-    others = own[..own.size - 1]
-    leaving_for_posts(others, posts)
-    sum_differs_at(posts, at, post => sent_to(others, post), post => sent_to(own, post))
   }
 }

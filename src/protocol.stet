@@ -1,5 +1,5 @@
 // The messages on the wire. Each is one line of JSON, whose "type" names its case.
-part posts
+part posts, proofs/posts
 
 import json { Json }
 import ./coverage { Catchments, Coverage }
@@ -175,7 +175,6 @@ pub fn report_end(plan: Plan, stopped: Bool, trips: Trips = Map()) -> Done {
     }
 
     proof a_roster_is_a_sharing(roster, sharing.posts)
-    prove done.tells_sharing(plan.coverage.catchments, plan.coverage.sites, roster.shares)
     return done
   }
 

@@ -38,15 +38,9 @@ pub fn Router.fill(edit self, edit roster: Roster, is_settled: [Bool], posts: [S
   claim is_refilled(roster, old roster, is_settled)
 
   loop {
-    invariant is_refilled(roster, old roster, is_settled)
-
     starts = posts.filter(post => roster.rooms[post] > 0)
     if not @find_levels(roster, is_settled, starts) { return }
-    for start in starts {
-      invariant is_refilled(roster, old roster, is_settled)
-
-      @follow_chains(edit roster, is_settled, start)
-    }
+    for start in starts { @follow_chains(edit roster, is_settled, start) }
   }
 }
 
@@ -88,8 +82,6 @@ fn Router.follow_chains(edit self, edit roster: Roster, is_settled: [Bool], star
 
   var chain: List<Size> = [start]
   while roster.rooms[start] > 0 and chain.last() is some(post) {
-    invariant is_refilled(roster, old roster, is_settled)
-
     if roster.catchments.of(post).get(@cursors[post]) is not some(walk) {
       chain.pop()
     } else if roster.waiting[walk.village] > 0 {

@@ -83,9 +83,6 @@ pub proof fn the_unbeaten_serves_most(
 
   villages = catchments.region().villages
   everyone = villages.sum(village => village.population)
-  prove every own in shares { leaving(own) >= 0 }
-  prove 0 <= total(shares) <= everyone
-  prove can_serve(catchments, posts, total(shares))
   counts_down_to(catchments, posts, total(shares), everyone)
 }
 

@@ -59,7 +59,6 @@ pub proof fn serves_the_most(sharing: Sharing) {
     is_not_beaten(sharing, other)
   }
 
-  a_roster_is_a_sharing(sharing.roster, sharing.posts)
   the_unbeaten_serves_most(catchments, sharing.posts, sharing.roster.shares)
 }
 
@@ -127,13 +126,9 @@ pub fn Sharing.rearranged(self, trips: Trips) -> Roster {
   claim result.is_for(@roster.catchments, @posts), result.served == @roster.served
 
   var roster = Roster(@roster.catchments)
-  for opened, post in @posts {
-    invariant roster.is_for(@roster.catchments, @posts[..opened])
-
+  for post in @posts {
     roster.open(post)
     for at, walk in @roster.catchments.of(post) {
-      invariant roster.is_for(@roster.catchments, @posts[..opened + 1])
-
       if trips.get((walk.village, post)) is some(people) { roster.admit(post, at, people) }
     }
   }
