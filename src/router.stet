@@ -39,16 +39,22 @@ pub fn Router.fill(edit self, edit roster: Roster, is_settled: [Bool], posts: [S
 
   loop {
     starts = posts.filter(post => roster.rooms[post] > 0)
-    if not @find_levels(roster, is_settled, starts) { return }
+    wanted = starts.sum(post => roster.rooms[post])
+    if @find_levels(roster, is_settled, starts, wanted) == 0 { return }
     for start in starts { @follow_chains(edit roster, is_settled, start) }
   }
 }
 
-// Searches outward until it has seen enough waiting people to fill the posts at `starts`. Returns
-// whether it saw any.
-fn Router.find_levels(edit self, roster: Roster, is_settled: [Bool], starts: [Size]) -> Bool {
+// Searches along the chains from `starts` until it has seen `wanted` people who are waiting, or all
+// that they lead to. Returns how many it saw.
+pub fn Router.find_levels(
+  edit self,
+  roster: Roster,
+  is_settled: [Bool],
+  starts: [Size],
+  wanted: Int,
+) -> Int {
   first_level = @next_level
-  wanted = starts.sum(post => roster.rooms[post])
   var posts = copy starts, seen = 0
   for post in posts { (@post_levels[post], @cursors[post]) = (first_level, 0) }
   while not posts.is_empty() and seen < wanted {
@@ -73,7 +79,7 @@ fn Router.find_levels(edit self, roster: Roster, is_settled: [Bool], starts: [Si
   }
 
   @next_level += 1
-  seen > 0
+  seen
 }
 
 // Moves people along chains from `start` that rise through the levels, until none is left.

@@ -109,6 +109,12 @@ pub fn Sharing.close(edit self, site: Size) {
   }
 }
 
+// How many waiting people there are along the chains from this site, up to `most`. A post there
+// couldn't gain more, and this is much quicker than trying one.
+pub fn Sharing.waiting_along_chains(edit self, site: Size, most: Int) -> Int {
+  min(@router.find_levels(@roster, @is_settled, [site], most), most)
+}
+
 // How many more people would be served with a post at this site. The same number are served
 // afterward as before, though they may be different people.
 pub fn Sharing.gain_of(edit self, site: Size) -> Int {

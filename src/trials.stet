@@ -8,6 +8,7 @@ pub type Trials {
   sharing: Sharing,  // among the plan's posts
   // at least as much as a post in each village would gain, or 0 if none may go there
   bounds: List<Int>,
+  is_fresh: List<Bool>,  // whether the bound has been made exact for a swap, since it last rose
   own_effort: Int = 0,
 }
 
@@ -25,7 +26,7 @@ pub fn Trials.new(take sharing: Sharing) -> Trials {
     if is_open_to(sharing, site) { gain_range(sharing, site).1 } else { 0 }
   })
 
-  Trials { sharing, bounds }
+  Trials { sharing, bounds, is_fresh: List.filled(bounds.size, false) }
 }
 
 // Roughly how many walks and sites it has looked at.
@@ -60,23 +61,15 @@ pub fn Trials.open_best(edit self, to_beat: Int) -> Size? {
   }
 
   // A site that comes first by its real gain beats the others, whose numbers may be too high.
-  var queue = Heap.of(candidates, is_better), is_tried = Set<Size>()
-  while queue.pop(is_better) is some(Candidate { site, gain: bound }) {
-    if is_tried.has(site) {
+  var queue = Heap.of(candidates, is_better), is_exact = Set<Size>()
+  while queue.pop(is_better) is some(Candidate { site, .. }) {
+    if is_exact.has(site) {
       @sharing.open(site)
       @bounds[site] = 0
       return site
     }
 
-    @own_effort += @sharing.roster.catchments.of(site).size
-    (least, most) = gain_range(@sharing, site)
-    if most < bound {
-      @bounds[site] = most
-    } else {
-      if least < bound { @bounds[site] = @sharing.gain_of(site) }
-      is_tried.add(site)
-    }
-
+    if @tighten(site) { is_exact.add(site) }
     if @bounds[site] > to_beat {
       queue.push(Candidate { site, gain: @bounds[site] }, is_better)
     }
@@ -85,18 +78,34 @@ pub fn Trials.open_best(edit self, to_beat: Int) -> Size? {
   none
 }
 
+// Lowers the site's bound if there's a quick way to, and otherwise makes it exact. Returns whether
+// it's known to be exact.
+fn Trials.tighten(edit self, site: Size) -> Bool {
+  @own_effort += @sharing.roster.catchments.of(site).size
+  bound = @bounds[site]
+  (least, most) = gain_range(@sharing, site)
+  @bounds[site] = min(bound, most)
+  if @bounds[site] == least { return true }
+  if @bounds[site] == bound { @bounds[site] = @sharing.waiting_along_chains(site, bound) }
+  if @bounds[site] < bound { return false }
+  @bounds[site] = @sharing.gain_of(site)
+  true
+}
+
 // Moves the post at `site` to the best other site, if more people are served that way. Failing
 // that, removes it if the other posts can serve as many without it.
 pub fn Trials.reconsider(edit self, site: Size) -> Verdict {
   @own_effort += @bounds.size
-  served = @sharing.roster.served
-  @sharing.close(site)
-  loss = served - @sharing.roster.served
+  loss = @close(site)
   bounds_with_post = copy @bounds
-  if @might_beat(loss) {
+  if not @rivals(loss).is_empty() {
     @raise_bounds(site, loss)
     if @open_best(to_beat: loss) is some(better) {
       @bounds[site] = loss
+      for other, bound in @bounds {
+        if bound > bounds_with_post[other] { @is_fresh[other] = false }
+      }
+
       return :move_to(better)
     }
   }
@@ -107,13 +116,33 @@ pub fn Trials.reconsider(edit self, site: Size) -> Verdict {
   :keep
 }
 
-// A site can only replace a post if it would help beside that post too, and is large enough.
-fn Trials.might_beat(self, loss: Int) -> Bool {
-  for site, bound in @bounds {
-    if bound > 0 and @sharing.roster.catchments.capacity_at(site) > loss { return true }
+// Closes the post, and returns how many fewer people are served. A rival whose bound is out of date
+// would need a trial against every post, so it's first tried once beside them all.
+fn Trials.close(edit self, site: Size) -> Int {
+  served = @sharing.roster.served
+  @sharing.close(site)
+  loss = served - @sharing.roster.served
+  stale = @rivals(loss).filter(rival => not @is_fresh[rival])
+  if stale.is_empty() { return loss }
+
+  @sharing.open(site)
+  for rival in stale {
+    while not @tighten(rival) {}
+    @is_fresh[rival] = true
   }
 
-  false
+  @sharing.close(site)
+  loss
+}
+
+// A site can only replace a post if it would help beside that post too, and is large enough.
+fn Trials.rivals(self, loss: Int) -> List<Size> {
+  var rivals = List<Size>()
+  for site, bound in @bounds {
+    if bound > 0 and @sharing.roster.catchments.capacity_at(site) > loss { rivals.push(site) }
+  }
+
+  rivals
 }
 
 // Allows for the closing of a post. A site may now gain up to `loss` more, but only if a chain of

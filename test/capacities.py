@@ -4,6 +4,7 @@
 Each sharing out is checked against searches of this script's own.
 """
 import heapq
+import math
 import os
 import random
 import subprocess
@@ -94,6 +95,13 @@ def can_save_walking(reach, posts_of, waiting, with_room):
     return True
 
 
+def plans_in_ten_seconds(district, capacity):
+    question, start = ask(district, 50, 5000, "dry") | {"capacity": capacity}, time.monotonic()
+    replies = plan(question)
+    assert time.monotonic() - start < 10 and not replies[-1]["stopped"]
+    check(district, question, replies, check_walking=True)
+
+
 def plans_districts_in_ten_seconds():
     """The search is hardest when the posts have about enough room for everyone."""
     rng = random.Random(1)
@@ -105,10 +113,31 @@ def plans_districts_in_ten_seconds():
             village["capacity"] = rng.randint(1000, 22_000)
         assert load(district)["type"] == "loaded"
         for capacity in (5000, 19_000, 21_000, 1_000_000_000):
-            question, start = ask(district, 50, 5000, "dry") | {"capacity": capacity}, time.monotonic()
-            replies = plan(question)
-            assert time.monotonic() - start < 10 and not replies[-1]["stopped"]
-            check(district, question, replies, check_walking=True)
+            plans_in_ten_seconds(district, capacity)
+
+
+def scattered(seed, side):
+    """1,000 villages in a square, most of them in clusters, each with paths to its four nearest."""
+    rng = random.Random(seed)
+    centres = [(rng.uniform(0, side), rng.uniform(0, side)) for _ in range(6)]
+    places = [tuple(rng.gauss(x, side / 12) for x in rng.choice(centres)) if i % 3
+              else (rng.uniform(0, side), rng.uniform(0, side)) for i in range(1000)]
+    paths = [{"from": name(i), "to": name(j), "metres": int(metres) + 1, "seasonal": False}
+             for i, place in enumerate(places)
+             for metres, j in sorted((math.dist(place, other), j)
+                                     for j, other in enumerate(places))[1:5]]
+    villages = [{"name": name(i), "population": rng.randrange(2000)} for i in range(1000)]
+    return {"region": "district", "villages": villages, "paths": paths,
+            "posts": [name(i) for i in range(10, 20)]}
+
+
+def plans_tight_districts_in_ten_seconds():
+    """A few people are left out here, and most sites look as if a swap to them might help."""
+    for seed, side, spare in [(2, 4000, 1), (23, 4000, 1.03), (4, 24_000, 1), (39, 24_000, 1.03)]:
+        district = scattered(seed, side)
+        assert load(district)["type"] == "loaded"
+        people = sum(village["population"] for village in district["villages"])
+        plans_in_ten_seconds(district, int(people * spare / 60))
 
 
 def hears_a_stop_and_holds_up_nobody(country):
@@ -167,6 +196,7 @@ def main():
         try:
             assert server.stdout.readline().startswith(b"listening")
             plans_districts_in_ten_seconds()
+            plans_tight_districts_in_ten_seconds()
             country = survey("country", 50_000, 200_000, 224)
             assert load(country)["villages"] == 50_000
             hears_a_stop_and_holds_up_nobody(country)
