@@ -1,7 +1,7 @@
 # Notes
 
 ## Open questions
-- **May a stopped plan with a capacity give any sharing out, to end sooner?** It's taken that it can't. So `done` always has the least walking, and a stop waits while that's worked out.
+- **May a stopped plan with a capacity give any sharing out, to end sooner?** It's taken that it can't. So `done` always has the least walking, and a stop waits while that's worked out. With thousands of posts that have just enough room, that can take from several seconds to most of a minute.
 
 ## Rules that must always hold
 1. Each villager counts once, however many posts are nearby.
@@ -22,11 +22,11 @@
 - Required sites are named by each call, count against its budget, and are reported in the order given. One that can't host, has a post or is named twice is refused.
 - Villages that are left out are listed in the region's order, without those where nobody lives.
 - A village's own capacity may be above or below the plan's. A capacity of `null` is a `bad_request`.
-- With a capacity, a village that's `posts_full` may have had its places given to people who live nearer to the post.
 - Names are compared exactly, and have 1 to 100 bytes. A path has 1 to 1,000,000 metres, a walking limit 0 to 1,000,000, and a village up to 100 million people.
 - A plan in progress keeps the region that it started with, even if that's replaced or dropped.
 - Calls that need new travel for the same region and season take turns as they arrive, and four calculations run at once in all.
 - A stop takes effect once the call's travel is ready and its required sites are counted, since even a stopped plan has their gains.
+- A plan with a capacity that runs out of memory partway ends with a `full` error in place of `done`.
 - A stop that's padded to 256 bytes or more, or follows 64 KB of blank lines, may be ignored.
 - A client that closes its sending side still gets its whole plan. A last line that has no newline is dropped, with no reply.
 - A shutdown stops each plan as a `stop` does. A call whose travel, or whose sharing out among its posts, isn't ready within about 3 seconds is closed with no `done`.

@@ -1,6 +1,6 @@
 # Placing village health posts
 
-A planning server. Give it a region's villages, footpaths and existing posts, and ask where a few new posts should go. It streams the site that brings the most people within walking distance, then the next, then swaps that improve the set, and ends with the villages that are still left out. Calls with different budgets and walking limits run side by side, and share their travel calculations.
+A planning server. Give it a region's villages, footpaths and existing posts, and ask where a few new posts should go. It streams the site that brings the most people within walking distance, then the next, then swaps that improve the set, and ends with the villages that are still left out. Give posts a capacity, and it also says who goes to which. Calls with different budgets, walking limits and capacities run side by side, and share their travel calculations.
 
     stet build
     tmp/main --listen 127.0.0.1:7400
@@ -34,9 +34,9 @@ Each message is one line of JSON over TCP, with a `type`, and ends with a newlin
 
 | Request | Fields, with defaults in brackets | Reply |
 |-|-|-|
-| `load` | `region`, a name; `villages`, each with `name`, `population` and `can_host` [true]; `paths`, each with `from`, `to`, `metres` and `seasonal` [false]; `posts`, the villages that have one [none] | `loaded`. It replaces a region of that name |
+| `load` | `region`, a name; `villages`, each with `name`, `population`, `can_host` [true] and `capacity` [the plan's]; `paths`, each with `from`, `to`, `metres` and `seasonal` [false]; `posts`, the villages that have one [none] | `loaded`. It replaces a region of that name |
 | `drop` | `region` | `dropped` |
-| `plan` | `region`; `budget`, in new posts; `walk_metres`; `season`, `dry` or `year_round` [`year_round`]; `required`, a list of villages [none] | The stream below |
+| `plan` | `region`; `budget`, in new posts; `walk_metres`; `season`, `dry` or `year_round` [`year_round`]; `required`, a list of villages [none]; `capacity`, in people for each post [no limit] | The stream below |
 | `stop` | | None of its own. If the request just before it on this connection is a plan, that ends early, unless it has ended already |
 
 Mark a path `seasonal` if it has a crossing that closes in the rains. For a junction, add a village with a population of 0, and set `can_host` to false unless a post may go there.
@@ -49,8 +49,8 @@ A plan's replies come in this order. Each step has its `gain`, and the number `c
 | `required` | A step for each `site` that you required |
 | `added` | A step for each next most useful `site` |
 | `swapped` | A step that moves a post `from` one site `to` a better one |
-| `removed` | A step, among the swaps, that takes out a `site` whose people all have another post |
-| `done` | The plan's `sites`, the number `covered`, the villages `left_out`, and whether it was `stopped` early |
+| `removed` | A step, among the swaps, that takes out a `site` without which as many are covered |
+| `done` | The plan's `sites`, the number `covered`, the villages `left_out`, and whether it was `stopped` early. With a capacity, its `posts` too |
 
 A plan that runs to its end can't be improved by any one swap. It may still not be the best of all possible plans.
 
@@ -60,27 +60,73 @@ The server holds 64 regions, each of up to 50,000 villages and 200,000 paths. A 
 
 Up to 1 GB of travel is kept for sharing, or half of the server's memory if that's less, and it's given up when a request needs the room. A request that still doesn't fit is refused as `full`. The server's memory is its container's or its machine's, unless you set it, as in `STET_MEMORY=2G`.
 
+## Capacities
+
+A plan's `capacity` is the most people that one post can serve, be it an existing one or a new one. A village's own `capacity` replaces it for a post there, and is ignored by a plan that gives none. Both are whole numbers from 1 to 1,000,000,000.
+
+`covered` is then the largest number of people who can be shared out among the posts, each going to one that's within the limit. A village may be split between posts or only partly served, and a new post may take people from another to make room there. Every gain and every choice of a site goes by that count.
+
+`done` says who goes where, even after a stop. This is the valley with `"budget":1,"walk_metres":3000,"capacity":400,"required":["Cheka"]`, spread over several lines:
+
+```json
+{"type":"done","stopped":false,"sites":["Cheka"],"covered":470,
+ "left_out":[{"name":"Amba","population":100,"reason":"too_far"},{"name":"Bele","population":100,"reason":"posts_full"},
+             {"name":"Dodo","population":400,"reason":"too_far"},{"name":"Embu","population":50,"reason":"too_far"}],
+ "posts":[{"site":"Fika","people":70,"villages":[{"name":"Fika","people":70,"metres":0}]},
+          {"site":"Cheka","people":400,"villages":[{"name":"Bele","people":100,"metres":3000},{"name":"Cheka","people":300,"metres":0}]}]}
+```
+
+- `posts` has the existing posts in the region's order, and then the new ones in the order of `sites`. Each lists the `villages` that send it anyone, in the region's order, with how many `people` and the `metres` of their shortest walk.
+- Of the ways to serve `covered` people, it's one with the least total of people times metres. The same region and request, run to the end, always give the same one.
+- `left_out` has each village where somebody has no post, and its `population` is how many have none. The `reason` is `too_far` if no post is within the limit, and otherwise `posts_full`.
+
+These plans take longer than others, and longest when the posts have just about enough room for everyone. The times here include travel, and are for one plan on a 4-core machine, with about 1,000 people in a village.
+
+| Villages | New posts | Villages in reach of each | Time |
+|-|-|-|-|
+| 1,000 | 50 | Any number | Usually under 0.2 s. The slowest of 2,300 districts with about enough room took 3 s |
+| 5,000 | 50 | All of them | 2 to 4 s |
+| 50,000 | 50 | 35, or 400 | 0.2 s, or 2 s |
+| 50,000 | 1,000 | 35, or 400 | 5 s, or 150 s |
+| 50,000 | 3,000 | 35 | 40 s |
+| 50,000 | 50,000 | 1 | 140 s |
+
+A stop ends the search at once, but `done` still has to find the least walking. On 50,000 villages that usually takes up to a few seconds. With just enough room and 400 villages in reach of each, it took 7 s for 5,000 posts, and 40 s for 50,000. The search and that last part both take turns with other calls. Counting the existing and required posts doesn't, and can take a few seconds on the largest regions, so many such calls that start together can delay others.
+
 ## What's proved, and what's tested
 
 A village is *in reach* if there's a way to it from a post, within your limit, along the paths that were loaded. For a year-round plan, that way has no seasonal path. The proofs go by that, and not by what the search found.
 
 Proved, wherever a plan is stopped:
-- **The region is the one that you loaded,** with just its villages, paths, seasonal marks and existing posts. Loading or dropping another leaves it alone.
-- **The plan is the one that you asked for,** with your region, season, limit, budget and required sites. It's within that budget, and has all of those sites. A new post never goes where there is one, or where one can't be hosted.
+- **The region is the one that you loaded,** with just its villages, their capacities, its paths, seasonal marks and existing posts. Loading or dropping another leaves it alone.
+- **The plan is the one that you asked for,** with your region, season, limit, budget, capacity and required sites. It's within that budget, and has all of those sites. A new post never goes where there is one, or where one can't be hosted.
 - **Shared travel misses no walk and invents none,** however it was extended and whatever other calls left in the cache. A cached table is compared with your region and season each time, and is worked out again if they differ.
+- **You're sent what was planned:** the start, each step once and in order, and the end, with the right names and numbers. Following the steps gives the sites in `done`.
+
+Proved of a plan with no capacity, wherever it's stopped:
 - **The numbers are exact.** `covered` is the population of the villages in reach, each counted once. Each gain is the change in it, and the gains add up to it from what the existing posts cover.
 - **`left_out` names just the inhabited villages that aren't in reach,** once each and in the region's order. With `covered`, they make the whole population.
 - **Each added site is the most useful one,** the first listed if there's a tie, and gains somebody. A swap moves a post to the best site for it and gains somebody, and a removal loses nobody.
 - **A plan that isn't marked `stopped`** can't be improved by one more site within its budget, or by one swap. Each of its sites is required, or has somebody who relies on it.
-- **You're sent what was planned:** the start, each step once and in order, and the end, with the right names and numbers. Following the steps gives the sites in `done`.
+
+Proved of a plan with a capacity, wherever it's stopped:
+- **No post is over its capacity,** and nobody is given two posts, or one that's out of their reach.
+- **No other sharing out among the same posts would serve more** than `covered`, and there's one that serves that many. That's so at the start, after each step and in `done`. Each gain is the change in it, and the gains add up to it from the start.
+- **`posts` and `left_out` tell of one such sharing out,** in the order given above. Each post's `people` is the sum of its villages', those add up to `covered`, and everyone else is in `left_out` with the right `reason`. Each `metres` is the shortest walk in that season.
+- **An added site or a swap gains somebody,** and a removal loses nobody.
+
+The code that moves people and tries sites isn't proved, so those rules are checked on every call. What's proved is that nothing which breaks one gets past the checks. A check that failed would close the connection.
 
 The proofs are about calls that finish, and stop where a line is handed to the connection. They don't say that the plan is the best possible one, or rule out a panic, which would close that connection.
 
 Only tested:
 - That a valid request gets a plan, that the search ends, and that a `stop` or a shutdown stops it, and nothing else does. Generated loads, drops and calls are run on the server and held against a slow model, and the largest regions' coverage against an independent search.
+- With a capacity: that each site is the most useful one, that a plan which runs to its end can't be improved by one more site or one swap, that the walking is the least, that ties always go the same way, and that no check ever fails. The sites and the walking are held against a slow model on small regions.
+- That where no post could fill, the steps are those of a plan with no capacity.
+- That a district with a capacity is planned in ten seconds, and that a long plan hears a stop and holds up nobody.
 - That travel is reused, and that calls which race get the very steps that they'd get alone.
 - That a plan is `too_large` just if it has too many pairs, though calls share that refusal too.
 - That kept travel gives way when memory is short, and that work which doesn't fit is refused as `full`.
 - Reading lines and passing each request to its handler, the JSON's field names and defaults, the `loaded` reply, the `travel` field, the error codes, the limits on sizes and idle time, and shutdown.
 
-Not tested: refusing a caller when the server is out of connections, the limit on a stalled caller, and closing a call whose travel isn't ready at a shutdown.
+Not tested: refusing a caller when the server is out of connections, the limit on a stalled caller, closing a call whose travel or sharing out isn't ready at a shutdown, and a plan with a capacity that runs out of memory.
