@@ -1,8 +1,8 @@
 import random
 import ./model { Limit, Model, Outcome, Room, Sketch, catchments_of, draw_district }
-import ./region { Capacity, Survey }
+import ./region { Capacity, Region, Survey }
 import ./sharing { Sharing }
-import ./travel { Season }
+import ./travel { Season, Travel }
 
 fn solve(sharing: Sharing, effort: Int) -> Trips {
   var transport = Transport(sharing.roster)
@@ -34,5 +34,17 @@ test "the walking is least where many posts compete for people, or people for po
     var survey = draw_district(edit rng, 40)
     for _ in 0..rng.below(15) { survey.posts.push("{rng.below(40)}") }
     check_walking(survey, :year_round, 1 + rng.below(12), 4 + rng.below(20))
+  }
+}
+
+test "a tie in walking goes the same way, whatever limits the travel was extended through" {
+  var rng = random.new(1)
+  for _ in 0..300 {
+    survey = draw_district(edit rng, 40)
+    start = Travel(Frozen.of(Region(survey)), :dry)
+    direct = Catchments(Frozen.of(start.extended(6)), 6, 25)
+    shared = Catchments(Frozen.of(start.extended(1 + rng.below(5)).extended(9)), 6, 25)
+    expect solve(Sharing(shared), effort: 100) == solve(Sharing(direct), effort: 100)
+    for site in 0..40 { expect shared.of(site) == direct.of(site) }
   }
 }
