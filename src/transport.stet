@@ -7,6 +7,7 @@
 import random
 import ./coverage { Catchments }
 import ./roster { Roster }
+import ./travel { Walk }
 
 // Village v is node 1 + v, and the posts come after the villages. The root is nobody's child, so it
 // also stands for no node in `first_child`, `next` and `previous`.
@@ -126,31 +127,40 @@ fn Scan.new(catchments: Catchments, sites: [Int]) -> Scan {
   Scan { sites: copy sites, walks, block: walks.isqrt() }
 }
 
-// Returns the best shortcut in the next block that has any which saves something.
+// Returns the next walks from the current post, and moves on. The order of walks of the same length
+// depends on the limits that other calls had, and mustn't change the answer. So they stay together.
+fn Scan.next_walks(edit self, catchments: Catchments) -> [Walk] {
+  walks = catchments.of(@sites[@post])
+  start = @at
+  var end = min(start + @block, walks.size)
+  while end < walks.size and walks[end].metres == walks[end - 1].metres { end += 1 }
+  (@post, @at) = if end < walks.size { (@post, end) } else { ((@post + 1) % @sites.size, 0) }
+  walks[start..end]
+}
+
+// Returns the best shortcut in the next block that has any which saves something. Of those that
+// save the same, it's one for the first village.
 fn Scan.find_shortcut(edit self, catchments: Catchments, tree: Tree) -> Shortcut? {
   var best = Shortcut { village: root, post: root, cost: 0, saving: 0 }, seen = 0
   while seen < if best.saving > 0 { @block } else { @walks } {
-    rest = catchments.of(@sites[@post])[@at..]
     post = tree.first_post + @post
+    walks = @next_walks(catchments)
+    seen += walks.size
     potential = tree.potentials[post]
     if -potential > best.saving {
       best = Shortcut { village: root, post, cost: 0, saving: -potential }
     }
 
-    for walk in rest.first_items(@block) {
+    for walk in walks {
       village = 1 + walk.village
       saving = tree.potential_of_village(village) - min(potential + walk.metres, tree.penalty)
-      if saving <= best.saving { continue }
+      if saving < best.saving or (saving == best.saving and village >= best.village) { continue }
       best = if potential + walk.metres <= tree.penalty {
         Shortcut { village, post, cost: walk.metres, saving }
       } else {
         Shortcut { village, post: root, cost: tree.penalty, saving }
       }
     }
-
-    seen += min(rest.size, @block)
-    @at += @block
-    if rest.size <= @block { (@post, @at) = ((@post + 1) % @sites.size, 0) }
   }
 
   @effort += seen

@@ -39,12 +39,11 @@ test "the walking is least where many posts compete for people, or people for po
 
 test "a tie in walking goes the same way, whatever limits the travel was extended through" {
   var rng = random.new(1)
-  for _ in 0..300 {
+  for _ in 0..1000 {
     survey = draw_district(edit rng, 40)
     start = Travel(Frozen.of(Region(survey)), :dry)
     direct = Catchments(Frozen.of(start.extended(6)), 6, 25)
     shared = Catchments(Frozen.of(start.extended(1 + rng.below(5)).extended(9)), 6, 25)
     expect solve(Sharing(shared), effort: 100) == solve(Sharing(direct), effort: 100)
-    for site in 0..40 { expect shared.of(site) == direct.of(site) }
   }
 }

@@ -226,11 +226,7 @@ spec fn Scratch.is_clean_for(self, from: Int, villages: Int) -> Bool {
     and every start in @settled_by { start < from }
 }
 
-// Walks of the same length go in the region's order. Otherwise their order would depend on the
-// limits that earlier calls had, and so would the way that a plan with a capacity breaks ties.
-fn is_nearer(a: Walk, b: Walk) -> Bool { rank(a) < rank(b) }
-
-fn rank(walk: Walk) -> u64 { u64(walk.metres) * (1 << 32) + walk.village }
+fn is_nearer(a: Walk, b: Walk) -> Bool { a.metres < b.metres }
 
 // Dijkstra's algorithm. It isn't graph.Search, which can't resume from the walks that are `known`.
 fn search(
