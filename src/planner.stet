@@ -103,7 +103,8 @@ pub fn Planner.advance(edit self) -> Bool {
   true
 }
 
-// Returns the planner after about this much more effort, or none if there's nothing left to try.
+// Returns the planner after about this much more effort, or none if there's nothing left to try. It
+// also returns once the budget is spent, so that the sites needn't wait for a slow first swap.
 pub fn Planner.advanced(self, effort: Int) -> Planner? {
   claim if result is some(next) {
     next.plan.has_terms_of(@plan) and @plan.steps.is_prefix_of(next.plan.steps)
@@ -114,6 +115,7 @@ pub fn Planner.advanced(self, effort: Int) -> Planner? {
   while next.gains is :tried(trials)
     and @gains is :tried(before)
     and trials.effort() - before.effort() < effort
+    and next.plan.has_room() == @plan.has_room()
     and next.advance() {}
 
   next

@@ -95,51 +95,68 @@ fn Trials.tighten(edit self, site: Size) -> Bool {
 // Moves the post at `site` to the best other site, if more people are served that way. Failing
 // that, removes it if the other posts can serve as many without it.
 pub fn Trials.reconsider(edit self, site: Size) -> Verdict {
-  @own_effort += @bounds.size
+  var bounds_with_post = copy @bounds
   loss = @close(site)
-  bounds_with_post = copy @bounds
-  if not @rivals(loss).is_empty() {
-    @raise_bounds(site, loss)
-    if @open_best(to_beat: loss) is some(better) {
-      @bounds[site] = loss
-      for other, bound in @bounds {
-        if bound > bounds_with_post[other] { @is_fresh[other] = false }
-      }
 
-      return :move_to(better)
+  // A rival whose bound is out of date would need a trial against every post, so it's first tried
+  // once beside them all.
+  stale = @stale_rivals(loss)
+  if not stale.is_empty() {
+    @reopen(site, bounds_with_post)
+    for rival in stale {
+      while not @tighten(rival) {}
+      @is_fresh[rival] = true
     }
+
+    bounds_with_post = copy @bounds
+    _ = @close(site)
+  }
+
+  if @open_best(to_beat: loss) is some(better) {
+    @bounds[site] = loss
+    for other, bound in @bounds {
+      if bound > bounds_with_post[other] { @is_fresh[other] = false }
+    }
+
+    return :move_to(better)
   }
 
   if loss == 0 { return :remove }
-  @sharing.open(site)
-  for other, edit bound in @bounds { bound = min(bound, bounds_with_post[other]) }
+  @reopen(site, bounds_with_post)
   :keep
 }
 
-// Closes the post, and returns how many fewer people are served. A rival whose bound is out of date
-// would need a trial against every post, so it's first tried once beside them all.
+// Closes the post, and returns how many fewer people are served. If no site could beat that, the
+// bounds are left as they are, since the post will be reopened or wasn't needed.
 fn Trials.close(edit self, site: Size) -> Int {
   served = @sharing.roster.served
   @sharing.close(site)
   loss = served - @sharing.roster.served
-  stale = @rivals(loss).filter(rival => not @is_fresh[rival])
-  if stale.is_empty() { return loss }
-
-  @sharing.open(site)
-  for rival in stale {
-    while not @tighten(rival) {}
-    @is_fresh[rival] = true
-  }
-
-  @sharing.close(site)
+  if @might_beat(loss) { @raise_bounds(site, loss) }
   loss
 }
 
+fn Trials.reopen(edit self, site: Size, bounds_with_post: [Int]) {
+  @sharing.open(site)
+  for other, edit bound in @bounds { bound = min(bound, bounds_with_post[other]) }
+}
+
 // A site can only replace a post if it would help beside that post too, and is large enough.
-fn Trials.rivals(self, loss: Int) -> List<Size> {
+fn Trials.might_beat(self, loss: Int) -> Bool {
+  for site, bound in @bounds {
+    if bound > 0 and @sharing.roster.catchments.capacity_at(site) > loss { return true }
+  }
+
+  false
+}
+
+// The sites that might gain more than `loss`, and whose bounds aren't fresh.
+fn Trials.stale_rivals(self, loss: Int) -> List<Size> {
   var rivals = List<Size>()
   for site, bound in @bounds {
-    if bound > 0 and @sharing.roster.catchments.capacity_at(site) > loss { rivals.push(site) }
+    if bound > loss and not @is_fresh[site] and gain_range(@sharing, site).1 > loss {
+      rivals.push(site)
+    }
   }
 
   rivals
