@@ -84,14 +84,14 @@ These plans take longer than others, and longest when the posts have just about 
 
 | Villages | New posts | Villages in reach of each | Time |
 |-|-|-|-|
-| 1,000 | 50 | Any number | Usually under 0.2 s. The slowest of 2,300 districts with about enough room took 3 s |
-| 5,000 | 50 | All of them | 2 to 4 s |
+| 1,000 | 50 | Any number | Usually under 0.2 s. The slowest of 2,900 districts with about enough room took under 3 s |
+| 5,000 | 50 | All of them | 2 to 6 s |
 | 50,000 | 50 | 35, or 400 | 0.2 s, or 2 s |
-| 50,000 | 1,000 | 35, or 400 | 5 s, or 150 s |
+| 50,000 | 1,000 | 35, or 400 | 5 s, or 110 s |
 | 50,000 | 3,000 | 35 | 40 s |
-| 50,000 | 50,000 | 1 | 140 s |
+| 50,000 | 50,000 | 1 | 125 s |
 
-A stop ends the search at once, but `done` still has to find the least walking. On 50,000 villages that usually takes up to a few seconds. With just enough room and 400 villages in reach of each, it took 7 s for 5,000 posts, and 40 s for 50,000. The search and that last part both take turns with other calls. Counting the existing and required posts doesn't, and can take a few seconds on the largest regions, so many such calls that start together can delay others.
+A stop ends the search at once, but `done` still has to find the least walking. On 50,000 villages that usually takes up to a few seconds. With just enough room and 400 villages in reach of each, it took 8 s for 5,000 posts, and nearly a minute for 50,000. It took 20 s for 13,000 full posts along a single road. The search and that last part both take turns with other calls. Counting the existing and required posts doesn't, and can take a few seconds on the largest regions, so many such calls that start together can delay others.
 
 ## What's proved, and what's tested
 
