@@ -11,7 +11,7 @@
 5. No plan is over my budget, even if I stop it early.
 6. Each site that's suggested is the one that brings in the most people at that point, and a swap always brings in more than it loses.
 7. Calls share their travel calculations, but nobody else's call changes my answer, unless the server is too `full` to give one.
-8. With a capacity, no post is given more people than its own, and nobody is given two posts, or one beyond their walking limit in that season.
+8. With a capacity, no post is given more people than it can serve, and nobody is given two posts, or one beyond their walking limit in that season.
 9. With a capacity, no other sharing out among the same posts would serve more people than I'm told.
 
 ## Other rules

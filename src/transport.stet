@@ -1,5 +1,5 @@
 // Sends the most people to posts with the least walking, by the network simplex method. It isn't
-// graph.Network.min_cost_flow, which needs a copy of every walk, and can't use a region's shape.
+// graph.Network.min_cost_flow, which needs a copy of every walk, and can't work in batches.
 //
 // The nodes are the villages, the posts and a root. People go from a village to a post, or to the
 // root if they're left out, and the root fills the posts' empty places. Only the links of one
