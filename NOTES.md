@@ -1,7 +1,7 @@
 # Notes
 
 ## Open questions
-- **May a stopped plan with a capacity give any sharing out, to end sooner?** It's taken that it can't. So `done` always has the least walking, and a stop waits while that's worked out. With thousands of posts that have just enough room, that can take from several seconds to most of a minute.
+None.
 
 ## Rules that must always hold
 1. Each villager counts once, however many posts are nearby.
@@ -13,6 +13,8 @@
 7. Calls share their travel calculations, but nobody else's call changes my answer, unless the server is too `full` to give one.
 8. With a capacity, no post is given more people than it can serve, and nobody is given two posts, or one beyond their walking limit in that season.
 9. With a capacity, no other sharing out among the same posts would serve more people than I'm told.
+10. Nobody is counted as covered, or sent to a post, by way of a path that I closed.
+11. Anyone who can still walk to a post by other paths, within my limit, is in reach of it.
 
 ## Other rules
 - A walk of exactly the limit is within it. Paths can be walked both ways, and posts go only in villages.
@@ -22,10 +24,12 @@
 - Required sites are named by each call, count against its budget, and are reported in the order given. One that can't host, has a post or is named twice is refused.
 - Villages that are left out are listed in the region's order, without those where nobody lives.
 - A village's own capacity may be above or below the plan's. A capacity of `null` is a `bad_request`.
+- `closed` may have as many entries as fit in a line, and `null` is a `bad_request`. An entry that names one village twice is an `unknown_path`, unless a path leads from that village back to itself.
 - Names are compared exactly, and have 1 to 100 bytes. A path has 1 to 1,000,000 metres, a walking limit 0 to 1,000,000, and a village up to 100 million people.
+- A year-round plan shares its travel as if it hadn't closed any seasonal path.
 - A plan in progress keeps the region that it started with, even if that's replaced or dropped.
-- Calls that need new travel for the same region and season take turns as they arrive, and four calculations run at once in all.
-- A stop takes effect once the call's travel is ready and its required sites are counted, since even a stopped plan has their gains.
+- Calls that need new travel for the same region, season and closed paths take turns as they arrive, and four calculations run at once in all.
+- A stop takes effect once the call's travel is ready and its required sites are counted, since even a stopped plan has their gains. With a capacity, it still gives the least walking, however long that takes.
 - A plan with a capacity that runs out of memory partway ends with a `full` error in place of `done`.
 - A stop that's padded to 256 bytes or more, or follows 64 KB of blank lines, may be ignored.
 - A client that closes its sending side still gets its whole plan. A last line that has no newline is dropped, with no reply.
