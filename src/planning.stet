@@ -114,7 +114,7 @@ pub fn answer(edit connection: Connection, question: Question) {
   }
 
   connection.flush()
-  (travel, work) = travel_cache.travel_for(loaded, question.season, question.walk_metres)
+  (travel, work) = travel_cache.travel_for(loaded, Set(), question.season, question.walk_metres)
   if question.capacity is not none { make_room_for(region) }
   var planner = heavy.compute(() => {
     catchments = Catchments(travel, question.walk_metres, question.capacity)

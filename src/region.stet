@@ -40,6 +40,16 @@ pub data Survey is Json {
 
 pub data Footpath { from: Size, to: Size, metres: Length, is_seasonal: Bool }
 
+// Two villages, the earlier one first.
+pub data Ends { first: Size, second: Size }
+
+pub fn Ends.new(a: Size, b: Size) -> Ends { Ends { first: min(a, b), second: max(a, b) } }
+
+pub fn Footpath.ends(self) -> Ends { Ends(@from, @to) }
+
+// The pairs of villages whose direct paths a plan leaves out.
+pub type Cuts = Set<Ends>
+
 pub type Region {
   pub readonly villages: List<Village>,
   pub readonly paths: List<Footpath>,
@@ -144,9 +154,33 @@ pub fn Region.position_of(self, name: Str) -> Size fails Refusal {
   look_up(@positions, name)
 }
 
-// Whether the two have the same villages, paths and posts, and so would get the same plans.
-pub fn Region.is_same_as(self, other: Region) -> Bool {
-  @villages == other.villages and @paths == other.paths and @posts == other.posts
+// Whether this has the villages, paths and posts of `whole`, but for the paths that are cut.
+pub spec fn Region.is_rest_of(self, whole: Region, cuts: Cuts) -> Bool {
+  @villages == whole.villages
+    and @posts == whole.posts
+    and @paths == whole.paths.filter(path => not cuts.has(path.ends()))
+}
+
+pub fn without(whole: Frozen<Region>, cuts: Cuts) -> Frozen<Region> {
+  claim result.value.is_rest_of(whole.value, cuts)
+
+  if cuts.is_empty() { return whole }
+  Frozen.of(Region { ..whole.value, paths: whole.paths.filter(path => not cuts.has(path.ends())) })
+}
+
+// Whether this would get the same plans as `without(whole, cuts)`. Every call asks, so it makes no
+// copy.
+pub fn Region.is_same_as(self, whole: Region, cuts: Cuts) -> Bool {
+  claim if result { @is_rest_of(whole, cuts) }
+
+  var matched = 0
+  for path in whole.paths {
+    if cuts.has(path.ends()) { continue }
+    if @paths.get(matched) != path { return false }
+    matched += 1
+  }
+
+  matched == @paths.size and @villages == whole.villages and @posts == whole.posts
 }
 
 pub fn Region.name_of(self, village: Size) -> Text { @villages[village].name }

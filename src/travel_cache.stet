@@ -1,6 +1,6 @@
-// Lets calls share their travel. There's one `Travel` for each region and season, for the longest
-// limit that has been asked for. Only one call at a time extends it, and those who need more wait.
-// They share a refusal too, since it takes as long to find as the largest travel does.
+// Lets calls share their travel. There's one `Travel` for each region, season and set of cuts, for
+// the longest limit that has been asked for. Only one call at a time extends it, and those who need
+// more wait. They share a refusal too, since it takes as long to find as the largest travel does.
 import json { Json }
 import lru { Lru }
 import runtime
@@ -9,7 +9,7 @@ import server/listener { EndReason }
 import server/slots
 import ./heavy
 import ./refusal { Refusal }
-import ./region { Region }
+import ./region { Cuts, Ends, Region, max_paths, without }
 import ./state { LoadedRegion }
 import ./travel { Metres, Season, Travel, max_walks, too_many_walks }
 
@@ -20,6 +20,9 @@ const max_bytes = 1 << 30
 // holds back from growth.
 const bytes_to_find_a_walk = 12
 
+// A cut takes 16 bytes, and an Lru holds each key twice.
+const bytes_to_file_a_cut = 32
+
 // Each calculation can take 400 MB, so only a few run at once.
 const max_calculations = 4
 
@@ -28,7 +31,9 @@ pub type Work = calculated | extended | shared
 pub Work is Json
 
 // A region that's loaded again has a new version, so its old travel is never found, and ages out.
-data TravelKey { version: Int, season: Season }
+data TravelKey { version: Int, season: Season, cuts: List<Ends> = [] }
+
+fn TravelKey.bytes(self) -> Size { bytes_to_file_a_cut * @cuts.size }
 
 pub locked port Travels = Cache { quota, get, put, evict_oldest, refusal, put_refused }
 
@@ -49,7 +54,7 @@ pub fn new(quota: Int = max_walks) -> Cache {
   Cache {
     walks_allowed: quota,
     entries: Lru.new(max_entries, bytes),
-    refused: Lru.new(max_entries, 0),
+    refused: Lru.new(max_entries, bytes_to_file_a_cut * max_paths),
   }
 }
 
@@ -59,7 +64,7 @@ fn Cache.quota(self) -> Int { @walks_allowed }
 fn Cache.get(edit self, key: TravelKey) -> Frozen<Travel>? { @entries.get(key) }
 
 fn Cache.put(edit self, key: TravelKey, travel: Frozen<Travel>, bytes: Size) {
-  _ = @entries.put(key, travel, weight: bytes)
+  _ = @entries.put(key, travel, weight: bytes + key.bytes())
 }
 
 // Returns false if there's no travel left.
@@ -72,7 +77,7 @@ fn Cache.refusal(edit self, key: TravelKey, limit: Metres) -> Refusal? {
 }
 
 fn Cache.put_refused(edit self, key: TravelKey, limit: Metres) {
-  _ = @refused.put(key, limit, weight: 0)
+  _ = @refused.put(key, limit, weight: key.bytes())
 }
 
 // Travel is kept only to save time, so it gives way to work that may need this much memory.
@@ -80,27 +85,31 @@ pub fn make_room(bytes: Int) {
   while not config.has_memory_for_growth(bytes) and Travels.evict_oldest() {}
 }
 
-// Returns travel whose limit is at least `limit`.
-pub fn travel_for(loaded: LoadedRegion, season: Season, limit: Metres) -> (Frozen<Travel>, Work) {
+// Returns travel whose limit is at least `limit`. To share it, calls have to give their cuts in the
+// same order.
+pub fn travel_for(
+  loaded: LoadedRegion,
+  cuts: Cuts,
+  season: Season,
+  limit: Metres,
+) -> (Frozen<Travel>, Work) {
   // This holds whatever other calls have put in the cache.
   claim if succeeds {
-    result.0.region.villages == loaded.region.villages
-      and result.0.region.paths == loaded.region.paths
-      and result.0.region.posts == loaded.region.posts
+    result.0.region.value.is_rest_of(loaded.region.value, cuts)
       and result.0.season == season
       and result.0.limit >= limit
   }
 
-  key = TravelKey { version: loaded.version, season }
-  if look_up(key, loaded.region.value) is some(travel) and travel.limit >= limit {
+  key = TravelKey { version: loaded.version, season, cuts: cuts.keys() }
+  if look_up(key, loaded.region.value, cuts) is some(travel) and travel.limit >= limit {
     return (travel, :shared)
   }
 
-  in_turn("travel {key.version} {season}", 1, () => {
+  in_turn("travel {key.version} {season} {cuts.map(ends => (ends.first, ends.second))}", 1, () => {
     // The call that this one waited for may have done some or all of the work.
-    known = look_up(key, loaded.region.value)
+    known = look_up(key, loaded.region.value, cuts)
     if known is some(travel) and travel.limit >= limit { return (travel, Work.shared) }
-    travel = calculate(key, known else Frozen.of(Travel(loaded.region, season)), limit)
+    travel = calculate(key, loaded.region, cuts, known, limit)
     Travels.put(key, travel, estimated_bytes(travel.value))
     (travel, if known is none { Work.calculated } else { Work.extended })
   })
@@ -108,18 +117,34 @@ pub fn travel_for(loaded: LoadedRegion, season: Season, limit: Metres) -> (Froze
 
 // The key only says where to look, so that a slip in versions couldn't give a wrong plan. Comparing
 // the regions takes far less than planning does.
-fn look_up(key: TravelKey, region: Region) -> Frozen<Travel>? {
+fn look_up(key: TravelKey, region: Region, cuts: Cuts) -> Frozen<Travel>? {
   travel = try Travels.get(key)
-  if travel.season == key.season and travel.region.value.is_same_as(region) { travel } else { none }
+  if travel.season == key.season and travel.region.value.is_same_as(region, cuts) {
+    travel
+  } else {
+    none
+  }
 }
 
-fn calculate(key: TravelKey, known: Frozen<Travel>, limit: Metres) -> Frozen<Travel> {
+// A region with cuts is a copy, which is made here so that calls that wait or share don't hold one.
+fn calculate(
+  key: TravelKey,
+  region: Frozen<Region>,
+  cuts: Cuts,
+  known: Frozen<Travel>?,
+  limit: Metres,
+) -> Frozen<Travel> {
   if Travels.refusal(key, limit) is some(refusal) { fail refusal }
   in_turn("calculations", max_calculations, () => {
     quota = Travels.quota()
-    make_room(bytes_to_find_a_walk * min(known.walks.size * known.walks.size, quota))
+    most_walks = min(region.villages.size * region.villages.size, quota)
+    bytes_to_copy = if cuts.is_empty() { 0 } else { 2 * region_bytes(region.value) }
+    make_room(bytes_to_find_a_walk * most_walks + bytes_to_copy)
     heavy.check_memory()
-    heavy.compute(() => Frozen.of(known.value.extended(limit, quota)))
+    heavy.compute(() => {
+      start = known else Frozen.of(Travel(without(region, cuts), key.season))
+      Frozen.of(start.value.extended(limit, quota))
+    })
   }) catch Refusal(refusal) {
     if refusal.code is :too_large { Travels.put_refused(key, limit) }
     fail refusal
@@ -133,7 +158,7 @@ fn in_turn<R: Owned, E>(name: Str, at_once: Int, work: fn() -> R fails E) -> R f
 
 // This counts the region too, since the travel keeps it alive after it's dropped.
 fn estimated_bytes(travel: Travel) -> Size {
-  8 * travel.walks.sum(walks => walks.size)
-    + 400 * travel.walks.size
-    + 32 * travel.region.paths.size
+  8 * travel.walks.sum(walks => walks.size) + region_bytes(travel.region.value)
 }
+
+fn region_bytes(region: Region) -> Size { 400 * region.villages.size + 32 * region.paths.size }

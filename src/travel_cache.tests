@@ -13,7 +13,7 @@ test "travel that's filed under the wrong key isn't used" with Travels = new() {
   key = TravelKey { version: 1, season: :year_round }
   region = region_of(hamlets())
   Travels.put(key, Frozen.of(Travel(region, :year_round)), 1)
-  expect look_up(key, region.value) is not none
+  expect look_up(key, region.value, Set()) is not none
 
   other = match each(0..4) {
     0 => Travel(region, :dry)
@@ -26,19 +26,34 @@ test "travel that's filed under the wrong key isn't used" with Travels = new() {
   }
 
   Travels.put(key, Frozen.of(other), 1)
-  expect look_up(key, region.value) is none
+  expect look_up(key, region.value, Set()) is none
+}
+
+test "travel for other cuts isn't used, whatever its key" with Travels = new() {
+  key = TravelKey { version: 1, season: :dry }
+  paths = [ford, SketchedPath { ..ford, from: 2 }]
+  region = region_of(Sketch { ..hamlets(), paths })
+  choices: List<List<Ends>> = [[], [Ends(0, 1)], [Ends(1, 2)], [Ends(0, 1), Ends(1, 2)]]
+  (filed, wanted) = (each(0..4), each(0..4))
+  Travels.put(key, Frozen.of(Travel(without(region, Set.of(choices[filed])), :dry)), 1)
+  expect (look_up(key, region.value, Set.of(choices[wanted])) is not none) == (filed == wanted)
 }
 
 // Regions this small have from 8 to 64 walks.
 const small_quota = 14
 
-data Ask { is_reloaded: Bool, season: Season, limit: Limit }
+// `cut` is the path that's left out, if any.
+type RowPath = Int where 0 <= it <= 2
+data Ask { is_reloaded: Bool, cut: RowPath?, season: Season, limit: Limit }
 
 // Each calculation reads the quota, once.
 fn calculations() -> Int { Travels.quota.calls.size }
 
-fn is_granted(loaded: LoadedRegion, season: Season, limit: Limit) -> Bool {
-  _ = travel_for(loaded, season, limit) catch Refusal { code: :too_large, .. } { return false }
+fn is_granted(loaded: LoadedRegion, cuts: Cuts, season: Season, limit: Limit) -> Bool {
+  _ = travel_for(loaded, cuts, season, limit) catch Refusal { code: :too_large, .. } {
+    return false
+  }
+
   true
 }
 
@@ -58,16 +73,18 @@ test "travel is refused just if it's too large, and worked out only if no earlie
   var answered = List<(Ask, Bool)>()
   for ask in asks {
     (sketch, loaded) = if ask.is_reloaded { load_row(2, 2) } else { load_row(1, 0) }
-    walks = model.distances(sketch.survey(), ask.season)
+    cuts = if ask.cut is some(at) { Set.of([Ends(at, at + 1)]) } else { Set() }
+    rest = Sketch { ..sketch, paths: sketch.paths.filter(path => ask.cut != path.from) }
+    walks = model.distances(rest.survey(), ask.season)
       .sum(row => row.count(metres => metres <= ask.limit))
     is_settled = answered.any(((earlier, was_granted)) => {
-      (earlier.is_reloaded, earlier.season) == (ask.is_reloaded, ask.season)
+      (earlier.is_reloaded, earlier.cut, earlier.season) == (ask.is_reloaded, ask.cut, ask.season)
         and if was_granted { ask.limit <= earlier.limit } else { ask.limit >= earlier.limit }
     })
 
     // Several callers ask at once, as they do to compare budgets.
     before = calculations()
-    answers = tasks.map_index(3, _ => is_granted(loaded, ask.season, ask.limit))
+    answers = tasks.map_index(3, _ => is_granted(loaded, cuts, ask.season, ask.limit))
     expect answers.all(answer => answer == (walks <= small_quota))
     expect calculations() - before == if is_settled { 0 } else { 1 }
     answered.push((ask, answers[0]))
