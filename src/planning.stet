@@ -2,12 +2,13 @@
 import shared_state
 import tasks
 import server/listener { Connection, EndReason }
+import ./closed
 import ./coverage { Catchments }
 import ./heavy
 import ./plan { Plan, each_villager_counts_once }
 import ./planner { Planner }
 import ./protocol { Done, Question, Reply, Started }
-import ./region { Region }
+import ./region { Cuts, Region }
 import ./state { Regions, State }
 import ./transcript { Transcript }
 import ./transport { Transport }
@@ -114,7 +115,8 @@ pub fn answer(edit connection: Connection, question: Question) {
   }
 
   connection.flush()
-  (travel, work) = travel_cache.travel_for(loaded, Set(), question.season, question.walk_metres)
+  cuts = cuts_for(region, question)
+  (travel, work) = travel_cache.travel_for(loaded, cuts, question.season, question.walk_metres)
   if question.capacity is not none { make_room_for(region) }
   var planner = heavy.compute(() => {
     catchments = Catchments(travel, question.walk_metres, question.capacity)
@@ -123,6 +125,11 @@ pub fn answer(edit connection: Connection, question: Question) {
 
   prove is_as_asked(planner.plan, region, question)
   _ = send_plan(edit connection, edit planner, work)
+}
+
+fn cuts_for(region: Region, question: Question) -> Cuts {
+  if question.closed.is_empty() { return Set() }
+  heavy.compute(() => closed.find_cuts(region, question.closed, question.season))
 }
 
 fn send_plan(edit connection: Connection, edit planner: Planner, work: Work) -> Transcript {

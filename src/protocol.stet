@@ -2,6 +2,7 @@
 part posts, proofs/posts
 
 import json { Json }
+import ./closed { ClosedPath }
 import ./coverage { Catchments, Coverage }
 import ./plan {
   Plan, Step, each_villager_counts_once, is_served, people_covered, population_at, unserved,
@@ -26,6 +27,7 @@ pub data Question {
   season: Season = :year_round,
   required: Names = [],
   capacity: Capacity? = none,  // the most people that one post can serve
+  closed: List<ClosedPath> = [],
 }
 
 pub Question is Json { null_is_none = false }

@@ -5,6 +5,7 @@ pub type Code =
   | bad_request
   | duplicate_village
   | unknown_village
+  | unknown_path
   | unknown_region
   | bad_required_site
   | over_budget
