@@ -7,6 +7,10 @@ import ./refusal { Code }
 import ./region { Survey }
 
 fn expected_refusal(survey: Survey, question: Question) -> Code? {
+  if not question.closed.all(entry => survey.paths.any(path => model.joins(path, entry))) {
+    return :unknown_path
+  }
+
   required = question.required
   if required.size > question.budget { return :over_budget }
   free = survey.villages.filter(village => village.can_host and not survey.posts.has(village.name))
@@ -24,8 +28,13 @@ pub fn check_replies(survey: Survey?, question: Question, lines: [Text], is_stop
   }
 
   if survey is some(loaded) and code is none {
-    model = Model(loaded, question.season, question.walk_metres, question.capacity)
-    check_plan(model, question, replies, is_stopped)
+    rest = model.edited(loaded, question.closed)
+    check_plan(
+      Model(rest, question.season, question.walk_metres, question.capacity),
+      question,
+      replies,
+      is_stopped,
+    )
   } else {
     expect replies is [:error(refusal)] and refusal.code == code
   }

@@ -5,6 +5,7 @@ import runtime
 import tasks
 import server/scenarios { checkpoint, close, send_sigterm, wait, write_bytes }
 import ./audit
+import ./closed { ClosedPath }
 import ./model { Few, Limit, Places, Room, Sketch, SketchedPath }
 import ./protocol { Done, Question, RegionName, Reply, Request }
 import ./region { Capacity, Survey }
@@ -704,6 +705,7 @@ data Terms {
   budget: Few,
   required: Places,
   capacity: Room?,
+  closed: Places,  // These pick from the survey's paths, since few pairs of villages have one.
 }
 
 type Action =
@@ -715,7 +717,10 @@ type Action =
 
 type Actions = List<Action> where it.size <= 12
 
-fn Terms.question(self) -> Question {
+fn Terms.question(self, surveys: Map<Area, Survey>) -> Question {
+  paths = surveys.get(@area)?.paths else []
+  closed =
+    @closed.filter_map(at => paths.get(at).map(path => ClosedPath { from: path.to, to: path.from }))
   Question {
     region: @area.name,
     budget: @budget,
@@ -723,10 +728,13 @@ fn Terms.question(self) -> Question {
     season: @season,
     required: @required.map(site => "{site}"),
     capacity: if @capacity is some(room) { Capacity(room) } else { none },
+    closed,
   }
 }
 
-fn Terms.line(self) -> Text { json.encode(Request.plan(@question())) }
+fn Terms.line(self, surveys: Map<Area, Survey>) -> Text {
+  json.encode(Request.plan(@question(surveys)))
+}
 
 fn load_sketch(edit surveys: Map<Area, Survey>, area: Area, sketch: Sketch) {
   survey = Survey { ..sketch.survey(), region: area.name }
@@ -742,16 +750,24 @@ fn act(edit surveys: Map<Area, Survey>, action: Action) {
       replies = send("a", json.encode(Request.drop(RegionName { region: area.name })))
       expect replies[0].contains(`"type":"dropped"`) == (surveys.swap_remove(area) is not none)
     }
-    :ask(terms) =>
-      audit.check_replies(surveys.get(terms.area), terms.question(), send("b", terms.line()))
+    :ask(terms) => audit.check_replies(
+      surveys.get(terms.area),
+      terms.question(surveys),
+      send("b", terms.line(surveys)),
+    )
     :ask_and_stop(terms) => {
-      replies = send("b", "{terms.line()}\n{stop}")
-      audit.check_replies(surveys.get(terms.area), terms.question(), replies, is_stopped: true)
+      replies = send("b", "{terms.line(surveys)}\n{stop}")
+      audit.check_replies(
+        surveys.get(terms.area),
+        terms.question(surveys),
+        replies,
+        is_stopped: true,
+      )
     }
     :ask_at_once(calls) => {
-      together = tasks.map_index(calls.size, i => send("c{i}", calls[i].line()))
+      together = tasks.map_index(calls.size, i => send("c{i}", calls[i].line(surveys)))
       for i, terms in calls {
-        audit.check_replies(surveys.get(terms.area), terms.question(), together[i])
+        audit.check_replies(surveys.get(terms.area), terms.question(surveys), together[i])
       }
     }
   }
@@ -795,6 +811,7 @@ fn draw_terms(edit rng: random.Rng) -> Terms {
     budget: 1 + rng.below(4),
     required: draw_places(edit rng),
     capacity: if rng.below(2) == 0 { Room(1 + rng.below(12)) } else { none },
+    closed: draw_places(edit rng),
   }
 }
 
@@ -808,17 +825,49 @@ test "calls that race on two regions get the model's answers, and those they'd g
     var surveys = Map<Area, Survey>(), alone = List<List<Text>>()
     for terms in calls {
       load_sketch(edit surveys, terms.area, sketches[Int(terms.area)])
-      alone.push(send("a", terms.line()))
+      alone.push(send("a", terms.line(surveys)))
     }
 
     for area in Area.all { load_sketch(edit surveys, area, sketches[Int(area)]) }
     together = simulate(only: [], () => {
-      tasks.map_index(calls.size, i => send("c{i}", calls[i].line()))
+      tasks.map_index(calls.size, i => send("c{i}", calls[i].line(surveys)))
     })
 
     for i, terms in calls {
-      audit.check_replies(surveys.get(terms.area), terms.question(), together[i])
+      audit.check_replies(surveys.get(terms.area), terms.question(surveys), together[i])
       expect together[i][1..] == alone[i][1..]
     }
+  })
+}
+
+// Most of these are neighbours in the row, and so have a path.
+fn draw_closed(edit rng: random.Rng) -> ClosedPath {
+  from = rng.below(8)
+  to = if rng.below(8) == 0 { rng.below(8) } else { (from + 1).floor_mod(8) }
+  if rng.below(2) == 0 {
+    ClosedPath { from: "{from}", to: "{to}" }
+  } else {
+    ClosedPath { from: "{to}", to: "{from}" }
+  }
+}
+
+test "closing paths gives the very replies that loading the region without them does" (seed: u16)
+    with scenarios {
+  var rng = random.new(seed)
+  survey = Survey { ..draw_sketch(edit rng).survey(), region: "north" }
+  usual = Terms { ..draw_terms(edit rng), area: :north, required: [] }.question(Map())
+  question = Question {
+    ..usual,
+    closed: List.filled_by(1 + rng.below(3), _ => draw_closed(edit rng)),
+  }
+
+  with_server(() => {
+    _ = send("a", json.encode(Request.load(survey)))
+    replies = send("a", json.encode(Request.plan(question)))
+    audit.check_replies(survey, question, replies)
+
+    _ = send("a", json.encode(Request.load(model.edited(survey, question.closed))))
+    expect replies[0].contains(`"code":"unknown_path"`)
+      or replies == send("a", json.encode(Request.plan(usual)))
   })
 }

@@ -2,6 +2,7 @@
 // from the spec, and reads only the survey.
 import graph
 import random
+import ./closed { ClosedPath }
 import ./coverage { Catchments }
 import ./region { Capacity, Name, Region, Survey, SurveyedPath, Village }
 import ./travel { Season, Travel }
@@ -53,6 +54,18 @@ pub fn catchments_of(
   capacity: Capacity?,
 ) -> Catchments {
   Catchments(Frozen.of(Travel(Frozen.of(Region(survey)), season).extended(limit)), limit, capacity)
+}
+
+pub fn joins(path: SurveyedPath, entry: ClosedPath) -> Bool {
+  [path.from, path.to].sorted() == [entry.from, entry.to].sorted()
+}
+
+// The survey that a planner would have had to load, to leave out these paths.
+pub fn edited(survey: Survey, closed: [ClosedPath]) -> Survey {
+  Survey {
+    ..survey,
+    paths: survey.paths.filter(path => not closed.any(entry => joins(path, entry))),
+  }
 }
 
 const no_way = 1 << 40
