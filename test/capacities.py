@@ -11,16 +11,15 @@ import subprocess
 import time
 from collections import defaultdict
 
-from largest import PORT, Client, ask, load, name, plan, survey
+from largest import PORT, Client, ask, closing, load, name, open_paths, plan, survey
 
 
 def catchments(region, question, posts):
     """For each post, the metres to each village within the limit."""
     links, found = defaultdict(list), {}
-    for path in region["paths"]:
-        if question["season"] == "dry" or not path["seasonal"]:
-            links[path["from"]].append((path["metres"], path["to"]))
-            links[path["to"]].append((path["metres"], path["from"]))
+    for path in open_paths(region, question):
+        links[path["from"]].append((path["metres"], path["to"]))
+        links[path["to"]].append((path["metres"], path["from"]))
     for post in posts:
         found[post], frontier = {}, [(0, post)]
         while frontier and frontier[0][0] <= question["walk_metres"]:
@@ -163,6 +162,8 @@ def hears_a_stop_and_holds_up_nobody(country):
 
 def plans_the_largest_regions(country):
     question = ask(country, 200, 8000, "year_round") | {"capacity": 20_000}
+    check(country, question, plan(question))
+    question |= closing(country["paths"][::10])
     check(country, question, plan(question))
 
     # Every village has a post, which makes the longest `done`.

@@ -57,12 +57,22 @@ def load(region):
     return client.read()
 
 
+def open_paths(region, question):
+    closed = {frozenset(entry.values()) for entry in question.get("closed", [])}
+    return [path for path in region["paths"]
+            if (question["season"] == "dry" or not path["seasonal"])
+            and frozenset((path["from"], path["to"])) not in closed]
+
+
+def closing(paths):
+    return {"closed": [{"from": path["to"], "to": path["from"]} for path in paths]}
+
+
 def reached(region, question, sites):
     links = {village["name"]: [] for village in region["villages"]}
-    for path in region["paths"]:
-        if question["season"] == "dry" or not path["seasonal"]:
-            links[path["from"]].append((path["metres"], path["to"]))
-            links[path["to"]].append((path["metres"], path["from"]))
+    for path in open_paths(region, question):
+        links[path["from"]].append((path["metres"], path["to"]))
+        links[path["to"]].append((path["metres"], path["from"]))
     found, frontier = set(), sorted((0, post) for post in region["posts"] + sites)
     while frontier and frontier[0][0] <= question["walk_metres"]:
         metres, village = heapq.heappop(frontier)
@@ -123,6 +133,36 @@ def compares_plans_at_once(region):
     assert any(step["type"] == "swapped" for replies in plans for step in replies)
 
 
+def compares_washouts_at_once(region):
+    washouts = [closing(region["paths"][::step]) for step in (200_000, 3, 1)]
+    questions = [ask(region, budget, 8000, "dry") | closed
+                 for closed in washouts for budget in (20, 200)]
+    with ThreadPoolExecutor(len(questions)) as pool:
+        plans = list(pool.map(plan, questions))
+    for question, replies in zip(questions, plans):
+        check(region, question, replies)
+    assert [replies[0]["travel"] for replies in plans].count("calculated") == len(washouts)
+
+
+def fits_once_paths_are_closed(region):
+    """The whole region has been refused at this limit, and still is afterward."""
+    whole = ask(region, 5, 100_000, "year_round")
+    question = whole | closing(region["paths"][10_000:])
+    check(region, question, plan(question))
+    assert plan(whole)[0]["code"] == "too_large"
+
+
+def takes_a_whole_line_of_closed_paths():
+    villages = [{"name": letter, "population": 1} for letter in "ab"]
+    paths = [{"from": "a", "to": "b", "metres": 1}]
+    assert load({"region": "pair", "villages": villages, "paths": paths})["type"] == "loaded"
+    client, entry = Client(), b'{"from":"a","to":"b"}'
+    entries = b",".join([entry] * ((64 << 20) // (len(entry) + 1) - 5))
+    client.socket.sendall(
+        b'{"type":"plan","region":"pair","budget":1,"walk_metres":1,"closed":[%b]}\n' % entries)
+    assert client.read_plan()[-1]["left_out"] == [villages[1]]
+
+
 def stops_partway(region):
     client, question = Client(), ask(region, 50_000, 0, "dry")
     client.send(type="plan", **question)
@@ -176,9 +216,12 @@ def main():
             country = survey("country", 50_000, 200_000, 224)
             assert load(country)["villages"] == 50_000
             compares_plans_at_once(country)
+            compares_washouts_at_once(country)
             stops_partway(country)
             refuses_many_budgets_as_soon_as_one(country)
+            fits_once_paths_are_closed(country)
             holds_to_its_limits(country)
+            takes_a_whole_line_of_closed_paths()
             refuses_a_long_line()
         finally:
             server.terminate()
