@@ -39,7 +39,9 @@ pub fn handle_connection(edit connection: Connection) {
 
 // A large survey takes long enough to parse that it would hold up other connections.
 fn parse(line: [u8]) -> Request {
-  travel_cache.make_room(4 * line.size)  // for a survey, the region that's made from it, and copies
+  // This is for the request, a region that's made from it, and copies. A long list of closed paths
+  // with short names takes far more than its text does.
+  travel_cache.make_room(max(4 * line.size, 200 * line.count(byte => byte == '{')))
   heavy.compute(() => protocol.parse_request(line))
 }
 

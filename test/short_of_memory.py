@@ -22,7 +22,7 @@ def server_with(memory):
                 replies = map(json.loads, connection.makefile("rb"))
 
                 def call(request):
-                    connection.sendall(json.dumps(request).encode() + b"\n")
+                    connection.sendall(json.dumps(request, separators=",:").encode() + b"\n")
                     return next(r for r in replies if r["type"] in ("loaded", "done", "error"))
 
                 yield call
@@ -65,6 +65,22 @@ def earlier_calls_take_no_room(memory):
                 metres = rng.choice([300, 1000, 5000])
                 assert call(plan(metres, season))["covered"] == min(2 * metres + 1, villages)
 
+            # This cuts off the first village.
+            request = plan(5000) | {"closed": [{"from": f"{0:0100}", "to": f"{1:0100}"}]}
+            assert call(request)["covered"] == villages - 1
+
+
+def old_travel_gives_way_to_closed_paths(memory, entries):
+    """With the shortest names, a line has the most entries for its size."""
+    closed = [{"from": "a", "to": "b"}] * entries
+    with server_with(memory) as call:
+        for _ in range(3):
+            assert call(load_row(5000, 4999))["type"] == "loaded"
+            assert call(plan(5000))["covered"] == 5000
+        assert call({"type": "load", "region": "row", "paths": [closed[0] | {"metres": 1}],
+                     "villages": [{"name": name, "population": 1} for name in "ab"]})["people"] == 2
+        assert call(plan(1) | {"closed": closed})["covered"] == 1
+
 
 def refuses_travel_that_does_not_fit():
     with server_with("200M") as call:
@@ -97,5 +113,7 @@ if __name__ == "__main__":
         answers_wherever_memory_runs_out(limit)
     old_travel_gives_way("512M")
     old_travel_gives_way("1G")
+    old_travel_gives_way_to_closed_paths("512M", 1_000_000)
+    old_travel_gives_way_to_closed_paths("1G", 3_000_000)
     for limit in ("512M", "640M", "768M"):
         earlier_calls_take_no_room(limit)
