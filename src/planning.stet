@@ -2,7 +2,7 @@
 import shared_state
 import tasks
 import server/listener { Connection, EndReason }
-import ./closed
+import ./closed { are_cuts_for, match_in_season, matching_paths_give_the_same_walks, unclosed }
 import ./coverage { Catchments }
 import ./heavy
 import ./plan { Plan, each_villager_counts_once }
@@ -12,6 +12,7 @@ import ./region { Cuts, Region }
 import ./state { Regions, State }
 import ./transcript { Transcript }
 import ./transport { Transport }
+import ./travel { can_walk }
 import ./travel_cache { Work }
 import ./usefulness { is_finished }
 
@@ -26,7 +27,12 @@ const batch_effort = 10_000_000
 spec fn is_as_asked(plan: Plan, region: Region, question: Question) -> Bool {
   catchments = plan.coverage.catchments
   catchments.region().villages == region.villages
-    and catchments.region().paths == region.paths
+    and (not question.closed.is_empty() or catchments.region().paths == region.paths)
+    and match_in_season(
+      catchments.region().paths,
+      unclosed(region, question.closed),
+      question.season,
+    )
     and catchments.region().posts == region.posts
     and catchments.travel.season == question.season
     and catchments.limit == question.walk_metres
@@ -88,6 +94,42 @@ pub proof fn replies_keep_the_rules(
   prove replies == [replies[0]] + steps + [replies[replies.size - 1]]
 }
 
+// Nobody is in reach by way of a closed path, everyone who can go around within the limit is, and
+// the metres that they're told go by the paths that are left.
+pub proof fn reach_goes_by_unclosed_paths(
+  question: Question,
+  region: Region,
+  plan: Plan,
+  post: Size,
+  village: Size,
+) {
+  spec catchments = plan.coverage.catchments
+  spec paths = unclosed(region, question.closed)
+
+  require is_as_asked(plan, region, question)
+  require post < region.villages.size, village < region.villages.size
+
+  claim catchments.serves(post, village) == any metres in 0..question.walk_metres + 1 {
+    can_walk(paths, question.season, post, village, metres)
+  }
+
+  claim every metres: Int {
+    if catchments.is_shortest_walk(post, village, metres) {
+      can_walk(paths, question.season, post, village, metres)
+        and every fewer in 0..metres { not can_walk(paths, question.season, post, village, fewer) }
+    }
+  }
+
+  kept = catchments.region().paths
+  prove every metres: Int {
+    can_walk(kept, question.season, post, village, metres)
+      == can_walk(paths, question.season, post, village, metres)
+  } by {
+    matching_paths_give_the_same_walks(kept, paths, question.season, post, village, metres)
+    matching_paths_give_the_same_walks(paths, kept, question.season, post, village, metres)
+  }
+}
+
 // A refusal comes before anything has been sent.
 pub fn answer(edit connection: Connection, question: Question) {
   // The caller is sent one plan, which is the one that they asked for.
@@ -117,17 +159,31 @@ pub fn answer(edit connection: Connection, question: Question) {
   connection.flush()
   cuts = cuts_for(region, question)
   (travel, work) = travel_cache.travel_for(loaded, cuts, question.season, question.walk_metres)
+  prove match_in_season(travel.region.paths, unclosed(region, question.closed), question.season)
+  prove not question.closed.is_empty() or travel.region.paths == region.paths
   if question.capacity is not none { make_room_for(region) }
   var planner = heavy.compute(() => {
     catchments = Catchments(travel, question.walk_metres, question.capacity)
     Planner(Plan(catchments, question.budget, required))
   })
 
+  prove planner.plan.coverage.catchments.region().paths == travel.region.paths
+  prove match_in_season(
+    planner.plan.coverage.catchments.region().paths,
+    unclosed(region, question.closed),
+    question.season,
+  )
   prove is_as_asked(planner.plan, region, question)
   _ = send_plan(edit connection, edit planner, work)
 }
 
 fn cuts_for(region: Region, question: Question) -> Cuts {
+  claim if succeeds {
+    are_cuts_for(result, region, question.closed, question.season)
+  }
+
+  claim if question.closed.is_empty() { succeeds and result.is_empty() }
+
   if question.closed.is_empty() { return Set() }
   heavy.compute(() => closed.find_cuts(region, question.closed, question.season))
 }

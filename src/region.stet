@@ -174,7 +174,10 @@ pub fn Region.is_same_as(self, whole: Region, cuts: Cuts) -> Bool {
   claim if result { @is_rest_of(whole, cuts) }
 
   var matched = 0
-  for path in whole.paths {
+  for at, path in whole.paths {
+    invariant 0 <= matched <= @paths.size
+    invariant @paths[..matched] == whole.paths[..at].filter(each => not cuts.has(each.ends()))
+
     if cuts.has(path.ends()) { continue }
     if @paths.get(matched) != path { return false }
     matched += 1
