@@ -175,7 +175,6 @@ pub fn Region.is_same_as(self, whole: Region, cuts: Cuts) -> Bool {
 
   var matched = 0
   for at, path in whole.paths {
-    invariant 0 <= matched <= @paths.size
     invariant @paths[..matched] == whole.paths[..at].filter(each => not cuts.has(each.ends()))
 
     if cuts.has(path.ends()) { continue }
