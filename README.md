@@ -1,6 +1,6 @@
 # Placing village health posts
 
-A planning server. Give it a region's villages, footpaths and existing posts, and ask where a few new posts should go. It streams the site that brings the most people within walking distance, then the next, then swaps that improve the set, and ends with the villages that are still left out. Give posts a capacity, and it also says who goes to which. Calls with different budgets, walking limits and capacities run side by side, and share their travel calculations.
+A planning server. Give it a region's villages, footpaths and existing posts, and ask where a few new posts should go. It streams the site that brings the most people within walking distance, then the next, then swaps that improve the set, and ends with the villages that are still left out. Give posts a capacity, and it also says who goes to which. Name a path that's washed out, and it plans without it. Calls with different budgets, walking limits and capacities run side by side, and share their travel calculations.
 
     stet build
     tmp/main --listen 127.0.0.1:7400
@@ -36,7 +36,7 @@ Each message is one line of JSON over TCP, with a `type`, and ends with a newlin
 |-|-|-|
 | `load` | `region`, a name; `villages`, each with `name`, `population`, `can_host` [true] and `capacity` [the plan's]; `paths`, each with `from`, `to`, `metres` and `seasonal` [false]; `posts`, the villages that have one [none] | `loaded`. It replaces a region of that name |
 | `drop` | `region` | `dropped` |
-| `plan` | `region`; `budget`, in new posts; `walk_metres`; `season`, `dry` or `year_round` [`year_round`]; `required`, a list of villages [none]; `capacity`, in people for each post [no limit] | The stream below |
+| `plan` | `region`; `budget`, in new posts; `walk_metres`; `season`, `dry` or `year_round` [`year_round`]; `required`, a list of villages [none]; `capacity`, in people for each post [no limit]; `closed`, a list of paths, each with `from` and `to` [none] | The stream below |
 | `stop` | | None of its own. If the request just before it on this connection is a plan, that ends early, unless it has ended already |
 
 Mark a path `seasonal` if it has a crossing that closes in the rains. For a junction, add a village with a population of 0, and set `can_host` to false unless a post may go there.
@@ -54,11 +54,31 @@ A plan's replies come in this order. Each step has its `gain`, and the number `c
 
 A plan that runs to its end can't be improved by any one swap. It may still not be the best of all possible plans.
 
-A refused request gets one `error`, with a `message` and a `code`: `bad_request`, `duplicate_village`, `unknown_village`, `unknown_region`, `bad_required_site`, `over_budget`, `too_large` or `full`. A `bad_request`, which includes an unknown field or a number out of range, also closes the connection.
+A refused request gets one `error`, with a `message` and a `code`: `bad_request`, `duplicate_village`, `unknown_village`, `unknown_path`, `unknown_region`, `bad_required_site`, `over_budget`, `too_large` or `full`. A `bad_request`, which includes an unknown field or a number out of range, also closes the connection.
 
 The server holds 64 regions, each of up to 50,000 villages and 200,000 paths. A plan is `too_large` if over 25 million pairs of villages are within its walking limit. That counts each pair both ways, and includes villages that can't host. It can't happen with 5,000 villages or fewer. At those sizes, travel usually takes 3 to 20 seconds. It needs 400 MB while it's worked out, and 200 MB to keep.
 
 Up to 1 GB of travel is kept for sharing, or half of the server's memory if that's less, and it's given up when a request needs the room. A request that still doesn't fit is refused as `full`. The server's memory is its container's or its machine's, unless you set it, as in `STET_MEMORY=2G`.
+
+## Closed paths
+
+To see what a washed-out bridge or a landslide does to a plan, list the path in `closed`. This is the valley's dry plan with no way from Bele to Cheka:
+
+```json
+{"type":"plan","region":"valley","budget":1,"walk_metres":3000,"season":"dry","closed":[{"from":"Bele","to":"Cheka"}]}
+```
+
+```json
+{"type":"started","people":1120,"covered":70,"travel":"calculated"}
+{"type":"added","site":"Cheka","gain":700,"covered":770}
+{"type":"done","stopped":false,"sites":["Cheka"],"covered":770,"left_out":[{"name":"Amba","population":100},{"name":"Bele","population":200},{"name":"Embu","population":50}]}
+```
+
+The plan is made as if the region had been loaded without those paths, from what the existing posts cover to the `metres` in `done`, and whether it's `too_large`. People may go around by other paths, if that's within their limit. The region itself stays as it was loaded.
+
+- An entry closes every path that joins its two villages directly, in both directions, whichever is named first. Order and repeats don't matter, and closing a seasonal path changes nothing in a year-round plan.
+- An entry gets `unknown_village` if it names a village that isn't in the region, and `unknown_path` if no path joins the two directly.
+- Calls that close the same paths share their travel, across budgets, limits and capacities. Each other set of closed paths has its own, which is worked out afresh.
 
 ## Capacities
 
@@ -95,12 +115,13 @@ A stop ends the search at once, but `done` still has to find the least walking. 
 
 ## What's proved, and what's tested
 
-A village is *in reach* if there's a way to it from a post, within your limit, along the paths that were loaded. For a year-round plan, that way has no seasonal path. The proofs go by that, and not by what the search found.
+A village is *in reach* if there's a way to it from a post, within your limit, along the paths that were loaded and that you haven't closed. For a year-round plan, that way has no seasonal path. The proofs go by that, and not by what the search found.
 
 Proved, wherever a plan is stopped:
 - **The region is the one that you loaded,** with just its villages, their capacities, its paths, seasonal marks and existing posts. Loading or dropping another leaves it alone.
 - **The plan is the one that you asked for,** with your region, season, limit, budget, capacity and required sites. It's within that budget, and has all of those sites. A new post never goes where there is one, or where one can't be hosted.
-- **Shared travel misses no walk and invents none,** however it was extended and whatever other calls left in the cache. A cached table is compared with your region and season each time, and is worked out again if they differ.
+- **A closed path is never walked, and no other is lost.** Who is in reach, and every `metres`, go by just the paths that are left, whichever way round you named the closed ones.
+- **Shared travel misses no walk and invents none,** however it was extended and whatever other calls left in the cache. A cached table is compared with your region, season and closed paths each time, and is worked out again if they differ.
 - **You're sent what was planned:** the start, each step once and in order, and the end, with the right names and numbers. Following the steps gives the sites in `done`.
 
 Proved of a plan with no capacity, wherever it's stopped:
@@ -124,7 +145,8 @@ Only tested:
 - With a capacity: that each site is the most useful one, that a plan which runs to its end can't be improved by one more site or one swap, that the walking is the least, that ties always go the same way, and that no check ever fails. The sites and the walking are held against a slow model on small regions.
 - That where no post could fill, the steps are those of a plan with no capacity.
 - That a district with a capacity is planned in ten seconds, and that a long plan hears a stop and holds up nobody.
-- That travel is reused, and that calls which race get the very steps that they'd get alone.
+- That a plan with closed paths gets the very replies that it would if the region were loaded without them, ties included.
+- That travel is reused, however the closed paths are listed, and that calls which race get the very steps that they'd get alone.
 - That a plan is `too_large` just if it has too many pairs, though calls share that refusal too.
 - That kept travel gives way when memory is short, and that work which doesn't fit is refused as `full`.
 - Reading lines and passing each request to its handler, the JSON's field names and defaults, the `loaded` reply, the `travel` field, the error codes, the limits on sizes and idle time, and shutdown.
