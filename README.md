@@ -117,26 +117,24 @@ A stop ends the search at once, but `done` still has to find the least walking. 
 
 A village is *in reach* if there's a way to it from a post, within your limit, along the paths that were loaded and that you haven't closed. For a year-round plan, that way has no seasonal path. The proofs go by that, and not by what the search found.
 
-Proved, wherever a plan is stopped:
+Proved of every plan, even one that's stopped early:
 - **The region is the one that you loaded,** with just its villages, their capacities, its paths, seasonal marks and existing posts. Loading or dropping another leaves it alone.
 - **The plan is the one that you asked for,** with your region, season, limit, budget, capacity and required sites. It's within that budget, and has all of those sites. A new post never goes where there is one, or where one can't be hosted.
 - **A closed path is never walked, and no other is lost.** Who is in reach, and every `metres`, go by just the paths that are left, whichever way round you named the closed ones.
-- **Shared travel misses no walk and invents none,** however it was extended and whatever other calls left in the cache. A cached table is compared with your region, season and closed paths each time, and is worked out again if they differ.
+- **Sharing travel with other calls never changes who is in reach,** or how far they walk, whatever regions, seasons, limits and closed paths those calls asked for.
 - **You're sent what was planned:** the start, each step once and in order, and the end, with the right names and numbers. Following the steps gives the sites in `done`.
 
-Proved of a plan with no capacity, wherever it's stopped:
+Also proved of a plan with no capacity:
 - **The numbers are exact.** `covered` is the population of the villages in reach, each counted once. Each gain is the change in it, and the gains add up to it from what the existing posts cover.
 - **`left_out` names just the inhabited villages that aren't in reach,** once each and in the region's order. With `covered`, they make the whole population.
 - **Each added site is the most useful one,** the first listed if there's a tie, and gains somebody. A swap moves a post to the best site for it and gains somebody, and a removal loses nobody.
-- **A plan that isn't marked `stopped`** can't be improved by one more site within its budget, or by one swap. Each of its sites is required, or has somebody who relies on it.
+- **A plan that isn't marked `stopped`** can't be improved by one more site within its budget, or by moving one new post that you didn't require. Each of its sites is required, or has somebody who relies on it.
 
-Proved of a plan with a capacity, wherever it's stopped:
+Checked on every call with a capacity. The code that moves people and tries sites isn't proved, but it's proved that no answer which breaks one of these rules gets past the checks. A failed check would close the connection.
 - **No post is over its capacity,** and nobody is given two posts, or one that's out of their reach.
-- **No other sharing out among the same posts would serve more** than `covered`, and there's one that serves that many. That's so at the start, after each step and in `done`. Each gain is the change in it, and the gains add up to it from the start.
-- **`posts` and `left_out` tell of one such sharing out,** in the order given above. Each post's `people` is the sum of its villages', those add up to `covered`, and everyone else is in `left_out` with the right `reason`. Each `metres` is the shortest walk in that season.
+- **`covered` is the most people that the plan's posts can serve,** however they're shared out. That's so at the start, after each step and in `done`. Each gain is the change in it, and the gains add up to it from the start.
+- **`posts` and `left_out` show one way to serve that many,** in the order given above. Each post's `people` is the sum of its villages', those add up to `covered`, and everyone else is in `left_out` with the right `reason`. Each `metres` is the shortest walk in that season.
 - **An added site or a swap gains somebody,** and a removal loses nobody.
-
-The code that moves people and tries sites isn't proved, so those rules are checked on every call. What's proved is that nothing which breaks one gets past the checks. A check that failed would close the connection.
 
 The proofs are about calls that finish, and stop where a line is handed to the connection. They don't say that the plan is the best possible one, or rule out a panic, which would close that connection.
 
@@ -144,11 +142,11 @@ Only tested:
 - That a valid request gets a plan, that the search ends, and that a `stop` or a shutdown stops it, and nothing else does. Generated loads, drops and calls are run on the server and held against a slow model, and the largest regions' coverage against an independent search.
 - With a capacity: that each site is the most useful one, that a plan which runs to its end can't be improved by one more site or one swap, that the walking is the least, that ties always go the same way, and that no check ever fails. The sites and the walking are held against a slow model on small regions.
 - That where no post could fill, the steps are those of a plan with no capacity.
-- That a district with a capacity is planned in ten seconds, and that a long plan hears a stop and holds up nobody.
+- That a district of 1,000 villages, with 50 new posts and a capacity, is planned in ten seconds, and that a long plan hears a stop and holds up nobody.
 - That a plan with closed paths gets the very replies that it would if the region were loaded without them, ties included.
 - That travel is reused, however the closed paths are listed, and that calls which race get the very steps that they'd get alone.
 - That a plan is `too_large` just if it has too many pairs, though calls share that refusal too.
-- That kept travel gives way when memory is short, and that work which doesn't fit is refused as `full`.
+- That kept travel gives way when memory is short, and that work which doesn't fit is refused as `full`. Both are tested with just one request at a time.
 - Reading lines and passing each request to its handler, the JSON's field names and defaults, the `loaded` reply, the `travel` field, the error codes, the limits on sizes and idle time, and shutdown.
 
 Not tested: refusing a caller when the server is out of connections, the limit on a stalled caller, closing a call whose travel or sharing out isn't ready at a shutdown, and a plan with a capacity that runs out of memory.
