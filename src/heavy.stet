@@ -4,10 +4,18 @@ import tasks
 import server/config
 import server/listener { EndReason }
 import ./refusal { Refusal }
+import ./travel_cache
 
 // Runs `work` on a helper thread, so that it doesn't hold up other connections. If it runs out of
-// memory, the request is refused and its connection carries on.
+// memory even with no unused travel kept, the request is refused and its connection carries on.
 pub inline fn compute<R: Copy + Owned>(
+  work: pure fn() -> R fails Refusal allowing tasks.Pauses,
+) -> R fails Refusal | EndReason {
+  travel_cache.with_room(0, () => compute_once(work))
+}
+
+// This and `check_memory` take no account of kept travel, so call them inside `with_room`.
+pub inline fn compute_once<R: Copy + Owned>(
   work: pure fn() -> R fails Refusal allowing tasks.Pauses,
 ) -> R fails Refusal | EndReason {
   outcome = tasks.isolated(() => cores.compute(work)) catch tasks.StopReport(report) {

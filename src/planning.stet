@@ -158,10 +158,11 @@ pub fn answer(edit connection: Connection, question: Question) {
 
   connection.flush()
   cuts = cuts_for(region, question)
-  (travel, work) = travel_cache.travel_for(loaded, cuts, question.season, question.walk_metres)
+  _room = travel_cache.make_room(bytes_to_plan(region, question))
+  (travel, work, _loan) =
+    travel_cache.travel_for(loaded, cuts, question.season, question.walk_metres)
   prove match_in_season(travel.region.paths, unclosed(region, question.closed), question.season)
   prove not question.closed.is_empty() or travel.region.paths == region.paths
-  if question.capacity is not none { make_room_for(region) }
   var planner = heavy.compute(() => {
     catchments = Catchments(travel, question.walk_metres, question.capacity)
     Planner(Plan(catchments, question.budget, required))
@@ -175,6 +176,11 @@ pub fn answer(edit connection: Connection, question: Question) {
   )
   prove is_as_asked(planner.plan, region, question)
   _ = send_plan(edit connection, edit planner, work)
+}
+
+// A plan's end has many names, and one with a capacity also has rosters and their copies.
+fn bytes_to_plan(region: Region, question: Question) -> Size {
+  region.villages.size * if question.capacity is none { 1000 } else { 2000 }
 }
 
 fn cuts_for(region: Region, question: Question) -> Cuts {
@@ -216,7 +222,6 @@ fn report_end(plan: Plan, stopped: Bool) -> Done {
 
   sharing = plan.coverage.sharing else return protocol.report_end(plan, stopped)
   catchments = plan.coverage.catchments
-  make_room_for(catchments.region())
   var transport = Transport(sharing.roster)
   while heavy.compute(() => transport.improved(catchments, batch_effort)) is some(better) {
     transport = better
@@ -224,9 +229,6 @@ fn report_end(plan: Plan, stopped: Bool) -> Done {
 
   heavy.compute(() => protocol.report_end(plan, stopped, transport.trips()))
 }
-
-// A plan with a capacity needs room for rosters and their copies, and at its end for many names.
-fn make_room_for(region: Region) { travel_cache.make_room(2000 * region.villages.size) }
 
 // Sends each of the plan's steps, and returns whether the search was stopped before its end.
 fn stream_steps(edit connection: Connection, edit planner: Planner, edit sent: Transcript) -> Bool {

@@ -28,6 +28,9 @@ pub fn handle_connection(edit connection: Connection) {
     line = connection.read_line(max_line_size)
     if line.trim().is_empty() { continue }
 
+    // This is for the request, a region that's made from it, and copies. A long list of closed
+    // paths with short names takes far more than its text does.
+    _room = travel_cache.make_room(max(4 * line.size, 200 * line.count(byte => byte == '{')))
     answer(edit connection, parse(line)) catch Refusal(refusal) {
       send(edit connection, :error(refusal))
 
@@ -38,12 +41,7 @@ pub fn handle_connection(edit connection: Connection) {
 }
 
 // A large survey takes long enough to parse that it would hold up other connections.
-fn parse(line: [u8]) -> Request {
-  // This is for the request, a region that's made from it, and copies. A long list of closed paths
-  // with short names takes far more than its text does.
-  travel_cache.make_room(max(4 * line.size, 200 * line.count(byte => byte == '{')))
-  heavy.compute(() => protocol.parse_request(line))
-}
+fn parse(line: [u8]) -> Request { heavy.compute(() => protocol.parse_request(line)) }
 
 fn answer(edit connection: Connection, request: Request) {
   match request {
@@ -66,8 +64,11 @@ fn load(survey: Survey) -> Loaded {
 
   claim if succeeds { State.put returned _ }
 
-  heavy.check_memory()
-  region = heavy.compute(() => Frozen.of(Region(survey)))
+  region = travel_cache.with_room(0, () => {
+    heavy.check_memory()
+    heavy.compute_once(() => Frozen.of(Region(survey)))
+  })
+
   shared_state.change(Regions, (state, _) => state.put(survey.region, region))
   Loaded { region: survey.region, villages: region.villages.size, people: region.people() }
 }

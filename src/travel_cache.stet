@@ -1,6 +1,8 @@
 // Lets calls share their travel. There's one `Travel` for each region, season and set of cuts, for
 // the longest limit that has been asked for. Only one call at a time extends it, and those who need
 // more wait. They share a refusal too, since it takes as long to find as the largest travel does.
+//
+// Travel that no plan is using is kept only to save time, so it gives way to any request's `Room`.
 import json { Json }
 import lru { Lru }
 import runtime
@@ -35,16 +37,29 @@ data TravelKey { version: Int, season: Season, cuts: List<Ends> = [] }
 
 fn TravelKey.bytes(self) -> Size { bytes_to_file_a_cut * @cuts.size }
 
-pub locked port Travels = Cache { quota, get, put, evict_oldest, refusal, put_refused }
+pub locked port Travels = Cache {
+  quota,
+  get,
+  put,
+  refusal,
+  put_refused,
+  lend,
+  take_back,
+  bytes_wanted,
+  change_bytes_wanted,
+  evict_unused,
+}
 
 pub type Cache {
   walks_allowed: Int,
   entries: Lru<TravelKey, Frozen<Travel>>,
-  refused: Lru<TravelKey, Metres>,  // the shortest limit that has been found too large
+  refused: Lru<TravelKey, Metres>,        // the shortest limit that has been found too large
+  loans: List<(TravelKey, Metres)> = [],  // the key and limit of each plan's travel
+  wanted: Int = 0,                        // the bytes of all the rooms together
 }
 
 pub fn new(quota: Int = max_walks) -> Cache {
-  // A request has to be read before room can be made for it, so the cache never fills the memory.
+  // No room is made for a connection or a short line, so the cache never fills the memory.
   bytes = if runtime.read(:memory_limit) is some(limit) {
     min(limit / 2, max_bytes)
   } else {
@@ -67,8 +82,27 @@ fn Cache.put(edit self, key: TravelKey, travel: Frozen<Travel>, bytes: Size) {
   _ = @entries.put(key, travel, weight: bytes + key.bytes())
 }
 
-// Returns false if there's no travel left.
-fn Cache.evict_oldest(edit self) -> Bool { @entries.pop_oldest() is not none }
+fn Cache.lend(edit self, key: TravelKey, limit: Metres) { @loans.push((key, limit)) }
+
+fn Cache.take_back(edit self, key: TravelKey, limit: Metres) {
+  if @loans.find((key, limit)) is some(at) { _ = @loans.swap_remove(at) }
+}
+
+fn Cache.bytes_wanted(self) -> Int { @wanted }
+
+fn Cache.change_bytes_wanted(edit self, change: Int) { @wanted += change }
+
+// Evicts the oldest travel that no plan is using, and returns false if there's none. Evicting the
+// rest would free nothing, and the next call for it would need memory for a second copy.
+fn Cache.evict_unused(edit self) -> Bool {
+  for _ in 0..@entries.size() {
+    (key, travel) = @entries.pop_oldest() else break
+    if not @loans.has((key, travel.limit)) { return true }
+    @put(key, travel, estimated_bytes(travel.value))
+  }
+
+  false
+}
 
 // A longer limit has all the walks of a shorter one, so it's too large as well.
 fn Cache.refusal(edit self, key: TravelKey, limit: Metres) -> Refusal? {
@@ -80,9 +114,42 @@ fn Cache.put_refused(edit self, key: TravelKey, limit: Metres) {
   _ = @refused.put(key, limit, weight: key.bytes())
 }
 
-// Travel is kept only to save time, so it gives way to work that may need this much memory.
-pub fn make_room(bytes: Int) {
-  while not config.has_memory_for_growth(bytes) and Travels.evict_oldest() {}
+// Memory that a request may need. Unused travel is kept out of it for as long as this is held.
+pub unique type Room { bytes: Size } cleanup Travels.change_bytes_wanted(-bytes)
+
+pub fn make_room(bytes: Size) -> Room {
+  Travels.change_bytes_wanted(bytes)
+  room = Room { bytes }
+  give_way()
+  room
+}
+
+// Runs `work` in a room of this size. That's only an estimate, so work that's short of memory gets
+// a second try, during which no unused travel is kept.
+pub inline fn with_room<R: Owned>(bytes: Size, work: fn() -> R fails Refusal | EndReason) -> R
+    fails Refusal | EndReason {
+  _room = make_room(bytes)
+  work() catch Refusal { code: :full, .. } {
+    _all = make_room(runtime.read(:memory_limit) else max_bytes)
+    work()
+  }
+}
+
+fn give_way() {
+  while not config.has_memory_for_growth(Travels.bytes_wanted()) and Travels.evict_unused() {}
+}
+
+// A plan holds this for as long as it uses its travel.
+pub unique type Loan { key: TravelKey, limit: Metres } cleanup end_loan(key, limit)
+
+fn Loan.new(key: TravelKey, travel: Travel) -> Loan {
+  Travels.lend(key, travel.limit)
+  Loan { key, limit: travel.limit }
+}
+
+fn end_loan(key: TravelKey, limit: Metres) {
+  Travels.take_back(key, limit)
+  give_way()
 }
 
 // Returns travel whose limit is at least `limit`. To share it, calls have to give their cuts in the
@@ -92,7 +159,7 @@ pub fn travel_for(
   cuts: Cuts,
   season: Season,
   limit: Metres,
-) -> (Frozen<Travel>, Work) {
+) -> (Frozen<Travel>, Work, Loan) {
   // This holds whatever other calls have put in the cache.
   claim if succeeds {
     result.0.region.value.is_rest_of(loaded.region.value, cuts)
@@ -102,16 +169,19 @@ pub fn travel_for(
 
   key = TravelKey { version: loaded.version, season, cuts: cuts.keys() }
   if look_up(key, loaded.region.value, cuts) is some(travel) and travel.limit >= limit {
-    return (travel, :shared)
+    return (travel, :shared, Loan(key, travel.value))
   }
 
   in_turn("travel {key.version} {season} {cuts.map(ends => (ends.first, ends.second))}", 1, () => {
     // The call that this one waited for may have done some or all of the work.
-    known = look_up(key, loaded.region.value, cuts)
-    if known is some(travel) and travel.limit >= limit { return (travel, Work.shared) }
-    travel = calculate(key, loaded.region, cuts, known, limit)
+    if look_up(key, loaded.region.value, cuts) is some(travel) and travel.limit >= limit {
+      return (travel, Work.shared, Loan(key, travel.value))
+    }
+
+    (travel, work) = calculate(key, loaded.region, cuts, limit)
+    loan = Loan(key, travel.value)
     Travels.put(key, travel, estimated_bytes(travel.value))
-    (travel, if known is none { Work.calculated } else { Work.extended })
+    (travel, work, loan)
   })
 }
 
@@ -131,19 +201,24 @@ fn calculate(
   key: TravelKey,
   region: Frozen<Region>,
   cuts: Cuts,
-  known: Frozen<Travel>?,
   limit: Metres,
-) -> Frozen<Travel> {
+) -> (Frozen<Travel>, Work) {
   if Travels.refusal(key, limit) is some(refusal) { fail refusal }
   in_turn("calculations", max_calculations, () => {
     quota = Travels.quota()
     most_walks = min(region.villages.size * region.villages.size, quota)
     bytes_to_copy = if cuts.is_empty() { 0 } else { 2 * region_bytes(region.value) }
-    make_room(bytes_to_find_a_walk * most_walks + bytes_to_copy)
-    heavy.check_memory()
-    heavy.compute(() => {
-      start = known else Frozen.of(Travel(without(region, cuts), key.season))
-      Frozen.of(start.value.extended(limit, quota))
+    with_room(bytes_to_find_a_walk * most_walks + bytes_to_copy, () => {
+      heavy.check_memory()
+
+      // Travel for a shorter limit may have had to give way too, so it's only looked up now.
+      known = look_up(key, region.value, cuts)
+      travel = heavy.compute_once(() => {
+        start = known else Frozen.of(Travel(without(region, cuts), key.season))
+        Frozen.of(start.value.extended(limit, quota))
+      })
+
+      (travel, if known is none { Work.calculated } else { Work.extended })
     })
   }) catch Refusal(refusal) {
     if refusal.code is :too_large { Travels.put_refused(key, limit) }

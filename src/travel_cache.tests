@@ -90,3 +90,50 @@ test "travel is refused just if it's too large, and worked out only if no earlie
     answered.push((ask, answers[0]))
   }
 }
+
+fn kept_seasons() -> List<Season> {
+  Season.all.filter(season => Travels.get(TravelKey { version: 1, season }) is not none)
+}
+
+test "travel gives way as soon as no plan is using it, and no sooner" with Travels = new() {
+  loaded = load_row(1, 0).1
+  first = travel_for(loaded, Set(), :dry, 3)
+  second = travel_for(loaded, Set(), :dry, 2)
+  _ = travel_for(loaded, Set(), :year_round, 3)
+
+  runtime.simulate_memory_shortage(true)
+  _room = make_room(1)
+  expect kept_seasons() == [:dry]
+  _ = take first
+  expect kept_seasons() == [:dry]
+  _ = take second
+  expect kept_seasons() == []
+}
+
+test "travel that an ended plan extended gives way, though a plan is using the shorter one"
+    with Travels = new() {
+  loaded = load_row(1, 0).1
+  _shorter = travel_for(loaded, Set(), :dry, 2)
+  _ = travel_for(loaded, Set(), :dry, 3)
+  runtime.simulate_memory_shortage(true)
+  _ = make_room(1)
+  expect kept_seasons() == []
+}
+
+test "work that's short of memory gets a second try, and every room is given back"
+    with Travels = new() {
+  failures = each(0..3)
+  var wanted = List<Int>()
+  _other = make_room(5)
+  is_done = with_room(10, () => {
+    wanted.push(Travels.bytes_wanted())
+    if wanted.size <= failures { fail Refusal { code: :full, message: "" } }
+    true
+  }) catch _ {
+    false
+  }
+
+  expect is_done == (failures < 2) and wanted.size == min(failures + 1, 2)
+  expect wanted[0] == 15 and wanted[1..].all(bytes => bytes > max_bytes)
+  expect Travels.bytes_wanted() == 5
+}
