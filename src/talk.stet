@@ -4,14 +4,13 @@ import shared_state
 import tasks
 import server/listener { Connection, EndReason }
 import ./heavy
+import ./inbox { max_line_size }
 import ./planning
 import ./protocol { Loaded, Reply, Request }
 import ./refusal { Code, Refusal }
 import ./region { Region, Survey }
 import ./state { Regions, State }
 import ./travel_cache
-
-const max_line_size = 64 << 20  // enough for the largest region, with the longest names
 
 pub const options: listener.Options = listener.Options {
   idle_timeout: 10m,
@@ -25,7 +24,7 @@ pub const options: listener.Options = listener.Options {
 pub fn handle_connection(edit connection: Connection) {
   loop {
     connection.mark_idle()
-    line = connection.read_line(max_line_size)
+    line = inbox.read_line(edit connection)
     if line.trim().is_empty() { continue }
 
     // This is for the request, a region that's made from it, and copies. A long list of closed
