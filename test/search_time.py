@@ -1,10 +1,12 @@
 #!/usr/bin/env python3
 """Runs the built server on plans with a capacity whose searches have to end in seconds."""
 import os
+import random
 import subprocess
 import time
 
-from largest import PORT, Client, load, survey
+from capacities import check
+from largest import PORT, Client, load, name, survey
 
 COUNTRY = survey("country", 50_000, 200_000, 224)
 DISTRICT = survey("district", 5000, 20_000, 70) | {"posts": []}
@@ -42,6 +44,42 @@ def ends_once_the_country_is_covered():
         assert (done["covered"], done["left_out"]) == (49_802_882, [])
 
 
+def draw_district(rng):
+    """It may have posts, villages with their own capacities, and people whom no site can reach."""
+    district, capacity = survey("district", 2500, 10_000, 50), rng.randint(1050, 1400)
+    for village in rng.sample(district["villages"], rng.choice([0, 100])):
+        village["capacity"] = rng.randint(capacity // 2, capacity)
+    district["villages"] += [{"name": name(2500 + i), "population": 10, "can_host": False}
+                             for i in range(rng.choice([0, 3]))]
+    district["posts"] = [name(i) for i in rng.sample(range(2, 2500), rng.choice([0, 250]))]
+    return district, capacity
+
+
+def plan_that_ends_soon_after_its_last_site(question):
+    client = Client()
+    client.send(type="plan", **question)
+    replies = [client.read()]
+    while replies[-1]["type"] != "done":
+        if replies[-1]["type"] in ("started", "added"):
+            deadline = time.monotonic() + 5
+        client.socket.settimeout(max(deadline - time.monotonic(), 0.001))
+        replies.append(client.read())
+    return replies
+
+
+def ends_once_no_site_gains_anybody(seed):
+    """That's so with a budget to spare, and with just enough for the sites that it adds."""
+    rng = random.Random(seed)
+    district, capacity = draw_district(rng)
+    assert load(district)["type"] == "loaded"
+    question = dry(district, 2500, rng.randint(5000, 9000), capacity=capacity, required=[name(1)])
+    generous = plan_that_ends_soon_after_its_last_site(question)
+    check(district, question, generous)
+    question["budget"] = sum(reply["type"] in ("required", "added") for reply in generous)
+    assert question["budget"] < 2500 and not generous[-1]["stopped"]
+    assert plan_that_ends_soon_after_its_last_site(question)[1:] == generous[1:]
+
+
 def main():
     command = [os.environ["PROGRAM"], "--listen", f"127.0.0.1:{PORT}"]
     with subprocess.Popen(command, stdout=subprocess.PIPE) as server:
@@ -49,6 +87,8 @@ def main():
             assert server.stdout.readline().startswith(b"listening")
             ends_once_the_district_is_covered()
             ends_once_the_country_is_covered()
+            for seed in range(4):
+                ends_once_no_site_gains_anybody(seed)
         finally:
             server.terminate()
     assert server.returncode == 0
