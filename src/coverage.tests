@@ -49,3 +49,13 @@ test "the count is still the most when people have to move along long chains of 
     check_counts(survey, :year_round, 1 + rng.below(5), 4 + rng.below(10), toggled)
   }
 }
+
+// With few posts, closing one clears every mark. With many, it usually clears only those nearby.
+test "the count is still the most as posts close among many others" {
+  var rng = random.new(1)
+  for _ in 0..30 {
+    survey = draw_district(edit rng, 80)
+    toggled = List.filled_by(120, _ => rng.below(80))
+    check_counts(survey, :year_round, 1 + rng.below(4), 6 + rng.below(12), toggled)
+  }
+}

@@ -97,6 +97,13 @@ pub fn Roster.share_of(self, village: Size, post: Size) -> Int {
   }
 }
 
+// Whether any of the village's people go to this post.
+pub fn Roster.sends(self, village: Size, post: Size) -> Bool {
+  claim result == goes_to(@shares[village], post)
+
+  @shares[village].any(share => share.post == post)
+}
+
 // Opens a post that serves nobody yet.
 pub fn Roster.open(edit self, site: Size) {
   require not @has_post(site)

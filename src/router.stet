@@ -2,6 +2,7 @@
 // which takes others from a third, and so on to a post that takes people who were waiting. This is
 // Dinic's algorithm. It isn't graph.Network.max_flow, which can't carry on from a roster.
 import ./roster { Roster }
+import ./travel { Walk }
 
 // Room for the search to work in. Each round has higher levels than the last, so nothing needs to
 // be cleared between rounds, and each costs only as much as it visits.
@@ -80,6 +81,47 @@ pub fn Router.find_levels(
 
   @next_level += 1
   seen
+}
+
+// Searches the other way, from those who are waiting in the site's catchment, and only by way of
+// the posts that are marked as passable. It ends once it has seen room for them all, or all that
+// they lead to, or `effort` is up to `most_effort`. Returns the villages that it looked from, and
+// the room that it saw.
+pub fn Router.find_room(
+  edit self,
+  roster: Roster,
+  is_passable: [Bool],
+  site: Size,
+  most_effort: Int,
+) -> (List<Size>, Int) {
+  level = @next_level
+  @next_level += 1
+  var villages = roster.catchments.of(site)
+    .map(walk => Size(walk.village))
+    .filter(village => roster.waiting[village] > 0)
+  for village in villages { @village_levels[village] = level }
+  (starts, wanted) = (villages.size, villages.sum(village => roster.waiting[village]))
+  var count = 0, room = 0
+  while count < villages.size and (count < starts or room < wanted) and @effort < most_effort {
+    // Paths go both ways, so the sites that can serve a village are its own catchment.
+    sites = roster.catchments.of(villages[count])
+    count += 1
+    @effort += sites.size
+    for Walk { village: post, .. } in sites {
+      if not is_passable[post] or replace(edit @post_levels[post], level) == level { continue }
+      room += roster.rooms[post]
+      if roster.rooms[post] > 0 or not roster.has_post(post) { continue }
+      @effort += roster.catchments.of(post).size
+      for Walk { village, .. } in roster.catchments.of(post) {
+        if @village_levels[village] == level or not roster.sends(village, post) { continue }
+        @village_levels[village] = level
+        villages.push(village)
+      }
+    }
+  }
+
+  villages.truncate(count)
+  (villages, room)
 }
 
 // Moves people along chains from `start` that rise through the levels, until none is left.

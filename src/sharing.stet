@@ -5,7 +5,7 @@
 // from unsettled villages. That's why no other roster could serve more.
 part proofs/sharing
 
-import ./coverage { Catchments }
+import ./coverage { Catchments, serving_is_mutual }
 import ./roster { Roster, a_roster_is_a_sharing, goes_to }
 import ./router { Router }
 import ./shares {
@@ -98,14 +98,39 @@ pub fn Sharing.close(edit self, site: Size) {
   claim every at, post in old @posts { post != site or @posts == (old @posts).without(at) }
 
   _ = @posts.remove(@posts.find(site) else panic("there's no post there"))
-  @roster.close(site)
 
-  // Its people can go elsewhere only if they were settled, and then any other village may not be.
-  if @is_done[site] {
-    @is_settled = List.filled(@is_settled.size, false)
-    @is_done = List.filled(@is_done.size, false)
-    @router.fill(edit @roster, @is_settled, @posts)
-    settle(@roster, edit @is_settled, edit @is_done, @posts)
+  // Its people can go elsewhere only if they were settled.
+  if not @is_done[site] { return @roster.close(site) }
+
+  // They usually find room nearby, or are cut off from any. So the marks are cleared only as far as
+  // the search for room goes, until that has cost about as much as starting afresh would.
+  was_done = copy @is_done
+  catchment = @roster.catchments.of(site).map(walk => Size(walk.village))
+  most_effort = @router.effort + 2 * @posts.size * catchment.size
+  senders = catchment.filter(village => @roster.sends(village, site))
+  var pending = List<Size>()
+  unsettle(@roster, edit @is_settled, edit @is_done, edit pending, senders)
+  @roster.close(site)
+  loop {
+    invariant identical(@roster.catchments, old @roster.catchments)
+    invariant @roster.is_for(@roster.catchments, @posts)
+    invariant are_marks_for(@roster, @is_settled, @is_done, pending)
+    invariant every post, room in @roster.rooms { room == 0 or @is_done[post] or pending.has(post) }
+
+    (villages, room) = @router.find_room(@roster, was_done, site, most_effort)
+    if @router.effort >= most_effort {
+      @is_settled = List.filled(@is_settled.size, false)
+      @is_done = List.filled(@is_done.size, false)
+      @router.fill(edit @roster, @is_settled, @posts)
+      return settle(@roster, edit @is_settled, edit @is_done, @posts)
+    }
+
+    unsettle(@roster, edit @is_settled, edit @is_done, edit pending, villages)
+    if room == 0 {
+      return settle(@roster, edit @is_settled, edit @is_done, pending)
+    }
+
+    @router.fill(edit @roster, @is_settled, pending)
   }
 }
 
@@ -143,15 +168,76 @@ pub fn Sharing.rearranged(self, trips: Trips) -> Roster {
   roster
 }
 
-// Marks the villages that those of `posts` with room could take people from. It panics if anyone is
-// waiting there, since the router should have moved them.
+// Clears the marks of these villages. The posts that they can reach are then pending, and not done.
+fn unsettle(
+  roster: Roster,
+  edit is_settled: [Bool],
+  edit is_done: [Bool],
+  edit pending: List<Size>,
+  villages: [Size],
+) {
+  proved require are_marks_for(roster, is_settled, is_done, pending)
+  claim are_marks_for(roster, is_settled, is_done, pending)
+  claim every village in villages { is_settled.get(village) == false }
+  claim keeps_pending(roster, is_done, pending, old is_done, old pending)
+
+  for at, village in villages {
+    invariant are_marks_for(roster, is_settled, is_done, pending)
+    invariant every done in villages[..at] { is_settled.get(done) == false }
+    invariant keeps_pending(roster, is_done, pending, old is_done, old pending)
+
+    if not is_settled[village] { continue }
+    sites = roster.catchments.of(village)
+    for count, walk in sites {
+      invariant are_marks_for(roster, is_settled, is_done, pending)
+      invariant every done in sites[..count] { not is_done[done.village] }
+      invariant keeps_pending(roster, is_done, pending, old is_done, old pending)
+
+      if is_done[walk.village] and roster.has_post(walk.village) { pending.push(walk.village) }
+      is_done[walk.village] = false
+    }
+
+    prove every site in 0..is_done.size {
+      roster.catchments.serves(site, village) == roster.catchments.serves(village, site)
+    } by {
+      serving_is_mutual(roster.catchments, site, village)
+    }
+
+    is_settled[village] = false
+  }
+}
+
+// Whether each post that was done or pending is still one or the other.
+spec fn keeps_pending(
+  roster: Roster,
+  is_done: [Bool],
+  pending: [Size],
+  was_done: [Bool],
+  was_pending: [Size],
+) -> Bool {
+  is_done.size == was_done.size and every post, capacity in roster.capacities {
+    if capacity > 0 and (was_done.get(post) == true or was_pending.has(post)) {
+      is_done.get(post) == true or pending.has(post)
+    }
+  }
+}
+
+// Whether the post has room, or people from a settled village.
+fn must_be_done(roster: Roster, is_settled: [Bool], post: Size) -> Bool {
+  roster.rooms[post] > 0 or roster.catchments.of(post).any(walk => {
+    is_settled[walk.village] and roster.sends(walk.village, post)
+  })
+}
+
+// Marks the villages that those of `posts` which must be done could take people from. It panics if
+// anyone is waiting there, since the router should have moved them.
 fn settle(roster: Roster, edit is_settled: [Bool], edit is_done: [Bool], posts: [Size]) {
-  proved require are_marks_for(roster, is_settled, is_done, [])
+  proved require are_marks_for(roster, is_settled, is_done, posts)
   proved require every site, room in roster.rooms { room == 0 or is_done[site] or posts.has(site) }
   claim are_marks_for(roster, is_settled, is_done, [])
   claim every site, room in roster.rooms { room == 0 or is_done[site] }
 
-  var pending = posts.filter(post => roster.rooms[post] > 0)
+  var pending = posts.filter(post => must_be_done(roster, is_settled, post))
   while pending.pop() is some(post) {
     invariant are_marks_for(roster, is_settled, is_done, pending)
     invariant every site, room in roster.rooms { room == 0 or is_done[site] or pending.has(site) }
