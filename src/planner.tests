@@ -136,6 +136,18 @@ test "with a capacity, the search agrees with the model on many districts" {
   expect swaps > 50 and removals > 5
 }
 
+test "with a capacity and a budget to spare, just the needless posts are removed" {
+  set_time_limit(120s)
+  var rng = random.new(1), removals = 0
+  for _ in 0..400 {
+    survey = draw_district(edit rng, 30)
+    plan = check_search(survey, :dry, 1 + rng.below(4), 30, [], Capacity(6 + rng.below(25)))
+    removals += plan.steps.count(step => step.change is :removed(_))
+  }
+
+  expect removals > 30
+}
+
 test "where no post could fill, the steps are those of a plan with no capacity" (seed: u16) {
   var rng = random.new(seed), survey = draw_district(edit rng, 100)
   (limit, budget) = (1 + rng.below(6), rng.below(30))

@@ -134,6 +134,9 @@ pub fn Sharing.close(edit self, site: Size) {
   }
 }
 
+// The posts that are full, and whose people couldn't go to one that has room, even along a chain.
+pub fn Sharing.cut_off_posts(self) -> List<Size> { @posts.filter(post => not @is_done[post]) }
+
 // How many waiting people there are along the chains from this site, up to `most`. A post there
 // couldn't gain more, and this is much quicker than trying one.
 pub fn Sharing.waiting_along_chains(edit self, site: Size, most: Int) -> Int {

@@ -8,7 +8,9 @@ pub type Trials {
   sharing: Sharing,  // among the plan's posts
   // at least as much as a post in each village would gain, or 0 if none may go there
   bounds: List<Int>,
-  is_fresh: List<Bool>,  // whether the bound has been made exact for a swap, since it last rose
+  is_fresh: List<Bool>,     // whether the bound has been made exact for a swap, since it last rose
+  has_gains: Bool = false,  // whether some site is known to gain somebody
+  is_needed: List<Bool>,    // once none does, whether the post is known to be needed
   own_effort: Int = 0,
 }
 
@@ -26,7 +28,8 @@ pub fn Trials.new(take sharing: Sharing) -> Trials {
     if is_open_to(sharing, site) { gain_range(sharing, site).1 } else { 0 }
   })
 
-  Trials { sharing, bounds, is_fresh: List.filled(bounds.size, false) }
+  unmarked = List.filled(bounds.size, false)
+  Trials { sharing, bounds, is_fresh: unmarked, is_needed: unmarked }
 }
 
 // Roughly how many walks and sites it has looked at.
@@ -66,6 +69,7 @@ pub fn Trials.open_best(edit self, to_beat: Int) -> Size? {
     if is_exact.has(site) {
       @sharing.open(site)
       @bounds[site] = 0
+      @has_gains = false
       return site
     }
 
@@ -95,6 +99,10 @@ fn Trials.tighten(edit self, site: Size) -> Bool {
 // Moves the post at `site` to the best other site, if more people are served that way. Failing
 // that, removes it if the other posts can serve as many without it.
 pub fn Trials.reconsider(edit self, site: Size) -> Verdict {
+  @own_effort += @bounds.size
+  @has_gains = @has_gains or @finds_a_gain()
+  if not @has_gains { return @remove_unless_needed(site) }
+
   var bounds_with_post = copy @bounds
   loss = @close(site)
 
@@ -124,6 +132,47 @@ pub fn Trials.reconsider(edit self, site: Size) -> Verdict {
   if loss == 0 { return :remove }
   @reopen(site, bounds_with_post)
   :keep
+}
+
+// Whether a post at some site would gain somebody.
+fn Trials.finds_a_gain(edit self) -> Bool {
+  for site in 0..@bounds.size {
+    while @bounds[site] > 0 {
+      if @tighten(site) and @bounds[site] > 0 { return true }
+    }
+  }
+
+  false
+}
+
+// Once no site gains anybody, no swap can, and removing a post never changes that. Nor does it make
+// another post any less needed.
+fn Trials.remove_unless_needed(edit self, site: Size) -> Verdict {
+  if @is_needed[site] or is_only_post_for_some(@sharing, site) { return :keep }
+  served = @sharing.roster.served
+  @sharing.close(site)
+  loss = served - @sharing.roster.served
+  if loss == 0 { return :remove }
+
+  // With this post, those that are now cut off have at most this much room to spare between them.
+  // Finding that out can take a search of the whole region, so it has to serve for them all.
+  spare = @sharing.roster.catchments.capacity_at(site) - loss
+  for post in @sharing.cut_off_posts() {
+    if @sharing.roster.capacities[post] > spare { @is_needed[post] = true }
+  }
+
+  @sharing.open(site)
+  :keep
+}
+
+// Whether the post serves a village that can reach no other.
+fn is_only_post_for_some(sharing: Sharing, site: Size) -> Bool {
+  roster = sharing.roster
+  roster.catchments.of(site).any(walk => {
+    roster.sends(walk.village, site)
+      and not roster.catchments.of(walk.village)
+        .any(way => way.village != site and roster.has_post(way.village))
+  })
 }
 
 // Closes the post, and returns how many fewer people are served. If no site could beat that, the

@@ -39,3 +39,25 @@ test "no site would gain more than its bound, however posts are added and moved"
 
   expect moves > 200
 }
+
+test "once no site gains anybody, a post is removed just if as many are served without it" {
+  var rng = random.new(1), removals = 0, spared = 0
+  for _ in 0..200 {
+    survey = draw_district(edit rng, 150)
+    capacity = Capacity(6 + rng.below(20))
+    var trials = Trials(Sharing(catchments_of(survey, :dry, 1 + rng.below(5), capacity)))
+    while trials.open_best(to_beat: 0) is not none {}
+    var posts = copy trials.sharing.posts
+    rng.shuffle(edit posts)
+    for post in posts {
+      var closed = copy trials.sharing
+      closed.close(post)
+      is_needed = closed.roster.served < trials.sharing.roster.served
+      if trials.is_needed[post] { spared += 1 }
+      if not is_needed { removals += 1 }
+      expect trials.reconsider(post) == if is_needed { Verdict.keep } else { Verdict.remove }
+    }
+  }
+
+  expect removals > 200 and spared > 200
+}
