@@ -80,6 +80,17 @@ def ends_once_no_site_gains_anybody(seed):
     assert plan_that_ends_soon_after_its_last_site(question)[1:] == generous[1:]
 
 
+def with_posts(seed, count):
+    return COUNTRY | {"posts": [name(i) for i in random.Random(seed).sample(range(50_000), count)]}
+
+
+def adds_fifty_posts_to_5000_with_nearly_enough_room():
+    assert load(with_posts(2, 5000))["type"] == "loaded"
+    started, *steps, done = plan_within(20, dry(COUNTRY, 50, 5000, capacity=9900))
+    assert (started["covered"], len(steps), len(done["sites"])) == (49_484_971, 59, 50)
+    assert (done["covered"], len(done["left_out"])) == (49_735_230, 92)
+
+
 def main():
     command = [os.environ["PROGRAM"], "--listen", f"127.0.0.1:{PORT}"]
     with subprocess.Popen(command, stdout=subprocess.PIPE) as server:
@@ -89,6 +100,7 @@ def main():
             ends_once_the_country_is_covered()
             for seed in range(4):
                 ends_once_no_site_gains_anybody(seed)
+            adds_fifty_posts_to_5000_with_nearly_enough_room()
         finally:
             server.terminate()
     assert server.returncode == 0
