@@ -91,6 +91,16 @@ def adds_fifty_posts_to_5000_with_nearly_enough_room():
     assert (done["covered"], len(done["left_out"])) == (49_735_230, 92)
 
 
+def adds_fifty_posts_wherever_room_is_nearly_enough(seed):
+    """The search is hardest when some of the fifty are enough to make room for everyone."""
+    rng = random.Random(seed)
+    count = rng.randint(2000, 5000)
+    assert load(with_posts(seed, count))["type"] == "loaded"
+    walk_metres, capacity = 8500 - 7 * count // 10, 49_700_000 // (count + rng.randint(5, 35))
+    done = plan_within(40, dry(COUNTRY, 50, walk_metres, capacity=capacity))[-1]
+    assert done["covered"] == sum(post["people"] for post in done["posts"])
+
+
 def main():
     command = [os.environ["PROGRAM"], "--listen", f"127.0.0.1:{PORT}"]
     with subprocess.Popen(command, stdout=subprocess.PIPE) as server:
@@ -101,6 +111,8 @@ def main():
             for seed in range(4):
                 ends_once_no_site_gains_anybody(seed)
             adds_fifty_posts_to_5000_with_nearly_enough_room()
+            for seed in range(4):
+                adds_fifty_posts_wherever_room_is_nearly_enough(seed)
         finally:
             server.terminate()
     assert server.returncode == 0
