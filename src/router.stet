@@ -34,26 +34,35 @@ pub fn Router.new(villages: Size) -> Router {
 }
 
 // Gives these posts as many more people as possible, and leaves the other posts as full as they
-// were. It doesn't look in the villages that are settled.
-pub fn Router.fill(edit self, edit roster: Roster, is_settled: [Bool], posts: [Size]) {
+// were. It doesn't look in the villages that are settled, or go through those that are skipped.
+pub fn Router.fill(
+  edit self,
+  edit roster: Roster,
+  is_settled: [Bool],
+  posts: [Size],
+  is_skipped: fn(Size) -> Bool = skips_none,
+) {
   claim is_refilled(roster, old roster, is_settled)
 
   loop {
     starts = posts.filter(post => roster.rooms[post] > 0)
     wanted = starts.sum(post => roster.rooms[post])
-    if @find_levels(roster, is_settled, starts, wanted) == 0 { return }
+    if @find_levels(roster, is_settled, starts, wanted, is_skipped) == 0 { return }
     for start in starts { @follow_chains(edit roster, is_settled, start) }
   }
 }
 
+pub fn skips_none(_village: Size) -> Bool { false }
+
 // Searches along the chains from `starts` until it has seen `wanted` people who are waiting, or all
 // that they lead to. Returns how many it saw.
-pub fn Router.find_levels(
+fn Router.find_levels(
   edit self,
   roster: Roster,
   is_settled: [Bool],
   starts: [Size],
   wanted: Int,
+  is_skipped: fn(Size) -> Bool,
 ) -> Int {
   first_level = @next_level
   var posts = copy starts, seen = 0
@@ -66,6 +75,7 @@ pub fn Router.find_levels(
       @effort += roster.catchments.of(post).size
       for walk in roster.catchments.of(post) {
         if @village_levels[walk.village] >= first_level or is_settled[walk.village] { continue }
+        if is_skipped(walk.village) { continue }
         @village_levels[walk.village] = level
         seen += roster.waiting[walk.village]
         for share in roster.shares[walk.village] {

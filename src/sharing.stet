@@ -7,7 +7,7 @@ part proofs/sharing
 
 import ./coverage { Catchments, serving_is_mutual }
 import ./roster { Roster, a_roster_is_a_sharing, goes_to }
-import ./router { Router }
+import ./router { Router, skips_none }
 import ./shares {
   Share, arriving, is_sharing, leaving, most_served, none_serves_more, sent_to,
   the_unbeaten_serves_most, total,
@@ -137,18 +137,13 @@ pub fn Sharing.close(edit self, site: Size) {
 // The posts that are full, and whose people couldn't go to one that has room, even along a chain.
 pub fn Sharing.cut_off_posts(self) -> List<Size> { @posts.filter(post => not @is_done[post]) }
 
-// How many waiting people there are along the chains from this site, up to `most`. A post there
-// couldn't gain more, and this is much quicker than trying one.
-pub fn Sharing.waiting_along_chains(edit self, site: Size, most: Int) -> Int {
-  min(@router.find_levels(@roster, @is_settled, [site], most), most)
-}
-
-// How many more people would be served with a post at this site. The same number are served
-// afterward as before, though they may be different people.
-pub fn Sharing.gain_of(edit self, site: Size) -> Int {
+// How many more people would be served with a post at this site, by chains that go through no
+// village that's skipped. The same number are served afterward as before, though they may be
+// different people.
+pub fn Sharing.gain_of(edit self, site: Size, is_skipped: fn(Size) -> Bool = skips_none) -> Int {
   served = @roster.served
   @roster.open(site)
-  @router.fill(edit @roster, @is_settled, [site])
+  @router.fill(edit @roster, @is_settled, [site], is_skipped)
   gain = @roster.served - served
   @roster.close(site)
   gain

@@ -1,8 +1,13 @@
 // Finds the most useful sites for a call with a capacity. What a post gains then depends on whom
 // the others could pass to it, so it's found by trying one there. Few sites need a trial, since
 // opening a post never makes another site gain more.
+import ./basins { Basins }
 import ./sharing { Sharing }
 import ./travel { Walk }
+
+// Following chains for this many times the size of a site's catchment makes it worth keeping a
+// basin.
+const long_search = 100
 
 pub type Trials {
   sharing: Sharing,  // among the plan's posts
@@ -11,6 +16,7 @@ pub type Trials {
   is_fresh: List<Bool>,     // whether the bound has been made exact for a swap, since it last rose
   has_gains: Bool = false,  // whether some site is known to gain somebody
   is_needed: List<Bool>,    // once none does, whether the post is known to be needed
+  basins: Basins,
   own_effort: Int = 0,
 }
 
@@ -29,11 +35,11 @@ pub fn Trials.new(take sharing: Sharing) -> Trials {
   })
 
   unmarked = List.filled(bounds.size, false)
-  Trials { sharing, bounds, is_fresh: unmarked, is_needed: unmarked }
+  Trials { sharing, bounds, is_fresh: unmarked, is_needed: unmarked, basins: Basins(bounds.size) }
 }
 
 // Roughly how many walks and sites it has looked at.
-pub fn Trials.effort(self) -> Int { @own_effort + @sharing.effort() }
+pub fn Trials.effort(self) -> Int { @own_effort + @sharing.effort() + @basins.effort }
 
 // Whether a new post may go at this site.
 fn is_open_to(sharing: Sharing, site: Size) -> Bool {
@@ -85,12 +91,33 @@ pub fn Trials.open_best(edit self, to_beat: Int) -> Size? {
 // Lowers the site's bound if there's a quick way to, and otherwise makes it exact. Returns whether
 // it's known to be exact.
 fn Trials.tighten(edit self, site: Size) -> Bool {
-  @own_effort += @sharing.roster.catchments.of(site).size
+  walks = @sharing.roster.catchments.of(site).size
+  @own_effort += walks
   bound = @bounds[site]
   (least, most) = gain_range(@sharing, site)
   @bounds[site] = min(bound, most)
   if @bounds[site] == least { return true }
-  if @bounds[site] == bound { @bounds[site] = @sharing.waiting_along_chains(site, bound) }
+  if @bounds[site] < bound { return false }
+
+  effort = @effort()
+  is_exact = @tighten_along_chains(site)
+  if @bounds[site] < bound and @effort() - effort > long_search * walks {
+    @basins.explore(@sharing, site, bound)
+  }
+
+  is_exact
+}
+
+fn Trials.tighten_along_chains(edit self, site: Size) -> Bool {
+  bound = @bounds[site]
+  @bounds[site] = @basins.most_gain(@sharing, site, bound)
+  if @bounds[site] < bound { return false }
+
+  // The chains may be too narrow for the people whom they lead to. After a trial that stays out of
+  // the basins, they lead only to those whom it gained, and to the basins.
+  least = @sharing.gain_of(site, village => @basins.most_from(village, bound) is not none)
+  if least < bound { @bounds[site] = @basins.most_gain(@sharing, site, bound) }
+  if @bounds[site] == least { return true }
   if @bounds[site] < bound { return false }
   @bounds[site] = @sharing.gain_of(site)
   true
@@ -107,13 +134,13 @@ pub fn Trials.reconsider(edit self, site: Size) -> Verdict {
   loss = @close(site)
 
   // A rival whose bound is out of date would need a trial against every post, so it's first tried
-  // once beside them all.
+  // once beside them all. If it still gains more than the loss, there'll be a swap in any case.
   stale = @stale_rivals(loss)
   if not stale.is_empty() {
     @reopen(site, bounds_with_post)
     for rival in stale {
-      while not @tighten(rival) {}
-      @is_fresh[rival] = true
+      while @bounds[rival] > loss and not @is_fresh[rival] { @is_fresh[rival] = @tighten(rival) }
+      if @bounds[rival] > loss { break }
     }
 
     bounds_with_post = copy @bounds
@@ -149,9 +176,7 @@ fn Trials.finds_a_gain(edit self) -> Bool {
 // another post any less needed.
 fn Trials.remove_unless_needed(edit self, site: Size) -> Verdict {
   if @is_needed[site] or is_only_post_for_some(@sharing, site) { return :keep }
-  served = @sharing.roster.served
-  @sharing.close(site)
-  loss = served - @sharing.roster.served
+  loss = @close(site)
   if loss == 0 { return :remove }
 
   // With this post, those that are now cut off have at most this much room to spare between them.
@@ -180,6 +205,7 @@ fn is_only_post_for_some(sharing: Sharing, site: Size) -> Bool {
 fn Trials.close(edit self, site: Size) -> Int {
   served = @sharing.roster.served
   @sharing.close(site)
+  @basins.forget()
   loss = served - @sharing.roster.served
   if @might_beat(loss) { @raise_bounds(site, loss) }
   loss

@@ -1,0 +1,101 @@
+// Where the posts are nearly all full, the chains from a site can cross the whole region, and are
+// much the same for every site. A *basin* saves following them each time. It's a set of villages,
+// with the most that a post could gain by taking people from them. Moving people or opening a post
+// can't raise that number, but closing one can.
+import ./sharing { Sharing }
+import ./travel { Walk }
+
+data Basin { villages: List<Size>, most: Int }
+
+pub type Basins {
+  numbers: List<Size>,          // for each village, the latest basin that had it
+  mosts: List<Int?> = [none],   // for each basin, until it's forgotten
+  village_searches: List<Int>,  // the latest search that came to each village
+  post_searches: List<Int>,     // and to each post
+  searches: Int = 0,
+  pub readonly effort: Int = 0,  // how many walks it has looked at
+}
+
+pub fn Basins.new(villages: Size) -> Basins {
+  Basins {
+    numbers: List.filled(villages, Size(0)),
+    village_searches: List.filled(villages, 0),
+    post_searches: List.filled(villages, 0),
+  }
+}
+
+// Call this whenever a post closes.
+pub fn Basins.forget(edit self) {
+  for edit most in @mosts { most = none }
+}
+
+// The most that the village's basin could give, if it's in one and that's less than `bound`.
+pub fn Basins.most_from(self, village: Size, bound: Int) -> Int? {
+  most = try @mosts[@numbers[village]]
+  if most < bound { most } else { none }
+}
+
+// Returns at least as much as a post at this site would gain, or `bound` if that's less.
+pub fn Basins.most_gain(edit self, sharing: Sharing, site: Size, bound: Int) -> Int {
+  @search(sharing, site, bound, stops_at_basins: true)?.most else bound
+}
+
+// Keeps the basin that the site leads to, if that gives less than `bound`.
+pub fn Basins.explore(edit self, sharing: Sharing, site: Size, bound: Int) {
+  var basin = @search(sharing, site, bound, stops_at_basins: false) else return
+
+  // Some of that may be for this site alone. A search from further out leaves those people aside,
+  // and is the better one if it still covers nearly all of the villages.
+  middle = basin.villages.get(basin.villages.size / 2) else return
+  if @search(sharing, middle, basin.most, stops_at_basins: false) is some(rest)
+      and 32 * rest.villages.size >= 31 * basin.villages.size {
+    basin = rest
+  }
+
+  // What's left of an older basin is forgotten, since a site beside both would count them twice.
+  for village in basin.villages { @mosts[replace(edit @numbers[village], @mosts.size)] = none }
+  @mosts.push(basin.most)
+}
+
+// Follows the chains from the site, nearest first, and adds up the people who are waiting along
+// them. Returns none if they come to `bound`.
+fn Basins.search(
+  edit self,
+  sharing: Sharing,
+  site: Size,
+  bound: Int,
+  stops_at_basins: Bool,
+) -> Basin? {
+  roster = sharing.roster
+  @searches += 1
+  var posts: List<Size> = [site], villages = List<Size>(), entered = List<Size>(), most = 0, at = 0
+  while at < posts.size {
+    walks = roster.catchments.of(posts[at])
+    at += 1
+    @effort += walks.size
+    for Walk { village, .. } in walks {
+      if @village_searches[village] == @searches or sharing.is_settled[village] { continue }
+      @village_searches[village] = @searches
+      if stops_at_basins and @most_from(village, bound) is some(given) {
+        if not entered.has(@numbers[village]) {
+          entered.push(@numbers[village])
+          most += given
+        }
+
+        continue
+      }
+
+      villages.push(village)
+      most += roster.waiting[village]
+      for share in roster.shares[village] {
+        if replace(edit @post_searches[share.post], @searches) != @searches {
+          posts.push(share.post)
+        }
+      }
+    }
+
+    if most >= bound { return none }
+  }
+
+  Basin { villages, most }
+}

@@ -1,0 +1,33 @@
+import random
+import ./model { catchments_of, draw_district }
+import ./region { Capacity }
+
+test "no site would gain more than the basins allow, however people move and posts open" {
+  var rng = random.new(1), uses = 0
+  for _ in 0..100 {
+    survey = draw_district(edit rng, 60)
+    capacity = Capacity(15 + rng.below(30))
+    var sharing = Sharing(catchments_of(survey, :dry, 2 + rng.below(6), capacity))
+    var basins = Basins(60)
+    for _ in 0..20 {
+      site = rng.below(60)
+      basins.explore(sharing, rng.below(60), 1 + rng.below(100))
+      if sharing.roster.has_post(site) {
+        sharing.close(site)
+        basins.forget()
+      } else if rng.below(4) == 0 {
+        sharing.open(site)
+      }
+
+      for other in 0..60 {
+        if sharing.roster.has_post(other) { continue }
+        (bound, gain) = (1 + rng.below(100), sharing.gain_of(other))
+        least = sharing.gain_of(other, village => basins.most_from(village, bound) is not none)
+        expect least <= gain and min(gain, bound) <= basins.most_gain(sharing, other, bound)
+        if least < gain { uses += 1 }
+      }
+    }
+  }
+
+  expect uses > 1000
+}
