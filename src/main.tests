@@ -286,6 +286,17 @@ test "a plan that's stopped at once has its required sites" with scenarios {
   })
 }
 
+test "a stop is heard if it's padded, or follows many blank lines" with scenarios {
+  lines = each(stop.replace(":", ":" + " ".repeat(300)), "\n".repeat(70_000) + stop)
+  with_server(() => {
+    _ = send("a", valley)
+    request = plan(`"budget":1,"walk_metres":3000`)
+    expect send("a", "{request}\n{lines}")[1]
+      .starts_with(`{"type":"done","stopped":true,"sites":[],"covered":70,`)
+    expect send("a", request)[2].starts_with(`{"type":"done","stopped":false,"sites":["Bele"],`)
+  })
+}
+
 test "a stop is for just the plan before it" with scenarios {
   with_server(() => {
     _ = send("a", row)

@@ -6,7 +6,7 @@ import random
 import subprocess
 from concurrent.futures import ThreadPoolExecutor
 
-from largest import PORT, Client, load, name, survey
+from largest import PORT, Client, load, name, one_post, ring, survey, washout
 
 COUNTRY = survey("country", 50_000, 200_000, 224)
 
@@ -22,21 +22,6 @@ def server_with(memory):
         finally:
             server.terminate()
     assert server.returncode == 0
-
-
-def ring(size, region="ring"):
-    return {"region": region,
-            "villages": [{"name": f"v{i}", "population": 1} for i in range(size)],
-            "paths": [{"from": f"v{i}", "to": f"v{(i + 1) % size}", "metres": 1}
-                      for i in range(size)]}
-
-
-def one_post(walk_metres):
-    return {"type": "plan", "region": "ring", "budget": 1, "walk_metres": walk_metres}
-
-
-def washout(k):
-    return one_post(5000) | {"closed": [{"from": f"v{k}", "to": f"v{k + 1}"}]}
 
 
 def call(request):

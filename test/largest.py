@@ -51,6 +51,21 @@ def survey(region, village_count, path_count, width):
     return {"region": region, "villages": villages, "paths": paths, "posts": posts}
 
 
+def ring(size, region="ring"):
+    return {"region": region,
+            "villages": [{"name": f"v{i}", "population": 1} for i in range(size)],
+            "paths": [{"from": f"v{i}", "to": f"v{(i + 1) % size}", "metres": 1}
+                      for i in range(size)]}
+
+
+def one_post(walk_metres):
+    return {"type": "plan", "region": "ring", "budget": 1, "walk_metres": walk_metres}
+
+
+def washout(k):
+    return one_post(5000) | {"closed": [{"from": f"v{k}", "to": f"v{k + 1}"}]}
+
+
 def load(region):
     client = Client()
     client.send(type="load", **region)
@@ -173,6 +188,19 @@ def stops_partway(region):
     assert replies[-1]["stopped"] and replies[-1]["left_out"]
 
 
+def hears_a_padded_stop():
+    assert load(ring(5000))["type"] == "loaded"
+    client = Client()
+    stops = ['{"type":' + " " * 300 + '"stop"}', "\n" * 70_000 + '{"type":"stop"}']
+    for k, stop in enumerate(stops):
+        client.socket.sendall(f"{json.dumps(washout(k))}\n{stop}\n".encode())
+        started, done = client.read_plan()
+        assert done["stopped"] and (started["covered"], done["sites"], done["covered"]) == (0, [], 0)
+    client.send(**washout(2))
+    _, added, done = client.read_plan()
+    assert (added["site"], added["gain"], done["stopped"]) == ("v0", 5000, False)
+
+
 def refuses_many_budgets_as_soon_as_one(region):
     def time_refusal(budget):
         assert plan(ask(region, budget, 100_000, "year_round"))[0]["code"] == "too_large"
@@ -218,6 +246,7 @@ def main():
             compares_plans_at_once(country)
             compares_washouts_at_once(country)
             stops_partway(country)
+            hears_a_padded_stop()
             refuses_many_budgets_as_soon_as_one(country)
             fits_once_paths_are_closed(country)
             holds_to_its_limits(country)
