@@ -388,6 +388,52 @@ test "a shutdown ends a plan in progress with what it has so far" with scenarios
   })
 }
 
+fn draw_padding(edit rng: random.Rng, spaces: [Str]) -> Text {
+  size = if rng.below(12) == 0 { 70_000 } else { [0, 0, 0, 1, 3, 300][rng.below(6)] }
+  (spaces[rng.below(spaces.size)] + spaces[rng.below(spaces.size)]).repeat(size)
+}
+
+// Blank lines, and then one of the ways to write a stop, or a line that's nearly one.
+fn draw_stop(edit rng: random.Rng) -> Text {
+  var text = draw_padding(edit rng, ["\n", "\r\n", " ", "\u{c}"]) + "\n"
+  text.add(["", "", "", "\u{feff}", "\u{feff}", " \u{feff}", "\u{c}"][rng.below(7)])
+  name = [`"type"`, `"\u0074\u0079\u0070\u0065"`][rng.below(2)]
+  value = [`"stop"`, `"stop"`, `"\u0073\u0074\u006f\u0070"`, `"stop "`, `"drop","region":"x"`]
+  for token in ["", "\{", name, ":", value[rng.below(value.size)], "}"] {
+    text.add(token + draw_padding(edit rng, [" ", "\t", "\r"]))
+  }
+
+  text
+}
+
+test "lines stop a plan just if they'd be taken for a stop with no plan running" (seed: u16)
+    with scenarios {
+  var rng = random.new(seed)
+  lines = draw_stop(edit rng)
+  request = plan(`"budget":2,"walk_metres":1000` + ["", `,"capacity":100`][rng.below(2)])
+  with_server(() => {
+    _ = send("a", row)
+    alone = send("b", lines)
+    replies = send("a", "{request}\n{lines}")
+    end = replies.size - alone.size
+    expect json.parse(replies[end - 1]).at("stopped").bool() == alone.is_empty()
+    expect replies[end..] == alone
+  })
+}
+
+test "a long stop is heard when its end arrives, and its start stops nothing" with scenarios {
+  start = `{"type":` + " ".repeat(each(300, 70_000))
+  is_ended = each(false, true)
+  with_server(() => {
+    start_long_plan("a")
+    before = write_bytes("a", start, 0s).bytes().utf8_lossy()
+    wait(30s)
+    after = write_bytes("a", if is_ended { `"stop"}` + "\n" } else { "" }, 1s).bytes().utf8_lossy()
+    replies = (before + after).lines().map(line => copy line)
+    expect json.parse(replies[replies.size - 1]).at("stopped").bool() == is_ended
+  })
+}
+
 test "a client that leaves partway doesn't take its travel with it" with scenarios {
   with_server(() => {
     start_long_plan("a")
