@@ -31,7 +31,6 @@ None.
 - Calls that need new travel for the same region, season and closed paths take turns as they arrive, and four calculations run at once in all.
 - A stop takes effect once the call's travel is ready and its required sites are counted, since even a stopped plan has their gains. With a capacity, it still gives the least walking, however long that takes.
 - A plan with a capacity that runs out of memory partway ends with a `full` error in place of `done`.
-- A stop that's padded to 256 bytes or more, or follows 64 KB of blank lines, may be ignored.
 - A client that closes its sending side still gets its whole plan. A last line that has no newline is dropped, with no reply.
 - A shutdown stops each plan as a `stop` does. A call whose travel, or whose sharing out among its posts, isn't ready within about 3 seconds is closed with no `done`.
 - A line over 64 MiB is refused as `too_large`, and closes the connection. So do 10 idle minutes, with no reply. Blank lines are ignored.

@@ -332,7 +332,7 @@ const long_plan_sites = 1500
 
 // Starts a plan whose steps overflow the connection's buffer, so that it's still in progress when
 // this returns. Each village has one person, and no paths.
-fn start_long_plan(connection: Str) {
+fn start_long_plan(connection: Str, followed_by: Str = "") {
   villages = List.filled_by(long_plan_sites, i => {
     `{"name":"NAME","population":1}`.replace("NAME", i.zero_pad(100))
   })
@@ -343,7 +343,7 @@ fn start_long_plan(connection: Str) {
   )
   request =
     plan(`"budget":9999,"walk_metres":0,"required":["NAME"]`).replace("NAME", 7.zero_pad(100))
-  _ = write_bytes(connection, "{request}\n", 0s)
+  _ = write_bytes(connection, "{request}\n{followed_by}", 0s)
   wait(1s)
 }
 
@@ -423,14 +423,13 @@ test "lines stop a plan just if they'd be taken for a stop with no plan running"
 
 test "a long stop is heard when its end arrives, and its start stops nothing" with scenarios {
   start = `{"type":` + " ".repeat(each(300, 70_000))
-  is_ended = each(false, true)
+  is_stop = each(false, true)
   with_server(() => {
-    start_long_plan("a")
-    before = write_bytes("a", start, 0s).bytes().utf8_lossy()
-    wait(30s)
-    after = write_bytes("a", if is_ended { `"stop"}` + "\n" } else { "" }, 1s).bytes().utf8_lossy()
-    replies = (before + after).lines().map(line => copy line)
-    expect json.parse(replies[replies.size - 1]).at("stopped").bool() == is_ended
+    start_long_plan("a", followed_by: start)
+    wait(40s)
+    replies = send("a", if is_stop { `"stop"}` } else { `"drop","region":"valley"}` })
+    done = replies.first_where(line => line.contains(`"type":"done"`)) else panic("it didn't end")
+    expect json.parse(done).at("stopped").bool() == is_stop
   })
 }
 

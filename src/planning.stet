@@ -5,6 +5,7 @@ import server/listener { Connection, EndReason }
 import ./closed { are_cuts_for, match_in_season, matching_paths_give_the_same_walks, unclosed }
 import ./coverage { Catchments }
 import ./heavy
+import ./inbox { Lookout }
 import ./plan { Plan, each_villager_counts_once }
 import ./planner { Planner }
 import ./protocol { Done, Question, Reply, Started }
@@ -16,7 +17,6 @@ import ./travel { can_walk }
 import ./travel_cache { Work }
 import ./usefulness { is_finished }
 
-const never_woken = tasks.Notify.new()
 const stop_interval = 20ms
 
 // There are few helper threads, so a plan with a capacity uses one for some tens of milliseconds at
@@ -239,7 +239,7 @@ fn stream_steps(edit connection: Connection, edit planner: Planner, edit sent: T
       and (result or planner.plan.has_capacity() or is_finished(planner.plan))
   }
 
-  var count = 0
+  var count = 0, lookout = Lookout()
   loop {
     invariant planner.plan.has_terms_of(old planner.plan),
       tell_steps(sent.replies, planner.plan, count)
@@ -253,12 +253,13 @@ fn stream_steps(edit connection: Connection, edit planner: Planner, edit sent: T
 
     count = planner.plan.steps.size
     connection.flush()
-    if not tasks.yield_now() or should_stop(edit connection) { return true }
+    if not tasks.yield_now() or should_stop(edit connection, edit lookout) { return true }
     if not planner.plan.has_capacity() {
       if not planner.advance() { return false }
     } else {
       advanced = advance_unless_stopped(edit connection, planner) else return true
       planner = advanced else return false
+      lookout = Lookout()  // Another has been reading meanwhile.
     }
   }
 }
@@ -281,14 +282,12 @@ fn advance_unless_stopped(edit connection: Connection, planner: Planner) -> Plan
 
 // It also returns if the connection breaks, which the next reply will find.
 fn wait_for_stop(edit connection: Connection) {
+  var lookout = Lookout()
   while tasks.sleep(stop_interval) is :woke {
-    if should_stop(edit connection) catch _ { true } { return }
+    if should_stop(edit connection, edit lookout) catch _ { true } { return }
   }
 }
 
-// A client that has closed its sending side may still be reading, so that isn't a stop. The `stop`
-// is left unread, like any other request that's waiting its turn.
-fn should_stop(edit connection: Connection) -> Bool {
-  _ = connection.wait_for(never_woken, 0s, () => false)  // This takes in what has arrived.
-  listener.is_draining() or protocol.starts_with_stop(connection.buffered())
+fn should_stop(edit connection: Connection, edit lookout: Lookout) -> Bool {
+  lookout.sees_stop(edit connection) or listener.is_draining()
 }

@@ -15,9 +15,6 @@ import ./transport { Trips }
 import ./travel { Metres, Season }
 import ./travel_cache { Work }
 
-// A plan looks for a `stop` before each step, so it mustn't parse a long request every time.
-const max_stop_size = 256
-
 pub data RegionName is Json { region: Name }
 
 pub data Question {
@@ -74,10 +71,8 @@ pub fn parse_request(line: [u8]) -> Request fails Refusal {
   json.decode_strict<Request>(line) catch e { fail Refusal { code: :bad_request, message: "{e}" } }
 }
 
-// Whether the first request in this unread input is a whole `stop`.
-pub fn starts_with_stop(input: [u8]) -> Bool {
-  (line, rest) = input.trim_start().first_items(max_stop_size).cut('\n')
-  rest is not none and (parse_request(line) catch _ { return false }) is :stop
+pub fn is_stop(line: [u8]) -> Bool {
+  (parse_request(line) catch _ { return false }) is :stop
 }
 
 pub fn Reply.line(self) -> Text {

@@ -25,7 +25,7 @@ pub fn handle_connection(edit connection: Connection) {
   loop {
     connection.mark_idle()
     line = inbox.read_line(edit connection)
-    if line.trim().is_empty() { continue }
+    if inbox.is_blank(line) { continue }
 
     // This is for the request, a region that's made from it, and copies. A long list of closed
     // paths with short names takes far more than its text does.

@@ -4,6 +4,7 @@
 Each sharing out is checked against searches of this script's own.
 """
 import heapq
+import json
 import math
 import os
 import random
@@ -160,6 +161,20 @@ def hears_a_stop_and_holds_up_nobody(country):
     check(country, question, plans[0])
 
 
+def hears_the_longest_stop(country):
+    """A line that's one byte longer is refused, and isn't a stop."""
+    stop = b"\n" * (10 << 20) + b'{"type":'.ljust((64 << 20) - 7) + b'"stop"}'
+    client, question = Client(), ask(country, 10_000, 5000, "dry") | {"capacity": 5000}
+    client.send(type="plan", **question)
+    first = [client.read() for _ in range(10)]
+    client.socket.sendall(stop + b"\r\n")
+    assert (first + client.read_plan())[-1]["stopped"]
+
+    short = json.dumps({"type": "plan"} | question | {"budget": 5}).encode()
+    client.socket.sendall(short + stop + b" \n")
+    assert not client.read_plan()[-1]["stopped"] and client.read()["code"] == "too_large"
+
+
 def plans_the_largest_regions(country):
     question = ask(country, 200, 8000, "year_round") | {"capacity": 20_000}
     check(country, question, plan(question))
@@ -201,6 +216,7 @@ def main():
             country = survey("country", 50_000, 200_000, 224)
             assert load(country)["villages"] == 50_000
             hears_a_stop_and_holds_up_nobody(country)
+            hears_the_longest_stop(country)
             plans_the_largest_regions(country)
             ends_a_plan_at_a_shutdown(server, country)
         finally:
