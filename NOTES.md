@@ -1,7 +1,8 @@
 # Notes
 
 ## Open questions
-None.
+- A running plan holds all of the travel that it shares, even if an earlier plan worked that out for a longer limit. So until it ends, it can hold up to 200 MB more than it would on a fresh server, and another request may be `full` for that. Does rule 12 mean that such a plan should take a shorter copy, at the cost of sharing less?
+- A `stop` is for the request just before it. So one that follows a plan and then a `load` or a `drop` does nothing, and gets no reply. Does rule 13 mean that it should stop that plan, or be refused?
 
 ## Rules that must always hold
 1. Each villager counts once, however many posts are nearby.
@@ -15,6 +16,9 @@ None.
 9. With a capacity, no other sharing out among the same posts would serve more people than I'm told.
 10. Nobody is counted as covered, or sent to a post, by way of a path that I closed.
 11. Anyone who can still walk to a post by other paths, within my limit, is in reach of it.
+12. Travel that's kept from earlier plans never costs me a load or a plan that the server could otherwise give.
+13. A valid `stop` is never silently ignored while my plan is running.
+14. A plan that runs to its end keeps the same steps and the same `done`, ties included, however the search is sped up.
 
 ## Other rules
 - A walk of exactly the limit is within it. Paths can be walked both ways, and posts go only in villages.
@@ -30,7 +34,9 @@ None.
 - A plan in progress keeps the region that it started with, even if that's replaced or dropped.
 - Calls that need new travel for the same region, season and closed paths take turns as they arrive, and four calculations run at once in all.
 - A stop takes effect once the call's travel is ready and its required sites are counted, since even a stopped plan has their gains. With a capacity, it still gives the least walking, however long that takes.
+- Work that runs out of memory is tried once more, with no unused travel kept, before it's refused as `full`. Travel that had to give way is `calculated` again, and not `shared` or `extended`.
 - A plan with a capacity that runs out of memory partway ends with a `full` error in place of `done`.
+- A plan waits for as long as blank lines or a stop's padding pour in behind it. A line that's too long to be a stop is refused once the plan has ended.
 - A client that closes its sending side still gets its whole plan. A last line that has no newline is dropped, with no reply.
 - A shutdown stops each plan as a `stop` does. A call whose travel, or whose sharing out among its posts, isn't ready within about 3 seconds is closed with no `done`.
 - A line over 64 MiB is refused as `too_large`, and closes the connection. So do 10 idle minutes, with no reply. Blank lines are ignored.

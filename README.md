@@ -39,6 +39,8 @@ Each message is one line of JSON over TCP, with a `type`, and ends with a newlin
 | `plan` | `region`; `budget`, in new posts; `walk_metres`; `season`, `dry` or `year_round` [`year_round`]; `required`, a list of villages [none]; `capacity`, in people for each post [no limit]; `closed`, a list of paths, each with `from` and `to` [none] | The stream below |
 | `stop` | | None of its own. If the request just before it on this connection is a plan, that ends early, unless it has ended already |
 
+Blank lines are ignored. A line can have 64 MiB, be it a `stop` or any other, and a longer one is refused as `too_large`.
+
 Mark a path `seasonal` if it has a crossing that closes in the rains. For a junction, add a village with a population of 0, and set `can_host` to false unless a post may go there.
 
 A plan's replies come in this order. Each step has its `gain`, and the number `covered` after it.
@@ -58,7 +60,11 @@ A refused request gets one `error`, with a `message` and a `code`: `bad_request`
 
 The server holds 64 regions, each of up to 50,000 villages and 200,000 paths. A plan is `too_large` if over 25 million pairs of villages are within its walking limit. That counts each pair both ways, and includes villages that can't host. It can't happen with 5,000 villages or fewer. At those sizes, travel usually takes 3 to 20 seconds. It needs 400 MB while it's worked out, and 200 MB to keep.
 
-Up to 1 GB of travel is kept for sharing, or half of the server's memory if that's less, and it's given up when a request needs the room. A request that still doesn't fit is refused as `full`. The server's memory is its container's or its machine's, unless you set it, as in `STET_MEMORY=2G`.
+Up to 1 GB of travel is kept for sharing, or half of the server's memory if that's less. Whatever no running plan is using is given up when requests need the room. A request that still doesn't fit is refused as `full`. The server's memory is its container's or its machine's, unless you set it, as in `STET_MEMORY=2G`.
+
+**The server can use more memory than it's given.** It has reached 594 MiB with `STET_MEMORY=512M`. A container that kills it loses every region, so leave a margin: set `STET_MEMORY` to about two thirds of the container's limit.
+
+**An abandoned call can delay others.** A call may go on after its caller hangs up, and keeps its place in the queue for travel. After 40 abandoned washouts of 5,000 villages, a small plan waited 55 s. Send a `stop` before you leave a long search, though that doesn't cut short its travel or its least walking.
 
 ## Closed paths
 
@@ -107,11 +113,18 @@ These plans take longer than others, and longest when the posts have just about 
 | 1,000 | 50 | Any number | Usually under 0.2 s. The slowest of 2,900 districts with about enough room took under 3 s |
 | 5,000 | 50 | All of them | 2 to 6 s |
 | 50,000 | 50 | 35, or 400 | 0.2 s, or 2 s |
-| 50,000 | 1,000 | 35, or 400 | 5 s, or 110 s |
-| 50,000 | 3,000 | 35 | 40 s |
-| 50,000 | 50,000 | 1 | 125 s |
+| 50,000 | 1,000 | 35, or 400 | 2 s, or 7 s |
+| 50,000 | 3,000 | 35 | 4 s if no post fills |
+| 50,000 | 50,000 | 1 | 18 s |
 
-A stop ends the search at once, but `done` still has to find the least walking. On 50,000 villages that usually takes up to a few seconds. With just enough room and 400 villages in reach of each, it took 8 s for 5,000 posts, and nearly a minute for 50,000. It took 20 s for 13,000 full posts along a single road. The search and that last part both take turns with other calls. Counting the existing and required posts doesn't, and can take a few seconds on the largest regions, so many such calls that start together can delay others.
+A budget that's more than enough is a way to learn how many posts it would take. It took 2 s to place 4,995 among 5,000 villages, and 4 s to place 5,540 that couldn't fill among 50,000.
+
+These plans stay slow. Each has 50,000 villages, and posts with just about enough room:
+- **Fifty new posts beside 500 to 5,000 existing ones** usually take 2 to 10 s. The slowest of 40 took 22 s.
+- **Thousands of new posts that fill.** With a budget to spare, placing 2,500 took 30 s, of which 20 s went on removing the needless ones after everyone was covered. Placing 10,000 took 80 s. With a budget of 3,000 that wasn't quite enough, the swaps took 100 s.
+- **The least walking,** which `done` has to find even after a stop, usually takes up to a few seconds. With just enough room, it took 8 s for 5,000 posts, 20 to 30 s for 10,000 to 20,000, and 2 to 3 minutes for 50,000, where runs have taken 135, 168 and 189 s. It took 75 s for 5,000 posts along a single road, with 200 villages in reach of each.
+
+A stop ends the search at once. The search and the least walking both take turns with other calls. Counting the existing and required posts doesn't, and can take a few seconds on the largest regions, so many such calls that start together can delay others.
 
 ## What's proved, and what's tested
 
@@ -143,10 +156,13 @@ Only tested:
 - With a capacity: that each site is the most useful one, that a plan which runs to its end can't be improved by one more site or one swap, that the walking is the least, that ties always go the same way, and that no check ever fails. The sites and the walking are held against a slow model on small regions.
 - That where no post could fill, the steps are those of a plan with no capacity.
 - That a district of 1,000 villages, with 50 new posts and a capacity, is planned in ten seconds, and that a long plan hears a stop and holds up nobody.
+- That a district's plan ends within seconds of the last site that gains anybody, and that 50 new posts beside 2,000 to 5,000 with nearly enough room take under 40 s.
+- That a line stops a plan just if it's a valid `stop`, however it's padded or spelled, and whatever blank lines come first.
 - That a plan with closed paths gets the very replies that it would if the region were loaded without them, ties included.
 - That travel is reused, however the closed paths are listed, and that calls which race get the very steps that they'd get alone.
 - That a plan is `too_large` just if it has too many pairs, though calls share that refusal too.
-- That kept travel gives way when memory is short, and that work which doesn't fit is refused as `full`. Both are tested with just one request at a time.
+- That kept travel gives way when memory is short, so that a load or a plan gets the answer that a fresh server gives. That's tested with one request or two at once.
+- That work which doesn't fit is refused as `full`. That's tested with one request at a time.
 - Reading lines and passing each request to its handler, the JSON's field names and defaults, the `loaded` reply, the `travel` field, the error codes, the limits on sizes and idle time, and shutdown.
 
 Not tested: refusing a caller when the server is out of connections, the limit on a stalled caller, closing a call whose travel or sharing out isn't ready at a shutdown, and a plan with a capacity that runs out of memory.
