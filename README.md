@@ -120,7 +120,7 @@ These plans take longer than others, and longest when the posts have just about 
 A budget that's more than enough is a way to learn how many posts it would take. It took 2 s to place 4,995 among 5,000 villages, and 4 s to place 5,540 that couldn't fill among 50,000.
 
 These plans stay slow. Each has 50,000 villages, and posts with just about enough room:
-- **Fifty new posts beside 500 to 5,000 existing ones** usually take 2 to 10 s. The slowest of 40 took 22 s.
+- **Fifty new posts beside 500 to 5,000 existing ones** usually take 2 to 10 s. The slowest of about 40 took 22 s.
 - **Thousands of new posts that fill.** With a budget to spare, placing 2,500 took 30 s, of which 20 s went on removing the needless ones after everyone was covered. Placing 10,000 took 80 s. With a budget of 3,000 that wasn't quite enough, the swaps took 100 s.
 - **The least walking,** which `done` has to find even after a stop, usually takes up to a few seconds. With just enough room, it took 8 s for 5,000 posts, 20 to 30 s for 10,000 to 20,000, and 2 to 3 minutes for 50,000, where runs have taken 135, 168 and 189 s. It took 75 s for 5,000 posts along a single road, with 200 villages in reach of each.
 
