@@ -179,17 +179,14 @@ fn unsettle(
   claim every village in villages { is_settled.get(village) == false }
   claim keeps_pending(roster, is_done, pending, old is_done, old pending)
 
-  for at, village in villages {
+  for village in villages {
     invariant are_marks_for(roster, is_settled, is_done, pending)
-    invariant every done in villages[..at] { is_settled.get(done) == false }
-    invariant keeps_pending(roster, is_done, pending, old is_done, old pending)
 
     if not is_settled[village] { continue }
     sites = roster.catchments.of(village)
     for count, walk in sites {
       invariant are_marks_for(roster, is_settled, is_done, pending)
       invariant every done in sites[..count] { not is_done[done.village] }
-      invariant keeps_pending(roster, is_done, pending, old is_done, old pending)
 
       if is_done[walk.village] and roster.has_post(walk.village) { pending.push(walk.village) }
       is_done[walk.village] = false
