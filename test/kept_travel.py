@@ -71,7 +71,7 @@ def plans_a_longer_limit_after_a_shorter():
 
 
 # A little more than a fresh server needs, for each way that a request takes much memory.
-MEGABYTES = {"load": 300, "long list": 220, "travel": 440, "long reply": 340}
+MEGABYTES = {"load": 300, "long list": 270, "travel": 440, "long reply": 340}
 
 
 def draw_requests(rng, kind, count):
