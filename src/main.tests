@@ -7,8 +7,8 @@ import server/scenarios { checkpoint, close, send_sigterm, wait, write_bytes }
 import ./audit
 import ./closed { ClosedPath }
 import ./model { Few, Limit, Places, Room, Sketch, SketchedPath }
-import ./protocol { Done, Question, RegionName, Reply, Request }
-import ./region { Capacity, Survey }
+import ./protocol { Done, Question, RegionName, Reply, Request, Served }
+import ./region { Capacity, Survey, SurveyedPath, Village }
 import ./travel { Season }
 
 fn with_server(scenario: fn()) {
@@ -78,6 +78,17 @@ test "a line that isn't a request closes the connection" with scenarios {
   })
 }
 
+test "a 65th region is refused until another is dropped" with scenarios {
+  with_server(() => {
+    replies = send("a", List.filled_by(64, i => empty_region("r{i}")).join("\n"))
+    expect replies.count(reply => reply.contains(`"type":"loaded"`)) == 64
+    expect refusal_of(valley) == "full"
+    expect send("a", `{"type":"drop","region":"r0"}`) == [`{"type":"dropped","region":"r0"}`]
+    expect send("a", valley)[0].contains(`"type":"loaded"`)
+    expect refusal_of(empty_region("r0")) == "full"
+  })
+}
+
 test "clients that load at once can't both take the last place" with scenarios {
   with_server(() => {
     expect send("a", List.filled_by(63, i => empty_region("old-{i}")).join("\n")).size == 63
@@ -89,6 +100,15 @@ test "clients that load at once can't both take the last place" with scenarios {
 }
 
 fn plan(terms: Str) -> Text { `{"type":"plan","region":"valley",` + terms + "}" }
+
+const one_post = `"budget":1,"walk_metres":3000`
+
+// What follows the start of the valley's plan for `one_post`.
+const adds_bele: List<Text> = [
+  `{"type":"added","site":"Bele","gain":600,"covered":670}`,
+  `{"type":"done","stopped":false,"sites":["Bele"],"covered":670,"left_out":[`
+    + `{"name":"Dodo","population":400},{"name":"Embu","population":50}]}`,
+]
 
 test "a plan streams its sites, and ends with the villages that are left out" with scenarios {
   with_server(() => {
@@ -172,6 +192,28 @@ test "a plan that can't be made is refused, and the connection stays open" with 
   })
 }
 
+test "names are compared exactly, are sent back as they came, and have up to 100 bytes"
+    with scenarios {
+  longest = "é".repeat(50)
+  load = [
+    `{"type":"load","region":"valley","paths":[],"villages":[{"name":"Bele","population":1},`,
+    `{"name":"bele","population":2},{"name":"Bélé","population":3},{"name":"LONG","population":4}]}`,
+  ].join("")
+
+  with_server(() => {
+    _ = send("a", load.replace("LONG", longest))
+    expect send("a", plan(`"budget":1,"walk_metres":0`))[1..] == [
+      `{"type":"added","site":"LONG","gain":4,"covered":4}`.replace("LONG", longest),
+      `{"type":"done","stopped":false,"sites":["LONG"],"covered":4,`.replace("LONG", longest)
+        + `"left_out":[{"name":"Bele","population":1},{"name":"bele","population":2},`
+        + `{"name":"Bélé","population":3}]}`,
+    ]
+
+    reply = write_bytes("a", load.replace("LONG", longest + "a") + "\n", 1s)
+    expect json.parse(reply.bytes()).at("code").text() == "bad_request" and reply.is_closed()
+  })
+}
+
 test "a region with no villages has an empty plan" with scenarios {
   with_server(() => {
     _ = send("a", empty_region("valley"))
@@ -207,6 +249,16 @@ test "a region that's loaded again doesn't use its old travel" with scenarios {
     if each(false, true) { _ = send("a", drop_valley) }
     _ = send("a", valley)
     expect send("a", request)[1].contains(`"gain":600`)
+  })
+}
+
+test "a load that's refused leaves the old region and its travel" with scenarios {
+  with_server(() => {
+    _ = send("a", valley)
+    expect send("a", plan(one_post))[1..] == adds_bele
+    expect refusal_of(valley.replace(`["Fika"]`, `["Gulu"]`)) == "unknown_village"
+    again = send("a", plan(one_post))
+    expect travel_of(again) == "shared" and again[1..] == adds_bele
   })
 }
 
@@ -305,6 +357,22 @@ test "a stop is for just the plan before it" with scenarios {
       .filter(line => line.contains(`"type":"done"`))
     expect ends.map(line => json.parse(line).at("stopped").bool()) == [false, true, false]
     expect send("a", stop) == []
+  })
+}
+
+test "a stop does nothing if a load or a drop comes between it and the plan" with scenarios {
+  (between, reply) = if each(false, true) {
+    (valley, `{"type":"loaded","region":"valley","villages":6,"people":1120}`)
+  } else {
+    (drop_valley, `{"type":"dropped","region":"valley"}`)
+  }
+
+  with_server(() => {
+    _ = send("a", valley)
+    replies = send("a", "{plan(one_post)}\n{between}\n{stop}")
+    expect replies[0] == `{"type":"started","people":1120,"covered":70,"travel":"calculated"}`
+    expect replies[1..] == adds_bele + [reply]
+    expect send("a", "") == []
   })
 }
 
@@ -449,6 +517,7 @@ fn outline(request: Str) -> List<Text> {
       :started(started) => "starts at {started.covered}"
       :required(step) => "required {step.site} +{step.gain} = {step.covered}"
       :added(step) => "added {step.site} +{step.gain} = {step.covered}"
+      :removed(step) => "removed {step.site} +{step.gain} = {step.covered}"
       :swapped(step) => "swapped {step.from} to {step.to} +{step.gain} = {step.covered}"
       :done(done) => outline_end(done).join("\n")
       else => panic("the reply isn't one that these plans have")
@@ -573,6 +642,41 @@ test "a swap goes by the people who can be served" with scenarios {
       "East serves 80: C 40 at 1000, D 40 at 500",
       "left out: B 10 posts_full, C 10 posts_full",
     ]
+  })
+}
+
+test "a post is removed if the others can serve as many" with scenarios {
+  with_server(() => {
+    _ = send("a", row)
+    expect outline(plan(`"budget":3,"walk_metres":1000,"capacity":150`)) == [
+      "starts at 0",
+      "added C +150 = 150",
+      "added A +10 = 160",
+      "added D +10 = 170",
+      "removed C +0 = 170",
+      "A serves 60: A 10 at 0, B 50 at 1000",
+      "D serves 110: C 50 at 1000, D 50 at 0, E 10 at 1000",
+      "left out: ",
+    ]
+  })
+}
+
+test "five billion people are counted exactly, with a capacity or without" with scenarios {
+  villages = List.filled_by(50, i => Village { name: "v{i}", population: 100_000_000 })
+  paths = villages[1..].map(to => SurveyedPath { from: "v0", to: to.name, metres: 1_000_000 })
+  terms = `"budget":1,"walk_metres":1000000`
+  with_server(() => {
+    _ = send("a", json.encode(Request.load(Survey { region: "valley", villages, paths })))
+    expect send("a", plan(terms))[1]
+      == `{"type":"added","site":"v0","gain":5000000000,"covered":5000000000}`
+
+    replies = send("a", plan(terms + `,"capacity":1000000000`))
+    expect replies[1] == `{"type":"added","site":"v0","gain":1000000000,"covered":1000000000}`
+    :done(done) = json.decode_strict<Reply>(replies[2]) else panic("it didn't end")
+    some([post]) = done.posts else panic("there isn't just one post")
+    expect post.villages[0] == Served { name: "v0", people: 100_000_000, metres: 0 }
+    expect done.left_out.sum(village => village.population) == 4_000_000_000
+    expect done.left_out.all(village => village.reason is some(:posts_full))
   })
 }
 
@@ -723,6 +827,15 @@ test "an entry that names no path is refused, and the connection stays open" wit
     expect send("a", plan_closing([], one_dry_post))[1]
       == `{"type":"added","site":"Cheka","gain":900,"covered":970}`
     expect travel_of(send("a", plan(one_dry_post))) == "shared"
+  })
+}
+
+test "a path from a village to itself can be closed, which changes nothing" with scenarios {
+  with_server(() => {
+    _ = send("a", valley.replace(`"paths":[`, `"paths":[{"from":"Amba","to":"Amba","metres":500},`))
+    expect send("a", plan(one_post))[1..] == adds_bele
+    expect send("a", plan_closing(["Amba-Amba"], one_post))[1..] == adds_bele
+    expect refusal_of(plan_closing(["Bele-Bele"], one_post)) == "unknown_path"
   })
 }
 

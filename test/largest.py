@@ -236,6 +236,28 @@ def refuses_a_long_line():
     assert client.replies.readline() == b""
 
 
+VALLEY = {
+    "region": "valley", "posts": ["Fika"],
+    "villages": [{"name": "Amba", "population": 100}, {"name": "Bele", "population": 200},
+                 {"name": "Cheka", "population": 300}, {"name": "Dodo", "population": 400},
+                 {"name": "Embu", "population": 50, "can_host": False},
+                 {"name": "Fika", "population": 70}],
+    "paths": [{"from": "Amba", "to": "Bele", "metres": 3000},
+              {"from": "Bele", "to": "Cheka", "metres": 3000},
+              {"from": "Cheka", "to": "Dodo", "metres": 1000, "seasonal": True},
+              {"from": "Dodo", "to": "Embu", "metres": 4000}]}
+
+
+def drops_a_last_line_with_no_newline():
+    assert load(VALLEY)["type"] == "loaded"
+    client = Client()
+    client.socket.sendall(b'{"type":"drop","region":"valley"}')
+    client.socket.shutdown(socket.SHUT_WR)
+    assert client.replies.read() == b""
+    replies = plan({"region": "valley", "budget": 1, "walk_metres": 3000, "season": "year_round"})
+    assert replies[1] == {"type": "added", "site": "Bele", "gain": 600, "covered": 670}
+
+
 def main():
     command = [os.environ["PROGRAM"], "--listen", f"127.0.0.1:{PORT}"]
     with subprocess.Popen(command, stdout=subprocess.PIPE) as server:
@@ -252,6 +274,7 @@ def main():
             holds_to_its_limits(country)
             takes_a_whole_line_of_closed_paths()
             refuses_a_long_line()
+            drops_a_last_line_with_no_newline()
         finally:
             server.terminate()
     assert server.returncode == 0
