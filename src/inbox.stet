@@ -1,6 +1,7 @@
 // Reads what a caller sends, a line at a time, and looks ahead for a `stop` while a plan runs.
 import tasks
 import server/listener { Connection, EndReason }
+import ./estimates
 import ./protocol
 import ./travel_cache { Room }
 
@@ -25,9 +26,7 @@ pub fn read_line(edit connection: Connection) -> List<u8> {
     return connection.read_line(most) catch :too_long {
       if most == max_line_size { fail EndReason.too_long }
       most *= 2
-
-      // The buffer is copied as it grows, and the line is copied out of it.
-      room = travel_cache.make_room(3 * most)
+      room = travel_cache.make_room(estimates.to_read_line(most))
       continue
     }
   }
@@ -81,7 +80,7 @@ fn Lookout.scan(edit self, edit connection: Connection) {
       connection.skip(end + 1)
       @scanned = 0
     } else {
-      _room = travel_cache.make_room(4 * line.size)
+      _room = travel_cache.make_room(estimates.to_parse_text(line))
       @is_stop = protocol.is_stop(line)
     }
   }
@@ -91,7 +90,12 @@ fn Lookout.scan(edit self, edit connection: Connection) {
 // its sending side, or has stalled partway through a line, may still be reading its plan.
 fn take_in(edit connection: Connection) -> Bool {
   size = connection.buffered_size()
-  _room: Room? = if size < short_line_size { none } else { travel_cache.make_room(4 * size) }
+  _room: Room? = if size < short_line_size {
+    none
+  } else {
+    travel_cache.make_room(estimates.to_grow_buffer(size))
+  }
+
   timeout = replace(edit connection.read_timeout, forever)
   outcome = connection.wait_for_more_input_or(never_woken, 0s, () => false) catch reason {
     connection.read_timeout = timeout

@@ -4,6 +4,7 @@ import tasks
 import server/listener { Connection, EndReason }
 import ./closed { are_cuts_for, match_in_season, matching_paths_give_the_same_walks, unclosed }
 import ./coverage { Catchments }
+import ./estimates
 import ./heavy
 import ./inbox { Lookout }
 import ./plan { Plan, each_villager_counts_once }
@@ -158,7 +159,8 @@ pub fn answer(edit connection: Connection, question: Question) {
 
   connection.flush()
   cuts = cuts_for(region, question)
-  _room = travel_cache.make_room(bytes_to_plan(region, question))
+  _room =
+    travel_cache.make_room(estimates.to_plan(region, has_capacity: question.capacity is not none))
   (travel, work, _loan) =
     travel_cache.travel_for(loaded, cuts, question.season, question.walk_metres)
   prove match_in_season(travel.region.paths, unclosed(region, question.closed), question.season)
@@ -176,11 +178,6 @@ pub fn answer(edit connection: Connection, question: Question) {
   )
   prove is_as_asked(planner.plan, region, question)
   _ = send_plan(edit connection, edit planner, work)
-}
-
-// A plan's end has many names, and one with a capacity also has rosters and their copies.
-fn bytes_to_plan(region: Region, question: Question) -> Size {
-  region.villages.size * if question.capacity is none { 1000 } else { 2000 }
 }
 
 fn cuts_for(region: Region, question: Question) -> Cuts {

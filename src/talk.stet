@@ -3,6 +3,7 @@ import net
 import shared_state
 import tasks
 import server/listener { Connection, EndReason }
+import ./estimates
 import ./heavy
 import ./inbox { max_line_size }
 import ./planning
@@ -26,10 +27,7 @@ pub fn handle_connection(edit connection: Connection) {
     connection.mark_idle()
     line = inbox.read_line(edit connection)
     if inbox.is_blank(line) { continue }
-
-    // This is for the request, a region that's made from it, and copies. A long list of closed
-    // paths with short names takes far more than its text does.
-    _room = travel_cache.make_room(max(4 * line.size, 200 * line.count(byte => byte == '{')))
+    _room = travel_cache.make_room(estimates.to_parse(line))
     answer(edit connection, parse(line)) catch Refusal(refusal) {
       send(edit connection, :error(refusal))
 

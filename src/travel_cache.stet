@@ -9,6 +9,7 @@ import runtime
 import server/config
 import server/listener { EndReason }
 import server/slots
+import ./estimates
 import ./heavy
 import ./refusal { Refusal }
 import ./region { Cuts, Ends, Region, max_paths, without }
@@ -17,13 +18,6 @@ import ./travel { Metres, Season, Travel, max_walks, too_many_walks }
 
 const max_entries = 128
 const max_bytes = 1 << 30
-
-// A walk takes 8 bytes, and freezing copies it. Half of the copy fits in the memory that the server
-// holds back from growth.
-const bytes_to_find_a_walk = 12
-
-// A cut takes 16 bytes, and an Lru holds each key twice.
-const bytes_to_file_a_cut = 32
 
 // Each calculation can take 400 MB, so only a few run at once.
 const max_calculations = 4
@@ -35,7 +29,7 @@ pub Work is Json
 // A region that's loaded again has a new version, so its old travel is never found, and ages out.
 data TravelKey { version: Int, season: Season, cuts: List<Ends> = [] }
 
-fn TravelKey.bytes(self) -> Size { bytes_to_file_a_cut * @cuts.size }
+fn TravelKey.bytes(self) -> Size { estimates.to_file_cuts(@cuts.size) }
 
 pub locked port Travels = Cache {
   quota,
@@ -69,7 +63,7 @@ pub fn new(quota: Int = max_walks) -> Cache {
   Cache {
     walks_allowed: quota,
     entries: Lru.new(max_entries, bytes),
-    refused: Lru.new(max_entries, bytes_to_file_a_cut * max_paths),
+    refused: Lru.new(max_entries, estimates.to_file_cuts(max_paths)),
   }
 }
 
@@ -98,7 +92,7 @@ fn Cache.evict_unused(edit self) -> Bool {
   for _ in 0..@entries.size() {
     (key, travel) = @entries.pop_oldest() else break
     if not @loans.has((key, travel.limit)) { return true }
-    @put(key, travel, estimated_bytes(travel.value))
+    @put(key, travel, estimates.to_keep_travel(travel.value))
   }
 
   false
@@ -180,7 +174,7 @@ pub fn travel_for(
 
     (travel, work) = calculate(key, loaded.region, cuts, limit)
     loan = Loan(key, travel.value)
-    Travels.put(key, travel, estimated_bytes(travel.value))
+    Travels.put(key, travel, estimates.to_keep_travel(travel.value))
     (travel, work, loan)
   })
 }
@@ -206,9 +200,7 @@ fn calculate(
   if Travels.refusal(key, limit) is some(refusal) { fail refusal }
   in_turn("calculations", max_calculations, () => {
     quota = Travels.quota()
-    most_walks = min(region.villages.size * region.villages.size, quota)
-    bytes_to_copy = if cuts.is_empty() { 0 } else { 2 * region_bytes(region.value) }
-    with_room(bytes_to_find_a_walk * most_walks + bytes_to_copy, () => {
+    with_room(estimates.to_find_travel(region.value, cuts, quota), () => {
       heavy.check_memory()
 
       // Travel for a shorter limit may have had to give way too, so it's only looked up now.
@@ -230,10 +222,3 @@ fn calculate(
 fn in_turn<R: Owned, E>(name: Str, at_once: Int, work: fn() -> R fails E) -> R fails E | EndReason {
   slots.run_when_free(name, () => at_once, forever, work) else fail EndReason.draining
 }
-
-// This counts the region too, since the travel keeps it alive after it's dropped.
-fn estimated_bytes(travel: Travel) -> Size {
-  8 * travel.walks.sum(walks => walks.size) + region_bytes(travel.region.value)
-}
-
-fn region_bytes(region: Region) -> Size { 400 * region.villages.size + 32 * region.paths.size }
