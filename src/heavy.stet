@@ -1,23 +1,44 @@
-// Runs work whose time and memory grow with a region.
+// Runs work whose time and memory grow with a region. It runs on a helper thread, so that it
+// doesn't hold up other connections. If it runs out of memory even with no unused travel kept, the
+// request is refused and its connection carries on.
 import cores
 import tasks
 import server/config
 import server/listener { EndReason }
+import ./memory
 import ./refusal { Refusal }
-import ./travel_cache
 
-// Runs `work` on a helper thread, so that it doesn't hold up other connections. If it runs out of
-// memory even with no unused travel kept, the request is refused and its connection carries on.
+// This is for a result that only its own request uses.
 pub inline fn compute<R: Copy + Owned>(
   work: pure fn() -> R fails Refusal allowing tasks.Pauses,
 ) -> R fails Refusal | EndReason {
-  travel_cache.with_room(0, () => compute_once(work))
+  memory.with_reserved(0, () => try_once(work))
 }
 
-// This and `check_memory` take no account of kept travel, so call them inside `with_room`.
-pub inline fn compute_once<R: Copy + Owned>(
+// This is for a result that will outlast its request, so it's also refused if the server already
+// holds all that it should.
+pub inline fn compute_to_keep<R: Copy + Owned>(
   work: pure fn() -> R fails Refusal allowing tasks.Pauses,
 ) -> R fails Refusal | EndReason {
+  compute_to_keep_from(0, () => (), _ => work())
+}
+
+// The same, with `bytes` reserved, for work that can start from something that's kept. Reserving
+// may evict that, so each try calls `find_start` afterward.
+pub inline fn compute_to_keep_from<S: Copy + Owned, R: Copy + Owned>(
+  bytes: Size,
+  find_start: fn() -> S,
+  work: pure fn(S) -> R fails Refusal allowing tasks.Pauses,
+) -> R fails Refusal | EndReason {
+  memory.with_reserved(bytes, () => {
+    if not config.has_memory_for_growth() { fail short_of_memory() }
+    start = find_start()
+    try_once(() => work(start))
+  })
+}
+
+inline fn try_once<R: Copy + Owned>(work: pure fn() -> R fails Refusal allowing tasks.Pauses) -> R
+    fails Refusal | EndReason {
   outcome = tasks.isolated(() => cores.compute(work)) catch tasks.StopReport(report) {
     match report.reason {
       :memory => fail short_of_memory()
@@ -27,11 +48,6 @@ pub inline fn compute_once<R: Copy + Owned>(
   }
 
   outcome else fail EndReason.draining
-}
-
-// Call this before adding data that will outlast the request.
-pub fn check_memory() {
-  if not config.has_memory_for_growth() { fail short_of_memory() }
 }
 
 fn short_of_memory() -> Refusal {

@@ -2,12 +2,12 @@
 import tasks
 import server/listener { Connection, EndReason }
 import ./estimates
+import ./memory { Reservation }
 import ./protocol
-import ./travel_cache { Room }
 
 pub const max_line_size = 64 << 20  // enough for the largest region, with the longest names
 
-// The listener always has room for a line of this size.
+// The listener always has the memory for a line of this size.
 const short_line_size = 64 << 10
 
 // A stop has fewer bytes than this that aren't spaces, even if each of its letters is escaped.
@@ -19,14 +19,14 @@ const burst_wait = 20ms
 
 const never_woken = tasks.Notify.new()
 
-// Running out of memory here would cut the caller off, so room is made as the line grows.
+// Running out of memory here would cut the caller off, so it's reserved as the line grows.
 pub fn read_line(edit connection: Connection) -> List<u8> {
-  var most = short_line_size, room = travel_cache.make_room(0)
+  var most = short_line_size, reservation = memory.reserve(0)
   loop {
     return connection.read_line(most) catch :too_long {
       if most == max_line_size { fail EndReason.too_long }
       most *= 2
-      room = travel_cache.make_room(estimates.to_read_line(most))
+      reservation = memory.reserve(estimates.to_read_line(most))
       continue
     }
   }
@@ -80,7 +80,7 @@ fn Lookout.scan(edit self, edit connection: Connection) {
       connection.skip(end + 1)
       @scanned = 0
     } else {
-      _room = travel_cache.make_room(estimates.to_parse_text(line))
+      _reservation = memory.reserve(estimates.to_parse_text(line))
       @is_stop = protocol.is_stop(line)
     }
   }
@@ -90,10 +90,10 @@ fn Lookout.scan(edit self, edit connection: Connection) {
 // its sending side, or has stalled partway through a line, may still be reading its plan.
 fn take_in(edit connection: Connection) -> Bool {
   size = connection.buffered_size()
-  _room: Room? = if size < short_line_size {
+  _reservation: Reservation? = if size < short_line_size {
     none
   } else {
-    travel_cache.make_room(estimates.to_grow_buffer(size))
+    memory.reserve(estimates.to_grow_buffer(size))
   }
 
   timeout = replace(edit connection.read_timeout, forever)

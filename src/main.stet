@@ -6,6 +6,7 @@ import cores
 import net
 import tasks
 import server/listener
+import ./memory { Reserved }
 import ./state { Regions }
 import ./talk
 import ./travel_cache { Travels }
@@ -17,7 +18,7 @@ data Options is cli.Cli {
 // The exit code is 2 for a bad option, and 1 for any other failure.
 fn main() {
   Options { listen: address } = cli.read<Options>("healthposts")
-  with Regions = state.new(), Travels = travel_cache.new() {
+  with Regions = state.new(), Travels = travel_cache.new(), Reserved = memory.new() {
     cores.each(cores.count(), _ => {
       has_listened = listener.serve(
         address.host,

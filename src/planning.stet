@@ -7,15 +7,16 @@ import ./coverage { Catchments }
 import ./estimates
 import ./heavy
 import ./inbox { Lookout }
+import ./memory
 import ./plan { Plan, each_villager_counts_once }
 import ./planner { Planner }
 import ./protocol { Done, Question, Reply, Started }
 import ./region { Cuts, Region }
+import ./shared_travel { Work }
 import ./state { Regions, State }
 import ./transcript { Transcript }
 import ./transport { Transport }
 import ./travel { can_walk }
-import ./travel_cache { Work }
 import ./usefulness { is_finished }
 
 const stop_interval = 20ms
@@ -159,10 +160,10 @@ pub fn answer(edit connection: Connection, question: Question) {
 
   connection.flush()
   cuts = cuts_for(region, question)
-  _room =
-    travel_cache.make_room(estimates.to_plan(region, has_capacity: question.capacity is not none))
+  _reservation =
+    memory.reserve(estimates.to_plan(region, has_capacity: question.capacity is not none))
   (travel, work, _loan) =
-    travel_cache.travel_for(loaded, cuts, question.season, question.walk_metres)
+    shared_travel.travel_for(loaded, cuts, question.season, question.walk_metres)
   prove match_in_season(travel.region.paths, unclosed(region, question.closed), question.season)
   prove not question.closed.is_empty() or travel.region.paths == region.paths
   var planner = heavy.compute(() => {

@@ -10,10 +10,10 @@ import ./plan {
 import ./refusal { Refusal }
 import ./region { Capacity, Name, Names, Region, Survey, Village }
 import ./roster { Roster, a_roster_is_a_sharing, goes_to, name_each_post_once }
+import ./shared_travel { Work }
 import ./shares { Share, arriving, is_sharing, leaving, sent_to, total }
 import ./transport { Trips }
 import ./travel { Metres, Season }
-import ./travel_cache { Work }
 
 pub data RegionName is Json { region: Name }
 

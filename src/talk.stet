@@ -6,12 +6,12 @@ import server/listener { Connection, EndReason }
 import ./estimates
 import ./heavy
 import ./inbox { max_line_size }
+import ./memory
 import ./planning
 import ./protocol { Loaded, Reply, Request }
 import ./refusal { Code, Refusal }
 import ./region { Region, Survey }
 import ./state { Regions, State }
-import ./travel_cache
 
 pub const options: listener.Options = listener.Options {
   idle_timeout: 10m,
@@ -27,7 +27,7 @@ pub fn handle_connection(edit connection: Connection) {
     connection.mark_idle()
     line = inbox.read_line(edit connection)
     if inbox.is_blank(line) { continue }
-    _room = travel_cache.make_room(estimates.to_parse(line))
+    _reservation = memory.reserve(estimates.to_parse(line))
     answer(edit connection, parse(line)) catch Refusal(refusal) {
       send(edit connection, :error(refusal))
 
@@ -61,11 +61,7 @@ fn load(survey: Survey) -> Loaded {
 
   claim if succeeds { State.put returned _ }
 
-  region = travel_cache.with_room(0, () => {
-    heavy.check_memory()
-    heavy.compute_once(() => Frozen.of(Region(survey)))
-  })
-
+  region = heavy.compute_to_keep(() => Frozen.of(Region(survey)))
   shared_state.change(Regions, (state, _) => state.put(survey.region, region))
   Loaded { region: survey.region, villages: region.villages.size, people: region.people() }
 }

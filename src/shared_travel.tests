@@ -1,5 +1,11 @@
+import runtime
 import tasks
+import ./memory { Reserved }
 import ./model { Limit, Sketch, SketchedPath }
+import ./region { Ends }
+import ./travel_cache
+
+with Travels = travel_cache.new(), Reserved = memory.new()
 
 const ford = SketchedPath { from: 0, to: 1, extra_metres: 0, seasonal: true }
 
@@ -9,7 +15,7 @@ fn hamlets() -> Sketch {
 
 fn region_of(sketch: Sketch) -> Frozen<Region> { Frozen.of(Region(sketch.survey())) }
 
-test "travel that's filed under the wrong key isn't used" with Travels = new() {
+test "travel that's filed under the wrong key isn't used" {
   key = TravelKey { version: 1, season: :year_round }
   region = region_of(hamlets())
   Travels.put(key, Frozen.of(Travel(region, :year_round)), 1)
@@ -29,7 +35,7 @@ test "travel that's filed under the wrong key isn't used" with Travels = new() {
   expect look_up(key, region.value, Set()) is none
 }
 
-test "travel for other cuts isn't used, whatever its key" with Travels = new() {
+test "travel for other cuts isn't used, whatever its key" {
   key = TravelKey { version: 1, season: :dry }
   paths = [ford, SketchedPath { ..ford, from: 2 }]
   region = region_of(Sketch { ..hamlets(), paths })
@@ -69,7 +75,7 @@ fn load_row(version: Int, spacing: Int) -> (Sketch, LoadedRegion) {
 
 test "travel is refused just if it's too large, and worked out only if no earlier call settled it" (
   asks: List<Ask>,
-) with Travels = new(small_quota) {
+) with Travels = travel_cache.new(small_quota) {
   var answered = List<(Ask, Bool)>()
   for ask in asks {
     (sketch, loaded) = if ask.is_reloaded { load_row(2, 2) } else { load_row(1, 0) }
@@ -95,14 +101,14 @@ fn kept_seasons() -> List<Season> {
   Season.all.filter(season => Travels.get(TravelKey { version: 1, season }) is not none)
 }
 
-test "travel gives way as soon as no plan is using it, and no sooner" with Travels = new() {
+test "travel gives way as soon as no plan is using it, and no sooner" {
   loaded = load_row(1, 0).1
   first = travel_for(loaded, Set(), :dry, 3)
   second = travel_for(loaded, Set(), :dry, 2)
   _ = travel_for(loaded, Set(), :year_round, 3)
 
   runtime.simulate_memory_shortage(true)
-  _room = make_room(1)
+  _reservation = memory.reserve(1)
   expect kept_seasons() == [:dry]
   _ = take first
   expect kept_seasons() == [:dry]
@@ -110,30 +116,11 @@ test "travel gives way as soon as no plan is using it, and no sooner" with Trave
   expect kept_seasons() == []
 }
 
-test "travel that an ended plan extended gives way, though a plan is using the shorter one"
-    with Travels = new() {
+test "travel that an ended plan extended gives way, though a plan is using the shorter one" {
   loaded = load_row(1, 0).1
   _shorter = travel_for(loaded, Set(), :dry, 2)
   _ = travel_for(loaded, Set(), :dry, 3)
   runtime.simulate_memory_shortage(true)
-  _ = make_room(1)
+  _ = memory.reserve(1)
   expect kept_seasons() == []
-}
-
-test "work that's short of memory gets a second try, and every room is given back"
-    with Travels = new() {
-  failures = each(0..3)
-  var wanted = List<Int>()
-  _other = make_room(5)
-  is_done = with_room(10, () => {
-    wanted.push(Travels.bytes_wanted())
-    if wanted.size <= failures { fail Refusal { code: :full, message: "" } }
-    true
-  }) catch _ {
-    false
-  }
-
-  expect is_done == (failures < 2) and wanted.size == min(failures + 1, 2)
-  expect wanted[0] == 15 and wanted[1..].all(bytes => bytes > max_bytes)
-  expect Travels.bytes_wanted() == 5
 }
