@@ -1,5 +1,5 @@
 import random
-import ./model { Limit, Model, Place, Room, Sketch, catchments_of, draw_district }
+import ./model { Limit, Model, Place, SmallCapacity, Sketch, catchments_of, draw_district }
 import ./region { Survey }
 import ./travel { Season }
 
@@ -35,7 +35,7 @@ test "with a capacity, the count is the most people who can be shared out" (
   sketch: Sketch,
   season: Season,
   limit: Limit,
-  capacity: Room,
+  capacity: SmallCapacity,
   toggled: List<Place>,
 ) {
   check_counts(sketch.survey(), season, limit, capacity, toggled.map(site => Int(site)))

@@ -6,7 +6,7 @@ import tasks
 import server/scenarios { checkpoint, close, send_sigterm, wait, write_bytes }
 import ./audit
 import ./closed { ClosedPath }
-import ./model { Few, Limit, Places, Room, Sketch, SketchedPath }
+import ./model { Few, Limit, Places, SmallCapacity, Sketch, SketchedPath }
 import ./protocol { Done, Question, RegionName, Reply, Request, Served }
 import ./region { Capacity, Survey, SurveyedPath, Village }
 import ./travel { Season }
@@ -873,7 +873,7 @@ data Terms {
   limit: Limit,
   budget: Few,
   required: Places,
-  capacity: Room?,
+  capacity: SmallCapacity?,
   closed: Places,  // These pick from the survey's paths, since few pairs of villages have one.
 }
 
@@ -896,7 +896,7 @@ fn Terms.question(self, surveys: Map<Area, Survey>) -> Question {
     walk_metres: @limit,
     season: @season,
     required: @required.map(site => "{site}"),
-    capacity: if @capacity is some(room) { Capacity(room) } else { none },
+    capacity: if @capacity is some(small) { Capacity(small) } else { none },
     closed,
   }
 }
@@ -979,7 +979,7 @@ fn draw_terms(edit rng: random.Rng) -> Terms {
     limit: rng.below(6),
     budget: 1 + rng.below(4),
     required: draw_places(edit rng),
-    capacity: if rng.below(2) == 0 { Room(1 + rng.below(12)) } else { none },
+    capacity: if rng.below(2) == 0 { SmallCapacity(1 + rng.below(12)) } else { none },
     closed: draw_places(edit rng),
   }
 }

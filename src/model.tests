@@ -12,7 +12,7 @@ pub const village_count = 8
 pub type Place = Int where 0 <= it < village_count
 pub type Few = Int where 0 <= it <= 5
 pub type Limit = Int where 0 <= it <= 12
-pub type Room = Int where 1 <= it <= 12
+pub type SmallCapacity = Int where 1 <= it <= 12
 
 pub data SketchedPath { from: Place, to: Place, extra_metres: Few, seasonal: Bool }
 
@@ -25,7 +25,7 @@ pub data Sketch {
   paths: List<SketchedPath>,
   posts: Places,
   barred: Places,
-  capacities: [Room?; 8] = [none; 8],
+  capacities: [SmallCapacity?; 8] = [none; 8],
 }
 
 pub fn Sketch.survey(self) -> Survey {
@@ -35,7 +35,7 @@ pub fn Sketch.survey(self) -> Survey {
       name: "{at}",
       population: @populations[at],
       can_host: not @barred.has(at),
-      capacity: if @capacities[at] is some(room) { Capacity(room) } else { none },
+      capacity: if @capacities[at] is some(small) { Capacity(small) } else { none },
     }),
     paths: @paths.map(path => SurveyedPath {
       from: "{path.from}",

@@ -172,7 +172,7 @@ pub fn Plan.is_open_to(self, site: Size) -> Bool {
   @coverage.catchments.region().is_site(site) and not @coverage.sites.has(site)
 }
 
-pub fn Plan.has_room(self) -> Bool { @coverage.sites.size < @budget }
+pub fn Plan.has_budget_left(self) -> Bool { @coverage.sites.size < @budget }
 
 // Whether `sites[at]` is one that a search may take out.
 pub fn Plan.is_optional(self, at: Size) -> Bool { @required.size <= at < @coverage.sites.size }
@@ -195,7 +195,7 @@ pub spec fn Plan.follows(self, before: Plan, change: Change) -> Bool {
 
 pub fn Plan.add(edit self, site: Size) {
   proved require is_free(@coverage.catchments, @coverage.sites, site)
-  proved require @has_room()
+  proved require @has_budget_left()
   claim @follows(old self, :added(site))
   claim @coverage.sites == old @coverage.sites + [site]
 

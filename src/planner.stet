@@ -76,7 +76,7 @@ pub fn Planner.advance(edit self) -> Bool {
   // Going on never leaves more people out than stopping would have.
   claim @plan.coverage.people >= old @plan.coverage.people
 
-  has_added = @plan.has_room() and match edit @gains {
+  has_added = @plan.has_budget_left() and match edit @gains {
     :counted(gains) => try_to_add(edit @plan, edit gains)
     :tried(trials) => add_by_trials(edit @plan, edit trials)
   }
@@ -115,7 +115,7 @@ pub fn Planner.advanced(self, effort: Int) -> Planner? {
   while next.gains is :tried(trials)
     and @gains is :tried(before)
     and trials.effort() - before.effort() < effort
-    and next.plan.has_room() == @plan.has_room()
+    and next.plan.has_budget_left() == @plan.has_budget_left()
     and next.advance() {}
 
   next
@@ -123,7 +123,7 @@ pub fn Planner.advanced(self, effort: Int) -> Planner? {
 
 // Adds the most useful site, if any gains somebody. Returns whether it did.
 fn try_to_add(edit plan: Plan, edit gains: [Int]) -> Bool {
-  proved require plan.has_room(), not plan.has_capacity()
+  proved require plan.has_budget_left(), not plan.has_capacity()
   proved require are_gains(gains, plan.coverage.catchments, plan.coverage.sites)
   claim are_gains(gains, plan.coverage.catchments, plan.coverage.sites)
   claim result == not has_nothing_to_add(old plan)
@@ -140,7 +140,7 @@ fn try_to_add(edit plan: Plan, edit gains: [Int]) -> Bool {
 // These two do for a plan with a capacity what `try_to_add` and `try_to_replace` do for one
 // without. The trials aren't proved, so what they propose is checked.
 fn add_by_trials(edit plan: Plan, edit trials: Trials) -> Bool {
-  proved require plan.has_room()
+  proved require plan.has_budget_left()
   claim if result { improves(old plan, plan) } else { identical(plan, old plan) }
 
   before = plan.coverage.people

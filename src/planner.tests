@@ -1,7 +1,7 @@
 import random
 import ./coverage { Catchments }
 import ./model {
-  Few, Limit, Model, Places, Room, Sketch, SketchedPath, catchments_of, draw_district,
+  Few, Limit, Model, Places, SmallCapacity, Sketch, SketchedPath, catchments_of, draw_district,
 }
 import ./region { Capacity, Survey }
 import ./travel { Season }
@@ -78,7 +78,7 @@ test "each site is the most useful one, and at the end no swap would help" (
   limit: Limit,
   spare_budget: Few,
   wanted: Places,
-  capacity: Room,
+  capacity: SmallCapacity,
 ) {
   var required = List<Size>()
   for site in wanted {

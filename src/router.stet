@@ -4,7 +4,7 @@
 import ./roster { Roster }
 import ./travel { Walk }
 
-// Room for the search to work in. Each round has higher levels than the last, so nothing needs to
+// Scratch space for the search. Each round has higher levels than the last, so nothing needs to
 // be cleared between rounds, and each costs only as much as it visits.
 pub type Router {
   post_levels: List<Int>,  // rises by 1 along each of the shortest chains

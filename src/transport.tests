@@ -1,5 +1,5 @@
 import random
-import ./model { Limit, Model, Outcome, Room, Sketch, catchments_of, draw_district }
+import ./model { Limit, Model, Outcome, SmallCapacity, Sketch, catchments_of, draw_district }
 import ./region { Capacity, Region, Survey }
 import ./sharing { Sharing }
 import ./travel { Season, Travel }
@@ -23,7 +23,7 @@ test "the most people are served, with the least walking" (
   sketch: Sketch,
   season: Season,
   limit: Limit,
-  capacity: Room,
+  capacity: SmallCapacity,
 ) {
   check_walking(sketch.survey(), season, limit, capacity)
 }

@@ -208,7 +208,7 @@ fn open_links(region: Region, season: Season) -> List<List<Link>> {
 
 const unreached = u32.max_value()
 
-// Room for searches to work in, so that each costs only as much as it visits.
+// Space for searches to work in, so that each costs only as much as it visits.
 type Scratch {
   shortest: List<u32>,    // the shortest walk so far to each village, `unreached` between searches
   settled_by: List<Int>,  // the start of the latest search that settled each village
