@@ -110,7 +110,7 @@ fn check_posts(model: Model, sites: [Text], posts: [Post]) -> List<LeftOut> {
     }
   }
 
-  expect Outcome { people: posts.sum(post => post.people), walking } == model.share_out(sites)
+  expect Outcome { people: posts.sum(post => post.people), walking } == model.assign(sites)
   var left_out = List<LeftOut>()
   for at, population in waiting {
     reason: Reason = if model.covers(sites, at) { :posts_full } else { :too_far }

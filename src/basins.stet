@@ -2,7 +2,7 @@
 // much the same for every site. A *basin* saves following them each time. It's a set of villages,
 // with the most that a post could gain by taking people from them. Moving people or opening a post
 // can't raise that number, but closing one can.
-import ./sharing { Sharing }
+import ./assignment { Assignment }
 import ./travel { Walk }
 
 data Basin { villages: List<Size>, most: Int }
@@ -36,18 +36,18 @@ pub fn Basins.most_from(self, village: Size, bound: Int) -> Int? {
 }
 
 // Returns at least as much as a post at this site would gain, or `bound` if that's less.
-pub fn Basins.most_gain(edit self, sharing: Sharing, site: Size, bound: Int) -> Int {
-  @search(sharing, site, bound, stops_at_basins: true)?.most else bound
+pub fn Basins.most_gain(edit self, assignment: Assignment, site: Size, bound: Int) -> Int {
+  @search(assignment, site, bound, stops_at_basins: true)?.most else bound
 }
 
 // Keeps the basin that the site leads to, if that gives less than `bound`.
-pub fn Basins.explore(edit self, sharing: Sharing, site: Size, bound: Int) {
-  var basin = @search(sharing, site, bound, stops_at_basins: false) else return
+pub fn Basins.explore(edit self, assignment: Assignment, site: Size, bound: Int) {
+  var basin = @search(assignment, site, bound, stops_at_basins: false) else return
 
   // Some of that may be for this site alone. A search from further out leaves those people aside,
   // and is the better one if it still covers nearly all of the villages.
   middle = basin.villages.get(basin.villages.size / 2) else return
-  if @search(sharing, middle, basin.most, stops_at_basins: false) is some(rest)
+  if @search(assignment, middle, basin.most, stops_at_basins: false) is some(rest)
       and 32 * rest.villages.size >= 31 * basin.villages.size {
     basin = rest
   }
@@ -61,12 +61,12 @@ pub fn Basins.explore(edit self, sharing: Sharing, site: Size, bound: Int) {
 // them. Returns none if they come to `bound`.
 fn Basins.search(
   edit self,
-  sharing: Sharing,
+  assignment: Assignment,
   site: Size,
   bound: Int,
   stops_at_basins: Bool,
 ) -> Basin? {
-  roster = sharing.roster
+  roster = assignment.roster
   @searches += 1
   var posts: List<Size> = [site], villages = List<Size>(), entered = List<Size>(), most = 0, at = 0
   while at < posts.size {
@@ -74,7 +74,7 @@ fn Basins.search(
     at += 1
     @effort += walks.size
     for Walk { village, .. } in walks {
-      if @village_searches[village] == @searches or sharing.is_settled[village] { continue }
+      if @village_searches[village] == @searches or assignment.is_settled[village] { continue }
       @village_searches[village] = @searches
       if stops_at_basins and @most_from(village, bound) is some(given) {
         if not entered.has(@numbers[village]) {
@@ -87,9 +87,9 @@ fn Basins.search(
 
       villages.push(village)
       most += roster.waiting[village]
-      for share in roster.shares[village] {
-        if replace(edit @post_searches[share.post], @searches) != @searches {
-          posts.push(share.post)
+      for group in roster.groups[village] {
+        if replace(edit @post_searches[group.post], @searches) != @searches {
+          posts.push(group.post)
         }
       }
     }

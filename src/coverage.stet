@@ -1,7 +1,7 @@
 // Counts the people who have a post, as new posts open and close.
 import ./region { Capacity, Region, Village, max_metres }
-import ./shares { capacity_of }
-import ./sharing { Sharing }
+import ./groups { capacity_of }
+import ./assignment { Assignment }
 import ./travel {
   Metres, Travel, Walk, are_nearest_first, are_real, can_walk, has_no_repeats, walks_go_both_ways,
 }
@@ -105,10 +105,10 @@ pub spec fn leads_to(walks: [Walk], village: Int) -> Bool {
 pub type Coverage {
   pub readonly catchments: Catchments,
   pub readonly sites: List<Size>,
-  pub readonly nearby: List<Int>,  // how many posts serve each village
-  pub readonly in_reach: Int,      // how many people have at least one
-  pub readonly sharing: Sharing?,  // who goes to which, if the call has a capacity
-  pub readonly people: Int,        // how many people are covered
+  pub readonly nearby: List<Int>,        // how many posts serve each village
+  pub readonly in_reach: Int,            // how many people have at least one
+  pub readonly assignment: Assignment?,  // who goes to which, if the call has a capacity
+  pub readonly people: Int,              // how many people are covered
 }
   claim @nearby.size == @catchments.region().villages.size
   claim every village, count in @nearby {
@@ -117,11 +117,11 @@ pub type Coverage {
         + posts_serving(@catchments, @sites, village)
   }
   claim @in_reach == people_with_a_post(@catchments.region().villages, @nearby)
-  claim if @sharing is some(sharing) {
+  claim if @assignment is some(assignment) {
     @catchments.capacity is not none
-      and identical(sharing.roster.catchments, @catchments)
-      and sharing.posts == @catchments.region().posts + @sites
-      and @people == sharing.roster.served
+      and identical(assignment.roster.catchments, @catchments)
+      and assignment.posts == @catchments.region().posts + @sites
+      and @people == assignment.roster.served
   } else {
     @catchments.capacity is none and @people == @in_reach
   }
@@ -156,20 +156,22 @@ pub fn Coverage.new(take catchments: Catchments) -> Coverage {
     in_reach += recount(edit nearby, region.villages, catchments.of(post), 1)
   }
 
-  sharing = if catchments.capacity is none { none } else { Sharing(catchments) }
-  people = count_covered(in_reach, sharing)
-  Coverage { catchments, sites: [], nearby, in_reach, sharing, people }
+  assignment = if catchments.capacity is none { none } else { Assignment(catchments) }
+  people = count_covered(in_reach, assignment)
+  Coverage { catchments, sites: [], nearby, in_reach, assignment, people }
 }
 
-fn count_covered(in_reach: Int, sharing: Sharing?) -> Int { sharing?.roster.served else in_reach }
+fn count_covered(in_reach: Int, assignment: Assignment?) -> Int {
+  assignment?.roster.served else in_reach
+}
 
 pub fn Coverage.open(edit self, site: Size) {
   claim identical(@catchments, old @catchments), @sites == old @sites + [site]
 
   @in_reach += recount(edit @nearby, @catchments.region().villages, @catchments.of(site), 1)
   @sites.push(site)
-  if edit @sharing is some(sharing) { sharing.open(site) }
-  @people = count_covered(@in_reach, @sharing)
+  if edit @assignment is some(assignment) { assignment.open(site) }
+  @people = count_covered(@in_reach, @assignment)
 }
 
 // Closes the post at `sites[at]`.
@@ -184,8 +186,8 @@ pub fn Coverage.close(edit self, at: Size) {
 
   site = @sites.remove(at)
   @in_reach += recount(edit @nearby, @catchments.region().villages, @catchments.of(site), -1)
-  if edit @sharing is some(sharing) { sharing.close(site) }
-  @people = count_covered(@in_reach, @sharing)
+  if edit @assignment is some(assignment) { assignment.close(site) }
+  @people = count_covered(@in_reach, @assignment)
 }
 
 // Adds `change` to the count of each village that the walks lead to, and returns the change in the

@@ -31,7 +31,7 @@ fn check_counts(survey: Survey, season: Season, limit: Int, capacity: Capacity, 
   }
 }
 
-test "with a capacity, the count is the most people who can be shared out" (
+test "with a capacity, the count is the most people who can be assigned" (
   sketch: Sketch,
   season: Season,
   limit: Limit,

@@ -111,7 +111,7 @@ pub fn Model.covers(self, sites: [Text], village: Int) -> Bool {
 }
 
 pub fn Model.people(self, sites: [Text]) -> Int {
-  if @capacity is not none { return @share_out(sites).people }
+  if @capacity is not none { return @assign(sites).people }
   var people = 0
   for at, village in @survey.villages {
     if @covers(sites, at) { people += village.population }
@@ -123,9 +123,9 @@ pub fn Model.people(self, sites: [Text]) -> Int {
 // `walking` is people times metres, summed.
 pub data Outcome { people: Int, walking: Int }
 
-// The most people who can be shared out among the posts, and the least walking that serves them.
+// The most people who can be assigned to the posts, and the least walking that serves them.
 // They flow from a source to their villages, on to the posts in reach, and from those to a sink.
-pub fn Model.share_out(self, sites: [Text]) -> Outcome {
+pub fn Model.assign(self, sites: [Text]) -> Outcome {
   count = @survey.villages.size
   (source, sink) = (2 * count, 2 * count + 1)
   var edges = List<(Int, Int, u32, u32)>()  // from, to, the most people, and the metres

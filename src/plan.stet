@@ -3,8 +3,8 @@
 import ./coverage { Catchments, Coverage, people_served_at }
 import ./refusal { Refusal }
 import ./region { Village }
-import ./shares { most_served }
-import ./sharing { serves_the_most }
+import ./groups { most_served }
+import ./assignment { serves_the_most }
 import ./travel { can_walk }
 
 pub type Change = required(Size) | added(Size) | swapped(from: Size, to: Size) | removed(Size)
@@ -97,7 +97,7 @@ pub proof fn each_villager_counts_once(coverage: Coverage) {
   claim coverage.in_reach == people_within_reach(coverage.catchments, coverage.sites)
   claim coverage.people == people_covered(coverage.catchments, coverage.sites)
 
-  if coverage.sharing is some(sharing) { serves_the_most(sharing) }
+  if coverage.assignment is some(assignment) { serves_the_most(assignment) }
   villages = coverage.catchments.region().villages
   sum_same(
     range_list(0, villages.size),

@@ -48,9 +48,9 @@ spec fn tries_since(plan: Plan, at: Int, next_to_try: Int) -> Int {
 pub fn Planner.new(take plan: Plan) -> Planner {
   claim identical(result.plan, plan)
 
-  gains: Gains = match plan.coverage.sharing {
+  gains: Gains = match plan.coverage.assignment {
     none => :counted(count_gains(plan.coverage))
-    some(sharing) => :tried(Trials(sharing))
+    some(assignment) => :tried(Trials(assignment))
   }
 
   Planner { plan, gains }

@@ -218,9 +218,9 @@ fn send_plan(edit connection: Connection, edit planner: Planner, work: Work) -> 
 fn report_end(plan: Plan, stopped: Bool) -> Done {
   claim if succeeds { result.tells(plan) and result.stopped == stopped }
 
-  sharing = plan.coverage.sharing else return protocol.report_end(plan, stopped)
+  assignment = plan.coverage.assignment else return protocol.report_end(plan, stopped)
   catchments = plan.coverage.catchments
-  var transport = Transport(sharing.roster)
+  var transport = Transport(assignment.roster)
   while heavy.compute(() => transport.improved(catchments, batch_effort)) is some(better) {
     transport = better
   }

@@ -9,9 +9,9 @@ import ./plan {
 }
 import ./refusal { Refusal }
 import ./region { Capacity, Name, Names, Region, Survey, Village }
-import ./roster { Roster, a_roster_is_a_sharing, goes_to, name_each_post_once }
+import ./roster { Roster, a_roster_is_feasible, goes_to, name_each_post_once }
 import ./shared_travel { Work }
-import ./shares { Share, arriving, is_sharing, leaving, sent_to, total }
+import ./groups { Group, arriving, is_feasible, leaving, sent_to, total }
 import ./transport { Trips }
 import ./travel { Metres, Season }
 
@@ -113,7 +113,7 @@ pub spec fn Done.tells(self, plan: Plan) -> Bool {
     and @sites.size == sites.size
     and (every i, site in sites { is_named(villages, site, @sites[i]) })
     and if plan.has_capacity() {
-      any shares: List<List<Share>> { @tells_sharing(catchments, sites, shares) }
+      any groups: List<List<Group>> { @tells_groups(catchments, sites, groups) }
     } else {
       @tells_reach(catchments, sites)
     }
@@ -160,8 +160,8 @@ pub fn report_end(plan: Plan, stopped: Bool, trips: Trips = Map()) -> Done {
   region = plan.coverage.catchments.region()
   sites = plan.coverage.sites.map(site => region.name_of(site))
   covered = plan.coverage.people
-  if plan.coverage.sharing is some(sharing) {
-    roster = sharing.rearranged(trips)
+  if plan.coverage.assignment is some(assignment) {
+    roster = assignment.rearranged(trips)
     left_out = report_waiting(roster, plan.coverage)
     done = Done {
       stopped,
@@ -171,7 +171,7 @@ pub fn report_end(plan: Plan, stopped: Bool, trips: Trips = Map()) -> Done {
       posts: report_posts(roster, plan.coverage.sites),
     }
 
-    proof a_roster_is_a_sharing(roster, sharing.posts)
+    proof a_roster_is_feasible(roster, assignment.posts)
     return done
   }
 

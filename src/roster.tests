@@ -16,8 +16,8 @@ test "a village can be split between posts, and only partly served" {
   roster.admit(0, 1, 1)
   roster.admit(2, 1, 1)
   roster.admit(0, 1, 2)
-  expect roster.shares[1]
-    == [Share { post: 0, people: 3, metres: 2 }, Share { post: 2, people: 1, metres: 2 }]
+  expect roster.groups[1]
+    == [Group { post: 0, people: 3, metres: 2 }, Group { post: 2, people: 1, metres: 2 }]
   expect roster.served == 4 and roster.waiting[..3] == [1, 1, 0] and roster.rooms[..3] == [0, 0, 8]
 }
 
@@ -28,7 +28,7 @@ test "people who are released, or whose post closes, are waiting again" {
   roster.admit(2, 1, 3)
   roster.release(1, 2, 1)
   roster.close(0)
-  expect roster.shares.flatten() == [Share { post: 2, people: 2, metres: 2 }]
+  expect roster.groups.flatten() == [Group { post: 2, people: 2, metres: 2 }]
   expect roster.served == 2 and roster.waiting[..3] == [1, 3, 0] and roster.rooms[..3] == [0, 0, 7]
   expect not roster.has_post(0)
 }

@@ -19,9 +19,9 @@ pub spec fn is_refilled(roster: Roster, before: Roster, is_settled: [Bool]) -> B
   identical(roster.catchments, before.catchments)
     and roster.capacities == before.capacities
     and (every site, room in roster.rooms { room <= before.rooms[site] })
-    and every village, own in roster.shares {
+    and every village, own in roster.groups {
       is_settled.get(village) != true
-        or (own == before.shares[village] and roster.waiting[village] == before.waiting[village])
+        or (own == before.groups[village] and roster.waiting[village] == before.waiting[village])
     }
 }
 
@@ -78,10 +78,10 @@ fn Router.find_levels(
         if is_skipped(walk.village) { continue }
         @village_levels[walk.village] = level
         seen += roster.waiting[walk.village]
-        for share in roster.shares[walk.village] {
-          if @post_levels[share.post] >= first_level { continue }
-          (@post_levels[share.post], @cursors[share.post]) = (level + 1, 0)
-          onward.push(share.post)
+        for group in roster.groups[walk.village] {
+          if @post_levels[group.post] >= first_level { continue }
+          (@post_levels[group.post], @cursors[group.post]) = (level + 1, 0)
+          onward.push(group.post)
         }
       }
     }
@@ -157,12 +157,12 @@ fn Router.follow_chains(edit self, edit roster: Roster, is_settled: [Bool], star
 fn Router.next_in_chain(self, roster: Roster, post: Size, village: Size) -> Size? {
   level = @post_levels[post]
   if @village_levels[village] != level { return none }
-  share = try roster.shares[village].first_where(share => {
-    @post_levels[share.post] == level + 1
-      and @cursors[share.post] < roster.catchments.of(share.post).size
+  group = try roster.groups[village].first_where(group => {
+    @post_levels[group.post] == level + 1
+      and @cursors[group.post] < roster.catchments.of(group.post).size
   })
 
-  share.post
+  group.post
 }
 
 // Each post in the chain takes as many people as it can from the village at its cursor. The last
@@ -175,7 +175,7 @@ fn move_along(edit roster: Roster, is_settled: [Bool], chain: [Size], cursors: [
 
   var people = min(roster.rooms[chain[0]], roster.waiting[villages[chain.size - 1]])
   for i in 1..chain.size {
-    people = min(people, roster.share_of(villages[i - 1], chain[i]))
+    people = min(people, roster.people_sent(villages[i - 1], chain[i]))
   }
 
   for i in reverse 1..chain.size {

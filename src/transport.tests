@@ -1,22 +1,25 @@
 import random
 import ./model { Limit, Model, Outcome, SmallCapacity, Sketch, catchments_of, draw_district }
 import ./region { Capacity, Region, Survey }
-import ./sharing { Sharing }
+import ./assignment { Assignment }
 import ./travel { Season, Travel }
 
-fn solve(sharing: Sharing, effort: Int) -> Trips {
-  var transport = Transport(sharing.roster)
-  while transport.improved(sharing.roster.catchments, effort) is some(better) { transport = better }
+fn solve(assignment: Assignment, effort: Int) -> Trips {
+  var transport = Transport(assignment.roster)
+  while transport.improved(assignment.roster.catchments, effort) is some(better) {
+    transport = better
+  }
+
   transport.trips()
 }
 
 fn check_walking(survey: Survey, season: Season, limit: Int, capacity: Capacity) {
-  sharing = Sharing(catchments_of(survey, season, limit, capacity))
-  roster = sharing.rearranged(solve(sharing, effort: 100))
-  expect solve(sharing, effort: 1 << 30) == solve(sharing, effort: 0)
-  walking = roster.shares.flatten().sum(share => Int(share.people) * share.metres)
+  assignment = Assignment(catchments_of(survey, season, limit, capacity))
+  roster = assignment.rearranged(solve(assignment, effort: 100))
+  expect solve(assignment, effort: 1 << 30) == solve(assignment, effort: 0)
+  walking = roster.groups.flatten().sum(group => Int(group.people) * group.metres)
   expect Outcome { people: roster.served, walking }
-    == Model(survey, season, limit, capacity).share_out([])
+    == Model(survey, season, limit, capacity).assign([])
 }
 
 test "the most people are served, with the least walking" (
@@ -44,6 +47,6 @@ test "a tie in walking goes the same way, whatever limits the travel was extende
     start = Travel(Frozen.of(Region(survey)), :dry)
     direct = Catchments(Frozen.of(start.extended(6)), 6, 25)
     shared = Catchments(Frozen.of(start.extended(1 + rng.below(5)).extended(9)), 6, 25)
-    expect solve(Sharing(shared), effort: 100) == solve(Sharing(direct), effort: 100)
+    expect solve(Assignment(shared), effort: 100) == solve(Assignment(direct), effort: 100)
   }
 }

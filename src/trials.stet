@@ -2,7 +2,7 @@
 // the others could pass to it, so it's found by trying one there. Few sites need a trial, since
 // opening a post never makes another site gain more.
 import ./basins { Basins }
-import ./sharing { Sharing }
+import ./assignment { Assignment }
 import ./travel { Walk }
 
 // Following chains for this many times the size of a site's catchment makes it worth keeping a
@@ -10,7 +10,7 @@ import ./travel { Walk }
 const long_search = 100
 
 pub type Trials {
-  sharing: Sharing,  // among the plan's posts
+  assignment: Assignment,  // among the plan's posts
   // at least as much as a post in each village would gain, or 0 if none may go there
   bounds: List<Int>,
   is_fresh: List<Bool>,     // whether the bound has been made exact for a swap, since it last rose
@@ -29,31 +29,38 @@ fn is_better(a: Candidate, b: Candidate) -> Bool {
   a.gain > b.gain or (a.gain == b.gain and a.site < b.site)
 }
 
-pub fn Trials.new(take sharing: Sharing) -> Trials {
-  bounds = List.filled_by(sharing.is_settled.size, site => {
-    if is_open_to(sharing, site) { gain_range(sharing, site).1 } else { 0 }
+pub fn Trials.new(take assignment: Assignment) -> Trials {
+  bounds = List.filled_by(assignment.is_settled.size, site => {
+    if is_open_to(assignment, site) { gain_range(assignment, site).1 } else { 0 }
   })
 
   unmarked = List.filled(bounds.size, false)
-  Trials { sharing, bounds, is_fresh: unmarked, is_needed: unmarked, basins: Basins(bounds.size) }
+  Trials {
+    assignment,
+    bounds,
+    is_fresh: unmarked,
+    is_needed: unmarked,
+    basins: Basins(bounds.size),
+  }
 }
 
 // Roughly how many walks and sites it has looked at.
-pub fn Trials.effort(self) -> Int { @own_effort + @sharing.effort() + @basins.effort }
+pub fn Trials.effort(self) -> Int { @own_effort + @assignment.effort() + @basins.effort }
 
 // Whether a new post may go at this site.
-fn is_open_to(sharing: Sharing, site: Size) -> Bool {
-  sharing.roster.catchments.region().villages[site].can_host and not sharing.roster.has_post(site)
+fn is_open_to(assignment: Assignment, site: Size) -> Bool {
+  assignment.roster.catchments.region().villages[site].can_host
+    and not assignment.roster.has_post(site)
 }
 
 // The least and the most that a post here could gain. It can take those who are waiting, and taking
 // anyone from a settled village wouldn't help.
-fn gain_range(sharing: Sharing, site: Size) -> (Int, Int) {
-  catchments = sharing.roster.catchments
+fn gain_range(assignment: Assignment, site: Size) -> (Int, Int) {
+  catchments = assignment.roster.catchments
   var waiting = 0, unsettled = 0
   for walk in catchments.of(site) {
-    if sharing.is_settled[walk.village] { continue }
-    waiting += sharing.roster.waiting[walk.village]
+    if assignment.is_settled[walk.village] { continue }
+    waiting += assignment.roster.waiting[walk.village]
     unsettled += catchments.region().villages[walk.village].population
   }
 
@@ -73,7 +80,7 @@ pub fn Trials.open_best(edit self, to_beat: Int) -> Size? {
   var queue = Heap.of(candidates, is_better), is_exact = Set<Size>()
   while queue.pop(is_better) is some(Candidate { site, .. }) {
     if is_exact.has(site) {
-      @sharing.open(site)
+      @assignment.open(site)
       @bounds[site] = 0
       @has_gains = false
       return site
@@ -91,10 +98,10 @@ pub fn Trials.open_best(edit self, to_beat: Int) -> Size? {
 // Lowers the site's bound if there's a quick way to, and otherwise makes it exact. Returns whether
 // it's known to be exact.
 fn Trials.tighten(edit self, site: Size) -> Bool {
-  walks = @sharing.roster.catchments.of(site).size
+  walks = @assignment.roster.catchments.of(site).size
   @own_effort += walks
   bound = @bounds[site]
-  (least, most) = gain_range(@sharing, site)
+  (least, most) = gain_range(@assignment, site)
   @bounds[site] = min(bound, most)
   if @bounds[site] == least { return true }
   if @bounds[site] < bound { return false }
@@ -102,7 +109,7 @@ fn Trials.tighten(edit self, site: Size) -> Bool {
   effort = @effort()
   is_exact = @tighten_along_chains(site)
   if @bounds[site] < bound and @effort() - effort > long_search * walks {
-    @basins.explore(@sharing, site, bound)
+    @basins.explore(@assignment, site, bound)
   }
 
   is_exact
@@ -110,16 +117,16 @@ fn Trials.tighten(edit self, site: Size) -> Bool {
 
 fn Trials.tighten_along_chains(edit self, site: Size) -> Bool {
   bound = @bounds[site]
-  @bounds[site] = @basins.most_gain(@sharing, site, bound)
+  @bounds[site] = @basins.most_gain(@assignment, site, bound)
   if @bounds[site] < bound { return false }
 
   // The chains may be too narrow for the people whom they lead to. After a trial that stays out of
   // the basins, they lead only to those whom it gained, and to the basins.
-  least = @sharing.gain_of(site, village => @basins.most_from(village, bound) is not none)
-  if least < bound { @bounds[site] = @basins.most_gain(@sharing, site, bound) }
+  least = @assignment.gain_of(site, village => @basins.most_from(village, bound) is not none)
+  if least < bound { @bounds[site] = @basins.most_gain(@assignment, site, bound) }
   if @bounds[site] == least { return true }
   if @bounds[site] < bound { return false }
-  @bounds[site] = @sharing.gain_of(site)
+  @bounds[site] = @assignment.gain_of(site)
   true
 }
 
@@ -175,24 +182,24 @@ fn Trials.finds_a_gain(edit self) -> Bool {
 // Once no site gains anybody, no swap can, and removing a post never changes that. Nor does it make
 // another post any less needed.
 fn Trials.remove_unless_needed(edit self, site: Size) -> Verdict {
-  if @is_needed[site] or is_only_post_for_some(@sharing, site) { return :keep }
+  if @is_needed[site] or is_only_post_for_some(@assignment, site) { return :keep }
   loss = @close(site)
   if loss == 0 { return :remove }
 
   // With this post, those that are now cut off have at most this much room to spare between them.
   // Finding that out can take a search of the whole region, so it has to serve for them all.
-  spare = @sharing.roster.catchments.capacity_at(site) - loss
-  for post in @sharing.cut_off_posts() {
-    if @sharing.roster.capacities[post] > spare { @is_needed[post] = true }
+  spare = @assignment.roster.catchments.capacity_at(site) - loss
+  for post in @assignment.cut_off_posts() {
+    if @assignment.roster.capacities[post] > spare { @is_needed[post] = true }
   }
 
-  @sharing.open(site)
+  @assignment.open(site)
   :keep
 }
 
 // Whether the post serves a village that can reach no other.
-fn is_only_post_for_some(sharing: Sharing, site: Size) -> Bool {
-  roster = sharing.roster
+fn is_only_post_for_some(assignment: Assignment, site: Size) -> Bool {
+  roster = assignment.roster
   roster.catchments.of(site).any(walk => {
     roster.sends(walk.village, site)
       and not roster.catchments.of(walk.village)
@@ -203,23 +210,23 @@ fn is_only_post_for_some(sharing: Sharing, site: Size) -> Bool {
 // Closes the post, and returns how many fewer people are served. If no site could beat that, the
 // bounds are left as they are, since the post will be reopened or wasn't needed.
 fn Trials.close(edit self, site: Size) -> Int {
-  served = @sharing.roster.served
-  @sharing.close(site)
+  served = @assignment.roster.served
+  @assignment.close(site)
   @basins.forget()
-  loss = served - @sharing.roster.served
+  loss = served - @assignment.roster.served
   if @might_beat(loss) { @raise_bounds(site, loss) }
   loss
 }
 
 fn Trials.reopen(edit self, site: Size, bounds_with_post: [Int]) {
-  @sharing.open(site)
+  @assignment.open(site)
   for other, edit bound in @bounds { bound = min(bound, bounds_with_post[other]) }
 }
 
 // A site can only replace a post if it would help beside that post too, and is large enough.
 fn Trials.might_beat(self, loss: Int) -> Bool {
   for site, bound in @bounds {
-    if bound > 0 and @sharing.roster.catchments.capacity_at(site) > loss { return true }
+    if bound > 0 and @assignment.roster.catchments.capacity_at(site) > loss { return true }
   }
 
   false
@@ -229,7 +236,7 @@ fn Trials.might_beat(self, loss: Int) -> Bool {
 fn Trials.stale_rivals(self, loss: Int) -> List<Size> {
   var rivals = List<Size>()
   for site, bound in @bounds {
-    if bound > loss and not @is_fresh[site] and gain_range(@sharing, site).1 > loss {
+    if bound > loss and not @is_fresh[site] and gain_range(@assignment, site).1 > loss {
       rivals.push(site)
     }
   }
@@ -241,8 +248,8 @@ fn Trials.stale_rivals(self, loss: Int) -> List<Size> {
 // unsettled villages and posts leads to it from the one that closed. Paths go both ways, so the
 // sites that can serve a village are its own catchment.
 fn Trials.raise_bounds(edit self, closed: Size, loss: Int) {
-  roster = @sharing.roster
-  var is_visited = copy @sharing.is_settled, is_raised = List.filled(@bounds.size, false)
+  roster = @assignment.roster
+  var is_visited = copy @assignment.is_settled, is_raised = List.filled(@bounds.size, false)
   var posts: List<Size> = [closed]
   while posts.pop() is some(post) {
     for walk in roster.catchments.of(post) {
@@ -252,7 +259,7 @@ fn Trials.raise_bounds(edit self, closed: Size, loss: Int) {
         if replace(edit is_raised[site], true) { continue }
         if roster.has_post(site) {
           posts.push(site)
-        } else if is_open_to(@sharing, site) {
+        } else if is_open_to(@assignment, site) {
           @bounds[site] = min(@bounds[site] + loss, roster.catchments.capacity_at(site))
         }
       }

@@ -5,15 +5,15 @@ import ./region { Capacity }
 // A bound that's too low seldom changes a small plan, so this looks at the bounds themselves.
 fn check_bounds(trials: Trials) {
   for site, bound in trials.bounds {
-    if not is_open_to(trials.sharing, site) {
+    if not is_open_to(trials.assignment, site) {
       expect bound == 0
       continue
     }
 
-    var opened = copy trials.sharing
+    var opened = copy trials.assignment
     opened.open(site)
-    gain = opened.roster.served - trials.sharing.roster.served
-    (least, most) = gain_range(trials.sharing, site)
+    gain = opened.roster.served - trials.assignment.roster.served
+    (least, most) = gain_range(trials.assignment, site)
     expect least <= gain <= min(most, bound)
   }
 }
@@ -23,10 +23,10 @@ test "no site would gain more than its bound, however posts are added and moved"
   for _ in 0..200 {
     survey = draw_district(edit rng, 60)
     capacity = Capacity(6 + rng.below(20))
-    var trials = Trials(Sharing(catchments_of(survey, :dry, 1 + rng.below(5), capacity)))
+    var trials = Trials(Assignment(catchments_of(survey, :dry, 1 + rng.below(5), capacity)))
     for _ in 0..20 {
       // Posts in random places are often worth moving, unlike those that a search would choose.
-      posts = trials.sharing.posts.filter(post => survey.villages[post].can_host)
+      posts = trials.assignment.posts.filter(post => survey.villages[post].can_host)
       if rng.below(3) > 0 and rng.choice(posts) is some(post) {
         if trials.reconsider(post) is :move_to(_) { moves += 1 }
       } else {
@@ -45,14 +45,14 @@ test "once no site gains anybody, a post is removed just if as many are served w
   for _ in 0..200 {
     survey = draw_district(edit rng, 150)
     capacity = Capacity(6 + rng.below(20))
-    var trials = Trials(Sharing(catchments_of(survey, :dry, 1 + rng.below(5), capacity)))
+    var trials = Trials(Assignment(catchments_of(survey, :dry, 1 + rng.below(5), capacity)))
     while trials.open_best(to_beat: 0) is not none {}
-    var posts = copy trials.sharing.posts
+    var posts = copy trials.assignment.posts
     rng.shuffle(edit posts)
     for post in posts {
-      var closed = copy trials.sharing
+      var closed = copy trials.assignment
       closed.close(post)
-      is_needed = closed.roster.served < trials.sharing.roster.served
+      is_needed = closed.roster.served < trials.assignment.roster.served
       if trials.is_needed[post] { spared += 1 }
       if not is_needed { removals += 1 }
       expect trials.reconsider(post) == if is_needed { Verdict.keep } else { Verdict.remove }

@@ -1,23 +1,23 @@
-// What it means to share people out among posts. These terms are for claims, and go only by the
-// region and the call. In each, `shares` has a list for each village.
+// What it means to assign people to posts. These terms are for claims, and go only by the
+// region and the call. In each, `groups` has a list for each village.
 import ./coverage { Catchments }
 
 // Some of a village's people, who go to the post at a site.
-pub data Share { post: u32, people: u32, metres: u32 }
+pub data Group { post: u32, people: u32, metres: u32 }
 
 // How many of one village's people have a post.
-pub spec fn leaving(own: [Share]) -> Int { own.sum(share => share.people) }
+pub spec fn leaving(own: [Group]) -> Int { own.sum(group => group.people) }
 
 // How many of one village's people go to this post.
-pub spec fn sent_to(own: [Share], post: Int) -> Int {
-  own.sum(share => if share.post == post { share.people } else { 0 })
+pub spec fn sent_to(own: [Group], post: Int) -> Int {
+  own.sum(group => if group.post == post { group.people } else { 0 })
 }
 
-pub spec fn arriving(shares: [List<Share>], post: Int) -> Int {
-  shares.sum(own => sent_to(own, post))
+pub spec fn arriving(groups: [List<Group>], post: Int) -> Int {
+  groups.sum(own => sent_to(own, post))
 }
 
-pub spec fn total(shares: [List<Share>]) -> Int { shares.sum(own => leaving(own)) }
+pub spec fn total(groups: [List<Group>]) -> Int { groups.sum(own => leaving(own)) }
 
 // A village's own capacity, or else the call's.
 pub spec fn capacity_of(catchments: Catchments, site: Int) -> Int {
@@ -31,19 +31,19 @@ pub spec fn capacity_of(catchments: Catchments, site: Int) -> Int {
 }
 
 // Whether nobody has two posts, or one that's out of reach, and no post is over its capacity.
-pub spec fn is_sharing(catchments: Catchments, posts: [Size], shares: [List<Share>]) -> Bool {
+pub spec fn is_feasible(catchments: Catchments, posts: [Size], groups: [List<Group>]) -> Bool {
   villages = catchments.region().villages
-  shares.size == villages.size
-    and (every village, own in shares { leaving(own) <= villages[village].population })
-    and (every village, own in shares {
-      every share in own {
-        posts.has(Size(share.post)) and catchments.serves(share.post, village)
+  groups.size == villages.size
+    and (every village, own in groups { leaving(own) <= villages[village].population })
+    and (every village, own in groups {
+      every group in own {
+        posts.has(Size(group.post)) and catchments.serves(group.post, village)
       }
     })
-    and every post in posts { arriving(shares, post) <= capacity_of(catchments, post) }
+    and every post in posts { arriving(groups, post) <= capacity_of(catchments, post) }
 }
 
-// The largest number of people who can be shared out among the posts.
+// The largest number of people who can be assigned to the posts.
 pub spec fn most_served(catchments: Catchments, posts: [Size]) -> Int {
   opaque
   most_up_to(catchments, posts, catchments.region().villages.sum(village => village.population))
@@ -61,29 +61,29 @@ spec fn most_up_to(catchments: Catchments, posts: [Size], people: Int) -> Int {
 }
 
 spec fn can_serve(catchments: Catchments, posts: [Size], people: Int) -> Bool {
-  any shares: List<List<Share>> {
-    is_sharing(catchments, posts, shares) and total(shares) == people
+  any groups: List<List<Group>> {
+    is_feasible(catchments, posts, groups) and total(groups) == people
   }
 }
 
-// Whether no sharing out among the posts serves more than this many people.
+// Whether no assignment to the posts serves more than this many people.
 pub spec fn none_serves_more(catchments: Catchments, posts: [Size], people: Int) -> Bool {
-  every other: List<List<Share>> {
-    if is_sharing(catchments, posts, other) { total(other) <= people }
+  every other: List<List<Group>> {
+    if is_feasible(catchments, posts, other) { total(other) <= people }
   }
 }
 
 pub proof fn the_unbeaten_serves_most(
   catchments: Catchments,
   posts: [Size],
-  shares: List<List<Share>>,
+  groups: List<List<Group>>,
 ) {
-  require is_sharing(catchments, posts, shares), none_serves_more(catchments, posts, total(shares))
-  claim most_served(catchments, posts) == total(shares)
+  require is_feasible(catchments, posts, groups), none_serves_more(catchments, posts, total(groups))
+  claim most_served(catchments, posts) == total(groups)
 
   villages = catchments.region().villages
   everyone = villages.sum(village => village.population)
-  counts_down_to(catchments, posts, total(shares), everyone)
+  counts_down_to(catchments, posts, total(groups), everyone)
 }
 
 proof fn counts_down_to(catchments: Catchments, posts: [Size], most: Int, from: Int) {

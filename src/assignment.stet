@@ -1,20 +1,20 @@
-// Shares out as many people as possible among the posts, as they open and close.
+// Assigns as many people as possible to the posts, as they open and close.
 //
 // A village is *settled* if a post with room could take its people, directly or along a chain.
 // Everyone there has a post, and every post that an unsettled village can reach is full of people
 // from unsettled villages. That's why no other roster could serve more.
-part proofs/sharing
+part proofs/assignment
 
 import ./coverage { Catchments, serving_is_mutual }
-import ./roster { Roster, a_roster_is_a_sharing, goes_to }
+import ./roster { Roster, a_roster_is_feasible, goes_to }
 import ./router { Router, skips_none }
-import ./shares {
-  Share, arriving, is_sharing, leaving, most_served, none_serves_more, sent_to,
+import ./groups {
+  Group, arriving, is_feasible, leaving, most_served, none_serves_more, sent_to,
   the_unbeaten_serves_most, total,
 }
 import ./transport { Trips }
 
-pub type Sharing {
+pub type Assignment {
   pub readonly roster: Roster,
   pub readonly is_settled: List<Bool>,  // for each village
   is_done: List<Bool>,                  // for each post, whether its whole catchment was settled
@@ -32,38 +32,38 @@ spec fn are_marks_for(
   is_done: [Bool],
   pending: [Size],
 ) -> Bool {
-  is_settled.size == roster.shares.size
-    and is_done.size == roster.shares.size
+  is_settled.size == roster.groups.size
+    and is_done.size == roster.groups.size
     and (every post in 0..is_done.size {
       every village in 0..is_settled.size {
         if is_done[post] and roster.catchments.serves(post, village) { is_settled[village] }
       }
     })
     and (every village, waiting in roster.waiting { not is_settled[village] or waiting == 0 })
-    and every village, own in roster.shares {
-      every share in own {
-        not is_settled[village] or is_done[share.post] or pending.has(Size(share.post))
+    and every village, own in roster.groups {
+      every group in own {
+        not is_settled[village] or is_done[group.post] or pending.has(Size(group.post))
       }
     }
 }
 
-pub proof fn serves_the_most(sharing: Sharing) {
-  spec catchments = sharing.roster.catchments
+pub proof fn serves_the_most(assignment: Assignment) {
+  spec catchments = assignment.roster.catchments
 
-  claim sharing.roster.served == most_served(catchments, sharing.posts)
-  claim none_serves_more(catchments, sharing.posts, sharing.roster.served)
+  claim assignment.roster.served == most_served(catchments, assignment.posts)
+  claim none_serves_more(catchments, assignment.posts, assignment.roster.served)
 
-  prove every other: List<List<Share>> {
-    if is_sharing(catchments, sharing.posts, other) { total(other) <= sharing.roster.served }
+  prove every other: List<List<Group>> {
+    if is_feasible(catchments, assignment.posts, other) { total(other) <= assignment.roster.served }
   } by {
-    is_not_beaten(sharing, other)
+    is_not_beaten(assignment, other)
   }
 
-  the_unbeaten_serves_most(catchments, sharing.posts, sharing.roster.shares)
+  the_unbeaten_serves_most(catchments, assignment.posts, assignment.roster.groups)
 }
 
 // Starts with the existing posts.
-pub fn Sharing.new(catchments: Catchments) -> Sharing {
+pub fn Assignment.new(catchments: Catchments) -> Assignment {
   claim identical(result.roster.catchments, catchments), result.posts == catchments.region().posts
 
   posts = catchments.region().posts
@@ -78,13 +78,13 @@ pub fn Sharing.new(catchments: Catchments) -> Sharing {
 
   router.fill(edit roster, is_settled, posts)
   settle(roster, edit is_settled, edit is_done, posts)
-  Sharing { roster, is_settled, is_done, posts, router }
+  Assignment { roster, is_settled, is_done, posts, router }
 }
 
 // Roughly how many walks it has looked at.
-pub fn Sharing.effort(self) -> Int { @router.effort }
+pub fn Assignment.effort(self) -> Int { @router.effort }
 
-pub fn Sharing.open(edit self, site: Size) {
+pub fn Assignment.open(edit self, site: Size) {
   claim identical(@roster.catchments, old @roster.catchments), @posts == old @posts + [site]
 
   @posts.push(site)
@@ -93,7 +93,7 @@ pub fn Sharing.open(edit self, site: Size) {
   settle(@roster, edit @is_settled, edit @is_done, [site])
 }
 
-pub fn Sharing.close(edit self, site: Size) {
+pub fn Assignment.close(edit self, site: Size) {
   claim identical(@roster.catchments, old @roster.catchments)
   claim every at, post in old @posts { post != site or @posts == (old @posts).without(at) }
 
@@ -135,12 +135,12 @@ pub fn Sharing.close(edit self, site: Size) {
 }
 
 // The posts that are full, and whose people couldn't go to one that has room, even along a chain.
-pub fn Sharing.cut_off_posts(self) -> List<Size> { @posts.filter(post => not @is_done[post]) }
+pub fn Assignment.cut_off_posts(self) -> List<Size> { @posts.filter(post => not @is_done[post]) }
 
 // How many more people would be served with a post at this site, by chains that go through no
 // village that's skipped. The same number are served afterward as before, though they may be
 // different people.
-pub fn Sharing.gain_of(edit self, site: Size, is_skipped: fn(Size) -> Bool = skips_none) -> Int {
+pub fn Assignment.gain_of(edit self, site: Size, is_skipped: fn(Size) -> Bool = skips_none) -> Int {
   served = @roster.served
   @roster.open(site)
   @router.fill(edit @roster, @is_settled, [site], is_skipped)
@@ -151,7 +151,7 @@ pub fn Sharing.gain_of(edit self, site: Size, is_skipped: fn(Size) -> Bool = ski
 
 // Returns another roster for the same posts, in which people make these trips. It panics unless
 // they serve as many.
-pub fn Sharing.rearranged(self, trips: Trips) -> Roster {
+pub fn Assignment.rearranged(self, trips: Trips) -> Roster {
   claim result.is_for(@roster.catchments, @posts), result.served == @roster.served
 
   var roster = Roster(@roster.catchments)
@@ -251,13 +251,13 @@ fn settle(roster: Roster, edit is_settled: [Bool], edit is_done: [Bool], posts: 
       if roster.waiting[walk.village] > 0 { panic("more people could be served") }
       is_settled[walk.village] = true
       spec before = pending
-      for count, share in roster.shares[walk.village] {
+      for count, group in roster.groups[walk.village] {
         invariant every site in before { pending.has(site) }
-        invariant every done in roster.shares[walk.village][..count] {
+        invariant every done in roster.groups[walk.village][..count] {
           pending.has(Size(done.post))
         }
 
-        pending.push(share.post)
+        pending.push(group.post)
       }
     }
 
