@@ -74,7 +74,10 @@ fn Basins.search(
     at += 1
     @effort += walks.size
     for Walk { village, .. } in walks {
-      if @village_searches[village] == @searches or assignment.is_settled[village] { continue }
+      if @village_searches[village] == @searches or assignment.marks.is_settled[village] {
+        continue
+      }
+
       @village_searches[village] = @searches
       if stops_at_basins and @most_from(village, bound) is some(given) {
         if not entered.has(@numbers[village]) {

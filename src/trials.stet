@@ -30,7 +30,7 @@ fn is_better(a: Candidate, b: Candidate) -> Bool {
 }
 
 pub fn Trials.new(take assignment: Assignment) -> Trials {
-  bounds = List.filled_by(assignment.is_settled.size, site => {
+  bounds = List.filled_by(assignment.marks.is_settled.size, site => {
     if is_open_to(assignment, site) { gain_range(assignment, site).1 } else { 0 }
   })
 
@@ -59,7 +59,7 @@ fn gain_range(assignment: Assignment, site: Size) -> (Int, Int) {
   catchments = assignment.roster.catchments
   var waiting = 0, unsettled = 0
   for walk in catchments.of(site) {
-    if assignment.is_settled[walk.village] { continue }
+    if assignment.marks.is_settled[walk.village] { continue }
     waiting += assignment.roster.waiting[walk.village]
     unsettled += catchments.region().villages[walk.village].population
   }
@@ -249,7 +249,7 @@ fn Trials.stale_rivals(self, loss: Int) -> List<Size> {
 // sites that can serve a village are its own catchment.
 fn Trials.raise_bounds(edit self, closed: Size, loss: Int) {
   roster = @assignment.roster
-  var is_visited = copy @assignment.is_settled, is_raised = List.filled(@bounds.size, false)
+  var is_visited = copy @assignment.marks.is_settled, is_raised = List.filled(@bounds.size, false)
   var posts: List<Size> = [closed]
   while posts.pop() is some(post) {
     for walk in roster.catchments.of(post) {

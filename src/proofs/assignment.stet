@@ -69,7 +69,7 @@ proof fn total_in_parts(groups: [List<Group>], is_settled: [Bool]) {
 
 proof fn no_post_takes_more(assignment: Assignment, other: [List<Group>], post: Size) {
   spec roster = assignment.roster
-  spec is_settled = assignment.is_settled
+  spec is_settled = assignment.marks.is_settled
 
   require is_feasible(roster.catchments, assignment.posts, other), post < other.size
 
@@ -78,7 +78,7 @@ proof fn no_post_takes_more(assignment: Assignment, other: [List<Group>], post: 
   all = range_list(0, other.size)
   prove every own in other { sent_to(own, post) >= 0 }
   prove every own in roster.groups { sent_to(own, post) >= 0 }
-  if assignment.is_done[post] or not assignment.posts.has(post) {
+  if assignment.marks.is_done[post] or not assignment.posts.has(post) {
     prove every village in 0..other.size {
       is_settled[village] or not goes_to(other[village], post)
     }
@@ -100,7 +100,7 @@ proof fn is_not_beaten(assignment: Assignment, other: [List<Group>]) {
   claim total(other) <= assignment.roster.served
 
   groups = assignment.roster.groups
-  is_settled = assignment.is_settled
+  is_settled = assignment.marks.is_settled
   all = range_list(0, groups.size)
   total_in_parts(groups, is_settled)
   total_in_parts(other, is_settled)
