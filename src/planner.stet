@@ -144,7 +144,7 @@ fn add_by_trials(edit plan: Plan, edit trials: Trials) -> Bool {
   claim if result { improves(old plan, plan) } else { identical(plan, old plan) }
 
   before = plan.coverage.people
-  site = trials.open_best(to_beat: 0) else return false
+  site = trials.open_best() else return false
   if not plan.is_open_to(site) { panic("no post may go there") }
   plan.add(site)
   if plan.coverage.people <= before { panic("the site gains nobody") }

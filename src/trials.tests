@@ -1,20 +1,13 @@
 import random
+import ./bounds { check_bounds }
 import ./model { catchments_of, draw_district }
 import ./region { Capacity }
 
-// A bound that's too low seldom changes a small plan, so this looks at the bounds themselves.
-fn check_bounds(trials: Trials) {
-  for site, bound in trials.bounds {
-    if not is_open_to(trials.assignment, site) {
-      expect bound == 0
-      continue
-    }
-
-    var opened = copy trials.assignment
-    opened.open(site)
-    gain = opened.roster.served - trials.assignment.roster.served
-    (least, most) = gain_range(trials.assignment, site)
-    expect least <= gain <= min(most, bound)
+// While pruning, each site's bound is 0.
+fn bounds_of(trials: Trials) -> List<Int> {
+  match trials.phase {
+    :improving(bounds) => bounds.most_gains
+    :pruning(_) => List.filled(trials.assignment.roster.groups.size, 0)
   }
 }
 
@@ -30,10 +23,10 @@ test "no site would gain more than its bound, however posts are added and moved"
       if rng.below(3) > 0 and rng.choice(posts) is some(post) {
         if trials.reconsider(post) is :move_to(_) { moves += 1 }
       } else {
-        _ = trials.open_best(to_beat: 0)
+        _ = trials.open_best()
       }
 
-      check_bounds(trials)
+      check_bounds(bounds_of(trials), trials.assignment)
     }
   }
 
@@ -46,14 +39,14 @@ test "once no site gains anybody, a post is removed just if as many are served w
     survey = draw_district(edit rng, 150)
     capacity = Capacity(6 + rng.below(20))
     var trials = Trials(Assignment(catchments_of(survey, :dry, 1 + rng.below(5), capacity)))
-    while trials.open_best(to_beat: 0) is not none {}
+    while trials.open_best() is not none {}
     var posts = copy trials.assignment.posts
     rng.shuffle(edit posts)
     for post in posts {
       var closed = copy trials.assignment
       closed.close(post)
       is_needed = closed.roster.served < trials.assignment.roster.served
-      if trials.is_needed[post] { spared += 1 }
+      if trials.phase is :pruning(is_known_needed) and is_known_needed[post] { spared += 1 }
       if not is_needed { removals += 1 }
       expect trials.reconsider(post) == if is_needed { Verdict.keep } else { Verdict.remove }
     }
