@@ -27,7 +27,11 @@ const stop_interval = 20ms
 // a time. That's long enough to be worth copying its state.
 const batch_effort = 10_000_000
 
-// A refusal comes before anything has been sent.
+// What came of giving the search a turn.
+type Progress = advanced | finished | stopped
+
+// A refusal comes before anything has been sent, except that a plan with a capacity can run out of
+// memory partway, and is then refused as `full`.
 pub fn answer(edit connection: Connection, question: Question) {
   // The caller is sent one plan, which is the one that they asked for.
   claim before send_plan(_, planner, _) {
@@ -105,22 +109,8 @@ fn send_plan(edit connection: Connection, edit planner: Planner, work: Work) -> 
   }))
 
   stopped = stream_steps(edit connection, edit planner, edit sent)
-  sent.send(edit connection, :done(report_end(planner.plan, stopped)))
+  sent.send(edit connection, :done(work_out_end(planner.plan, stopped)))
   sent
-}
-
-// With a capacity, finding the least walking is heavy work.
-fn report_end(plan: Plan, stopped: Bool) -> Done {
-  claim if succeeds { result.tells(plan) and result.stopped == stopped }
-
-  assignment = plan.coverage.assignment else return protocol.report_end(plan, stopped)
-  catchments = plan.coverage.catchments
-  var transport = Transport(assignment.roster)
-  while heavy.compute(() => transport.improved(catchments, batch_effort)) is some(better) {
-    transport = better
-  }
-
-  heavy.compute(() => protocol.report_end(plan, stopped, transport.trips()))
 }
 
 // Sends each of the plan's steps, and returns whether the search was stopped before its end.
@@ -137,45 +127,79 @@ fn stream_steps(edit connection: Connection, edit planner: Planner, edit sent: T
     invariant planner.plan.has_terms_of(old planner.plan),
       tell_steps(sent.replies, planner.plan, count)
 
-    region = planner.plan.coverage.catchments.region()
-    for at, step in planner.plan.steps[count..] {
-      invariant tell_steps(sent.replies, planner.plan, count + at)
-
-      sent.send(edit connection, protocol.report_step(region, step))
+    send_steps(edit connection, planner.plan, edit sent, from: count)
+    count = planner.plan.steps.size
+    if not tasks.yield_now() { return true }
+    progress = if planner.plan.has_capacity() {
+      advance_on_helper(edit connection, edit planner)
+    } else {
+      advance_here(edit connection, edit planner, edit lookout)
     }
 
-    count = planner.plan.steps.size
-    connection.flush()
-    if not tasks.yield_now() or should_stop(edit connection, edit lookout) { return true }
-    if not planner.plan.has_capacity() {
-      if not planner.advance() { return false }
-    } else {
-      advanced = advance_unless_stopped(edit connection, planner) else return true
-      planner = advanced else return false
-      lookout = Lookout()  // Another has been reading meanwhile.
+    match progress {
+      :advanced => {}
+      :finished => return false
+      :stopped => return true
     }
   }
+}
+
+fn send_steps(edit connection: Connection, plan: Plan, edit sent: Transcript, from: Size) {
+  proved require tell_steps(sent.replies, plan, from)
+  claim if succeeds { tell_steps(sent.replies, plan, plan.steps.size) }
+
+  region = plan.coverage.catchments.region()
+  for at, step in plan.steps[from..] {
+    invariant tell_steps(sent.replies, plan, from + at)
+
+    sent.send(edit connection, protocol.report_step(region, step))
+  }
+
+  connection.flush()
+}
+
+// With no capacity, each step is quick, so it's enough to look for a stop between them.
+fn advance_here(
+  edit connection: Connection,
+  edit planner: Planner,
+  edit lookout: Lookout,
+) -> Progress {
+  if should_stop(edit connection, edit lookout) { return :stopped }
+  if planner.advance() { :advanced } else { :finished }
 }
 
 // With a capacity, even one step can take long, so the search runs on a helper thread while this
-// one listens. A stop drops what the helper was doing, and then this returns none.
-fn advance_unless_stopped(edit connection: Connection, planner: Planner) -> Planner?? {
-  claim if succeeds and result is some(some(next)) {
+// one listens. A stop cancels the helper, and drops what it was doing.
+fn advance_on_helper(edit connection: Connection, edit planner: Planner) -> Progress {
+  claim planner.plan.has_terms_of(old planner.plan)
+  claim (old planner.plan.steps).is_prefix_of(planner.plan.steps)
+
+  var lookout = Lookout()
+  if should_stop(edit connection, edit lookout) { return :stopped }
+  next = tasks.cancel_when_with(
+    edit connection,
+    () => run_batch(planner),
+    (edit listening) => wait_for_stop(edit listening, lookout),
+  ) catch EndReason.draining {
+    return :stopped
+  }
+
+  planner = next else return :finished
+  :advanced
+}
+
+// Returns none if there's nothing left to try.
+fn run_batch(planner: Planner) -> Planner? {
+  claim if succeeds and result is some(next) {
     next.plan.has_terms_of(planner.plan) and planner.plan.steps.is_prefix_of(next.plan.steps)
   }
 
-  tasks.cancel_when_with(
-    edit connection,
-    () => some(heavy.compute(() => planner.advanced(batch_effort)) catch EndReason.draining {
-      return none
-    }),
-    (edit listening) => wait_for_stop(edit listening),
-  )
+  heavy.compute(() => planner.advanced(batch_effort))
 }
 
 // It also returns if the connection breaks, which the next reply will find.
-fn wait_for_stop(edit connection: Connection) {
-  var lookout = Lookout()
+fn wait_for_stop(edit connection: Connection, so_far: Lookout) {
+  var lookout = copy so_far
   while tasks.sleep(stop_interval) is :woke {
     if should_stop(edit connection, edit lookout) catch _ { true } { return }
   }
@@ -183,4 +207,18 @@ fn wait_for_stop(edit connection: Connection) {
 
 fn should_stop(edit connection: Connection, edit lookout: Lookout) -> Bool {
   lookout.sees_stop(edit connection) or listener.is_draining()
+}
+
+// With a capacity, finding the least walking is heavy work.
+fn work_out_end(plan: Plan, stopped: Bool) -> Done {
+  claim if succeeds { result.tells(plan) and result.stopped == stopped }
+
+  assignment = plan.coverage.assignment else return protocol.report_end(plan, stopped)
+  catchments = plan.coverage.catchments
+  var transport = Transport(assignment.roster)
+  while heavy.compute(() => transport.improved(catchments, batch_effort)) is some(better) {
+    transport = better
+  }
+
+  heavy.compute(() => protocol.report_end(plan, stopped, transport.trips()))
 }
