@@ -41,12 +41,12 @@ pub spec fn sites_after(steps: [Step]) -> [Size] {
 spec fn changed(sites: [Size], change: Change) -> [Size] {
   match change {
     :required(site) | :added(site) => sites + [site]
-    :swapped(from, to) => closed(sites, from) + [to]
-    :removed(site) => closed(sites, site)
+    :swapped(from, to) => without_site(sites, from) + [to]
+    :removed(site) => without_site(sites, site)
   }
 }
 
-spec fn closed(sites: [Size], site: Size) -> [Size] {
+spec fn without_site(sites: [Size], site: Size) -> [Size] {
   if sites.find(site) is some(at) { sites.without(at) } else { sites }
 }
 

@@ -1,5 +1,5 @@
 // The messages on the wire. Each is one line of JSON, whose "type" names its case.
-part posts, proofs/posts
+part capacity_report, proofs/capacity_report
 
 import json { Json }
 import ./closed { ClosedPath }

@@ -168,9 +168,8 @@ pub fn without(whole: Frozen<Region>, cuts: Cuts) -> Frozen<Region> {
   Frozen.of(Region { ..whole.value, paths: whole.paths.filter(path => not cuts.has(path.ends())) })
 }
 
-// Whether this would get the same plans as `without(whole, cuts)`. Every call asks, so it makes no
-// copy.
-pub fn Region.is_same_as(self, whole: Region, cuts: Cuts) -> Bool {
+// Whether this is the same as `without(whole, cuts)`. Every call asks, so it makes no copy.
+pub fn Region.equals_without(self, whole: Region, cuts: Cuts) -> Bool {
   claim if result { @is_rest_of(whole, cuts) }
 
   var matched = 0

@@ -70,7 +70,7 @@ pub fn travel_for(
 // the regions takes far less than planning does.
 fn look_up(key: TravelKey, region: Region, cuts: Cuts) -> Frozen<Travel>? {
   travel = try Travels.get(key)
-  if travel.season == key.season and travel.region.value.is_same_as(region, cuts) {
+  if travel.season == key.season and travel.region.value.equals_without(region, cuts) {
     travel
   } else {
     none
