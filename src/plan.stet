@@ -135,7 +135,7 @@ pub fn Plan.new(catchments: Catchments, budget: Size, required: [Size]) -> Plan 
         and is_true_of(step, catchments, sites_after(steps[..done]))
     }
 
-    if not coverage.catchments.region().is_site(site) or coverage.sites.has(site) {
+    if not is_open_to(coverage, site) {
       name = coverage.catchments.region().villages[site].name
       message = "{name} can't host a post, has one already or is required twice"
       fail Refusal { code: :bad_required_site, message }
@@ -160,17 +160,17 @@ pub spec fn is_free(catchments: Catchments, sites: [Size], site: Size) -> Bool {
   can_host(catchments, site) and not catchments.region().posts.has(site) and not sites.has(site)
 }
 
+pub fn is_open_to(coverage: Coverage, site: Size) -> Bool {
+  claim result == is_free(coverage.catchments, coverage.sites, site)
+
+  coverage.catchments.region().is_site(site) and not coverage.sites.has(site)
+}
+
 fn step_since(before: Int, coverage: Coverage, change: Change) -> Step {
   Step { change, gain: coverage.people - before, covered: coverage.people }
 }
 
 pub fn Plan.has_capacity(self) -> Bool { @coverage.catchments.capacity is not none }
-
-pub fn Plan.is_open_to(self, site: Size) -> Bool {
-  claim result == is_free(@coverage.catchments, @coverage.sites, site)
-
-  @coverage.catchments.region().is_site(site) and not @coverage.sites.has(site)
-}
 
 pub fn Plan.has_budget_left(self) -> Bool { @coverage.sites.size < @budget }
 

@@ -5,7 +5,7 @@ import ./gains {
   are_gains, count_gains, gain_is_the_difference, gain_of, loss_is_the_difference,
   only_a_new_post_gains, shift_gains,
 }
-import ./plan { Plan, each_villager_counts_once, is_free, people_within_reach }
+import ./plan { Plan, each_villager_counts_once, is_free, is_open_to, people_within_reach }
 import ./trials { Trials }
 import ./usefulness {
   adds_the_best, has_nothing_to_add, improves, is_finished, is_most_useful, is_worth_keeping,
@@ -145,7 +145,7 @@ fn add_by_trials(edit plan: Plan, edit trials: Trials) -> Bool {
 
   before = plan.coverage.people
   site = trials.open_best() else return false
-  if not plan.is_open_to(site) { panic("no post may go there") }
+  if not is_open_to(plan.coverage, site) { panic("no post may go there") }
   plan.add(site)
   if plan.coverage.people <= before { panic("the site gains nobody") }
   true
@@ -158,7 +158,7 @@ fn replace_by_trials(edit plan: Plan, edit trials: Trials, at: Size) -> Bool {
   before = plan.coverage.people
   match trials.reconsider(plan.coverage.sites[at]) {
     :move_to(better) => {
-      if not plan.is_open_to(better) { panic("no post may go there") }
+      if not is_open_to(plan.coverage, better) { panic("no post may go there") }
       plan.swap(at, better)
       if plan.coverage.people <= before { panic("the swap gains nobody") }
     }
