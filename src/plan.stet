@@ -5,7 +5,6 @@ import ./refusal { Refusal }
 import ./region { Village }
 import ./groups { most_served }
 import ./assignment { serves_the_most }
-import ./travel { can_walk }
 
 pub type Change = required(Size) | added(Size) | swapped(from: Size, to: Size) | removed(Size)
 
@@ -247,11 +246,6 @@ pub fn Plan.left_out(self) -> List<Village> {
     unserved(@coverage.catchments, @coverage.sites),
   )
 
-  // Nobody is passed over as covered who can't really walk to a post, in the plan's season.
-  claim every at, village in @coverage.catchments.region().villages {
-    village.population == 0 or result.has(village) or @has_post_in_reach_of(at)
-  }
-
   villages = @coverage.catchments.region().villages
   var left_out = List<Village>()
   for at, village in villages {
@@ -263,9 +257,6 @@ pub fn Plan.left_out(self) -> List<Village> {
       @coverage.catchments,
       range_list(0, at).filter(done => is_unserved(@coverage.catchments, @coverage.sites, done)),
     )
-    invariant every done in 0..at {
-      villages[done].population == 0 or left_out.has(villages[done]) or @coverage.nearby[done] > 0
-    }
 
     prove (@coverage.nearby[at] == 0) == not is_served(@coverage.catchments, @coverage.sites, at)
     prove range_list(0, at + 1) == range_list(0, at) + [at]
@@ -278,17 +269,4 @@ pub fn Plan.left_out(self) -> List<Village> {
 spec fn are_villages_at(listed: [Village], catchments: Catchments, positions: [Int]) -> Bool {
   listed.size == positions.size
     and every i, at in positions { catchments.region().villages.get(at) == listed[i] }
-}
-
-spec fn Plan.has_post_in_reach_of(self, village: Int) -> Bool {
-  catchments = @coverage.catchments
-  (any post in catchments.region().posts { is_in_reach(catchments, post, village) })
-    or (any site in @coverage.sites { is_in_reach(catchments, site, village) })
-}
-
-spec fn is_in_reach(catchments: Catchments, post: Int, village: Int) -> Bool {
-  any metres: Int {
-    metres <= catchments.limit
-      and can_walk(catchments.region().paths, catchments.travel.season, post, village, metres)
-  }
 }

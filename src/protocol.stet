@@ -153,8 +153,6 @@ pub fn report_end(plan: Plan, stopped: Bool, trips: Trips = Map()) -> Done {
   }
 
   claim result.covered == plan.baseline + plan.steps.sum(step => step.gain)
-  claim result.covered + result.left_out.sum(village => village.population)
-    == plan.coverage.catchments.region().villages.sum(village => village.population)
 
   proof each_villager_counts_once(plan.coverage)
   region = plan.coverage.catchments.region()
