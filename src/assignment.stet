@@ -3,13 +3,13 @@
 part proofs/assignment
 
 import ./coverage { Catchments }
-import ./marks { Marks }
-import ./roster { Roster, a_roster_is_feasible, goes_to }
-import ./router { Router, skips_none }
 import ./groups {
   Group, arriving, is_feasible, leaving, most_served, none_serves_more, sent_to,
   the_unbeaten_serves_most, total,
 }
+import ./marks { Marks }
+import ./roster { Roster, a_roster_is_feasible, goes_to }
+import ./router { Router, skips_none }
 import ./transport { Trips }
 
 pub type Assignment {

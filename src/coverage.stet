@@ -1,7 +1,7 @@
 // Counts the people who have a post, as new posts open and close.
-import ./region { Capacity, Region, Village, max_metres }
-import ./groups { capacity_of }
 import ./assignment { Assignment }
+import ./groups { capacity_of }
+import ./region { Capacity, Region, Village, max_metres }
 import ./travel {
   Metres, Travel, Walk, are_nearest_first, are_real, can_walk, has_no_repeats, walks_go_both_ways,
 }

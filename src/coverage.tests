@@ -1,5 +1,5 @@
 import random
-import ./model { Limit, Model, Place, SmallCapacity, Sketch, catchments_of, draw_district }
+import ./model { Limit, Model, Place, Sketch, SmallCapacity, catchments_of, draw_district }
 import ./region { Survey }
 import ./travel { Season }
 

@@ -6,7 +6,7 @@ import tasks
 import server/scenarios { checkpoint, close, send_sigterm, wait, write_bytes }
 import ./audit
 import ./closed { ClosedPath }
-import ./model { Few, Limit, Places, SmallCapacity, Sketch, SketchedPath }
+import ./model { Few, Limit, Places, Sketch, SketchedPath, SmallCapacity }
 import ./protocol { Done, Question, RegionName, Reply, Request, Served }
 import ./region { Capacity, Survey, SurveyedPath, Village }
 import ./travel { Season }

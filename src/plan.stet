@@ -1,10 +1,10 @@
 // A set of new posts, and the steps that led to it. A search can change a plan only by these
 // methods, so wherever it's stopped, the plan is within budget and has its required sites.
+import ./assignment { serves_the_most }
 import ./coverage { Catchments, Coverage, people_served_at }
+import ./groups { most_served }
 import ./refusal { Refusal }
 import ./region { Village }
-import ./groups { most_served }
-import ./assignment { serves_the_most }
 
 pub type Change = required(Size) | added(Size) | swapped(from: Size, to: Size) | removed(Size)
 

@@ -1,7 +1,7 @@
 import random
 import ./coverage { Catchments }
 import ./model {
-  Few, Limit, Model, Places, SmallCapacity, Sketch, SketchedPath, catchments_of, draw_district,
+  Few, Limit, Model, Places, Sketch, SketchedPath, SmallCapacity, catchments_of, draw_district,
 }
 import ./region { Capacity, Survey }
 import ./travel { Season }

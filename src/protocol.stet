@@ -4,6 +4,7 @@ part capacity_report, proofs/capacity_report
 import json { Json }
 import ./closed { ClosedPath }
 import ./coverage { Catchments, Coverage }
+import ./groups { Group, arriving, is_feasible, leaving, sent_to, total }
 import ./plan {
   Plan, Step, each_villager_counts_once, is_served, people_covered, population_at, unserved,
 }
@@ -11,7 +12,6 @@ import ./refusal { Refusal }
 import ./region { Capacity, Name, Names, Region, Survey, Village }
 import ./roster { Roster, a_roster_is_feasible, goes_to, name_each_post_once }
 import ./shared_travel { Work }
-import ./groups { Group, arriving, is_feasible, leaving, sent_to, total }
 import ./transport { Trips }
 import ./travel { Metres, Season }
 

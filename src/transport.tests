@@ -1,7 +1,7 @@
 import random
-import ./model { Limit, Model, Outcome, SmallCapacity, Sketch, catchments_of, draw_district }
-import ./region { Capacity, Region, Survey }
 import ./assignment { Assignment }
+import ./model { Limit, Model, Outcome, Sketch, SmallCapacity, catchments_of, draw_district }
+import ./region { Capacity, Region, Survey }
 import ./travel { Season, Travel }
 
 fn solve(assignment: Assignment, effort: Int) -> Trips {
