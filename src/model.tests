@@ -28,6 +28,15 @@ pub data Sketch {
   capacities: [SmallCapacity?; 8] = [none; 8],
 }
 
+// Villages 0 to 7 in a row, 1 metre apart, with no posts.
+pub fn row(populations: [Few; 8]) -> Sketch {
+  paths = List.filled_by(village_count - 1, i => {
+    SketchedPath { from: i, to: i + 1, extra_metres: 0, seasonal: false }
+  })
+
+  Sketch { populations, paths, posts: [], barred: [] }
+}
+
 pub fn Sketch.survey(self) -> Survey {
   Survey {
     region: "sketch",

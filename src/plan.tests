@@ -1,17 +1,13 @@
-import ./model { Sketch, SketchedPath }
-import ./region { Region }
-import ./travel { Travel }
+import ./model { Sketch, catchments_of, row }
 
-// Villages 0 to 7 are in a row, and each can walk to the next. 0 has a post, and 7 can't host one.
-fn row() -> Catchments {
-  paths =
-    List.filled_by(7, i => SketchedPath { from: i, to: i + 1, extra_metres: 0, seasonal: false })
-  sketch = Sketch { populations: [1, 2, 3, 4, 5, 0, 2, 3], paths, posts: [0], barred: [7] }
-  Catchments(Frozen.of(Travel(Frozen.of(Region(sketch.survey())), :dry).extended(1)), 1)
+// Each village can walk to the next. 0 has a post, and 7 can't host one.
+fn neighbours() -> Catchments {
+  sketch = Sketch { ..row([1, 2, 3, 4, 5, 0, 2, 3]), posts: [0], barred: [7] }
+  catchments_of(sketch.survey(), :dry, 1, none)
 }
 
 test "each step gains only the people who had no post" {
-  var plan = Plan(row(), 3, [1])
+  var plan = Plan(neighbours(), 3, [1])
   plan.add(2)
   plan.add(6)
   plan.swap(1, 3)
@@ -29,7 +25,7 @@ test "each step gains only the people who had no post" {
 }
 
 test "required sites have to fit the budget, and be places where a new post can go" {
-  expect Plan(row(), 2, [3, 4]).coverage.sites == [3, 4]
-  expect Plan(row(), 1, [3, 4]) fails Refusal { code: :over_budget, .. }
-  expect Plan(row(), 2, [3, each(0, 3, 7)]) fails Refusal { code: :bad_required_site, .. }
+  expect Plan(neighbours(), 2, [3, 4]).coverage.sites == [3, 4]
+  expect Plan(neighbours(), 1, [3, 4]) fails Refusal { code: :over_budget, .. }
+  expect Plan(neighbours(), 2, [3, each(0, 3, 7)]) fails Refusal { code: :bad_required_site, .. }
 }

@@ -1,7 +1,7 @@
 import random
 import ./coverage { Catchments }
 import ./model {
-  Few, Limit, Model, Places, Sketch, SketchedPath, SmallCapacity, catchments_of, draw_district,
+  Few, Limit, Model, Places, Sketch, SmallCapacity, catchments_of, draw_district, row,
 }
 import ./region { Capacity, Survey }
 import ./travel { Season }
@@ -87,15 +87,6 @@ test "each site is the most useful one, and at the end no swap would help" (
 
   _ = check_search(sketch.survey(), season, limit, required.size + spare_budget, required)
   _ = check_search(sketch.survey(), season, limit, required.size + spare_budget, required, capacity)
-}
-
-// Eight villages in a row, 1 metre apart.
-fn row(populations: [Few; 8]) -> Sketch {
-  paths = List.filled_by(7, i => {
-    SketchedPath { from: i, to: i + 1, extra_metres: 0, seasonal: false }
-  })
-
-  Sketch { populations, paths, posts: [], barred: [] }
 }
 
 // Generated regions seldom need a swap, but many rows do.

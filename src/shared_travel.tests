@@ -65,11 +65,9 @@ fn is_granted(loaded: LoadedRegion, cuts: Cuts, season: Season, limit: Limit) ->
 
 // A load of eight villages in a row, each a little further from the last, with one ford.
 fn load_row(version: Int, spacing: Int) -> (Sketch, LoadedRegion) {
-  paths = List.filled_by(7, i => {
-    SketchedPath { from: i, to: i + 1, extra_metres: min(spacing + i, 5), seasonal: i == 1 }
-  })
-
-  sketch = Sketch { ..hamlets(), paths }
+  var sketch = model.row([1; 8])
+  for i, edit path in sketch.paths { path.extra_metres = min(spacing + i, 5) }
+  sketch.paths[1].seasonal = true
   (sketch, LoadedRegion { region: region_of(sketch), version })
 }
 
