@@ -45,16 +45,7 @@ fn check_plan(model: Model, question: Question, replies: [Reply], is_stopped: Bo
     and started.people == model.survey.villages.sum(village => village.population)
     and started.covered == model.people([])
 
-  var sites = List<Text>()
-  for reply in replies[1..replies.size - 1] {
-    before = model.people(sites)
-    expect (reply is :required(_)) == (sites.size < question.required.size)
-    (gain, covered) = follow_step(model, edit sites, reply)
-    expect covered == model.people(sites) and gain == covered - before
-    expect sites.size <= question.budget
-    expect sites.first_items(question.required.size) == question.required.first_items(sites.size)
-  }
-
+  sites = check_steps(model, question.budget, question.required, replies[1..replies.size - 1])
   :done(done) = replies[replies.size - 1] else panic("the last reply isn't `done`")
   expect (done.posts is none) == (question.capacity is none)
   left_out = if done.posts is some(posts) {
@@ -67,17 +58,49 @@ fn check_plan(model: Model, question: Question, replies: [Reply], is_stopped: Bo
   expect done == Done { stopped: is_stopped, sites, covered, left_out, posts: done.posts }
   if is_stopped {
     expect sites == question.required
-    return
+  } else {
+    check_finished(model, question.budget, question.required, sites)
+  }
+}
+
+// Holds each step against the model, and returns the sites that they lead to.
+pub fn check_steps(model: Model, budget: Size, required: [Text], steps: [Reply]) -> List<Text> {
+  var sites = List<Text>(), is_adding = true
+  for step in steps {
+    expect (step is :required(_)) == (sites.size < required.size)
+
+    // Sites are added for as long as one helps, and only then swapped or removed.
+    if step is :added(_) { expect is_adding }
+    if is_adding and step is :swapped(_) | :removed(_) {
+      expect has_nothing_to_add(model, budget, sites)
+      is_adding = false
+    }
+
+    before = model.people(sites)
+    (gain, covered) = follow_step(model, edit sites, step)
+    expect covered == model.people(sites) and gain == covered - before
+    expect sites.size <= budget
+    expect sites.first_items(required.size) == required.first_items(sites.size)
   }
 
-  expect sites.size == question.budget or model.best_addition(sites).1 == covered
-  for optional in sites[question.required.size..] {
+  sites
+}
+
+// Checks that no one addition or swap would cover more people, and no optional site is needless.
+pub fn check_finished(model: Model, budget: Size, required: [Text], sites: [Text]) {
+  expect has_nothing_to_add(model, budget, sites)
+  covered = model.people(sites)
+  for optional in sites[required.size..] {
     others = sites.filter(site => site != optional)
     expect model.people(others) < covered and model.best_addition(others).1 == covered
   }
 }
 
-fn out_of_reach(model: Model, sites: [Text]) -> List<LeftOut> {
+fn has_nothing_to_add(model: Model, budget: Size, sites: [Text]) -> Bool {
+  sites.size == budget or model.best_addition(sites).1 == model.people(sites)
+}
+
+pub fn out_of_reach(model: Model, sites: [Text]) -> List<LeftOut> {
   var left_out = List<LeftOut>()
   for at, village in model.survey.villages {
     if village.population > 0 and not model.covers(sites, at) {

@@ -1,8 +1,10 @@
 import random
+import ./audit
 import ./coverage { Catchments }
 import ./model {
   Few, Limit, Model, Places, Sketch, SmallCapacity, catchments_of, draw_district, row,
 }
+import ./protocol
 import ./region { Capacity, Survey }
 import ./travel { Season }
 
@@ -25,49 +27,13 @@ fn check_search(
 ) -> Plan {
   model = Model(survey, season, limit, capacity)
   plan = search(catchments_of(survey, season, limit, capacity), budget, required)
-
-  var sites = names(required), is_adding = true
-  for step in plan.steps[required.size..] {
-    before = model.people(sites)
-    if step.change is not :added(_) and is_adding {
-      expect sites.size == budget or model.best_addition(sites).1 == before
-      is_adding = false
-    }
-
-    match step.change {
-      :required(_) => panic("a required site came late")
-      :added(site) => {
-        expect is_adding and step.gain > 0
-        expect ("{site}", step.covered) == model.best_addition(sites)
-        sites.push("{site}")
-      }
-      :swapped(from, to) => {
-        sites.retain(site => site != "{from}")
-        expect ("{to}", step.covered) == model.best_addition(sites) and step.gain > 0
-        sites.push("{to}")
-      }
-      :removed(removed) => {
-        sites.retain(site => site != "{removed}")
-        expect step.gain == 0
-      }
-    }
-
-    expect step.covered == model.people(sites) and step.gain == step.covered - before
-  }
-
-  covered = model.people(sites)
+  steps = plan.steps.map(step => protocol.report_step(plan.coverage.catchments.region(), step))
+  sites = audit.check_steps(model, budget, names(required), steps)
   expect names(plan.coverage.sites) == sites
-  expect sites.size == budget or model.best_addition(sites).1 == covered
-  for optional in sites[required.size..] {
-    others = sites.filter(site => site != optional)
-    expect model.people(others) < covered and model.best_addition(others).1 == covered
-  }
+  audit.check_finished(model, budget, names(required), sites)
 
-  left_out = model.survey.villages.filter(village => {
-    village.population > 0
-      and not model.covers(sites, village.name.to_int() else panic("no number"))
-  })
-
+  out_of_reach = audit.out_of_reach(model, sites).map(village => village.name)
+  left_out = survey.villages.filter(village => out_of_reach.has(village.name))
   expect plan.left_out() == left_out
   plan
 }
