@@ -38,7 +38,7 @@ const valley: Text = [
   `{"from":"Dodo","to":"Embu","metres":4000}]}`,
 ].join("")
 
-const drop_valley = `{"type":"drop","region":"valley"}`
+fn drop(region: Str) -> Text { `{"type":"drop","region":"NAME"}`.replace("NAME", region) }
 
 fn empty_region(name: Str) -> Text {
   `{"type":"load","region":"NAME","villages":[],"paths":[]}`.replace("NAME", name)
@@ -47,8 +47,8 @@ fn empty_region(name: Str) -> Text {
 test "a region that one client loads is there for another" with scenarios {
   with_server(() => {
     expect send("a", valley) == [`{"type":"loaded","region":"valley","villages":6,"people":1120}`]
-    expect send("b", "\n{drop_valley}") == [`{"type":"dropped","region":"valley"}`]
-    expect refusal_of(drop_valley) == "unknown_region"
+    expect send("b", "\n{drop("valley")}") == [`{"type":"dropped","region":"valley"}`]
+    expect refusal_of(drop("valley")) == "unknown_region"
   })
 }
 
@@ -57,7 +57,7 @@ test "a survey whose names don't fit together is refused, and isn't kept" with s
     expect refusal_of(valley.replace(`"name":"Fika"`, `"name":"Amba"`)) == "duplicate_village"
     expect refusal_of(valley.replace(`"to":"Embu"`, `"to":"embu"`)) == "unknown_village"
     expect refusal_of(valley.replace(`["Fika"]`, `["Gulu"]`)) == "unknown_village"
-    expect refusal_of(drop_valley) == "unknown_region"
+    expect refusal_of(drop("valley")) == "unknown_region"
   })
 }
 
@@ -83,7 +83,7 @@ test "a 65th region is refused until another is dropped" with scenarios {
     replies = send("a", List.filled_by(64, i => empty_region("r{i}")).join("\n"))
     expect replies.count(reply => reply.contains(`"type":"loaded"`)) == 64
     expect refusal_of(valley) == "full"
-    expect send("a", `{"type":"drop","region":"r0"}`) == [`{"type":"dropped","region":"r0"}`]
+    expect send("a", drop("r0")) == [`{"type":"dropped","region":"r0"}`]
     expect send("a", valley)[0].contains(`"type":"loaded"`)
     expect refusal_of(empty_region("r0")) == "full"
   })
@@ -99,7 +99,9 @@ test "clients that load at once can't both take the last place" with scenarios {
   })
 }
 
-fn plan(terms: Str) -> Text { `{"type":"plan","region":"valley",` + terms + "}" }
+fn plan(region: Str, terms: Str) -> Text {
+  `{"type":"plan","region":"` + region + `",` + terms + "}"
+}
 
 const one_post = `"budget":1,"walk_metres":3000`
 
@@ -113,7 +115,7 @@ const adds_bele: List<Text> = [
 test "a plan streams its sites, and ends with the villages that are left out" with scenarios {
   with_server(() => {
     _ = send("a", valley)
-    expect send("a", plan(`"budget":2,"walk_metres":3000`)) == [
+    expect send("a", plan("valley", `"budget":2,"walk_metres":3000`)) == [
       `{"type":"started","people":1120,"covered":70,"travel":"calculated"}`,
       `{"type":"added","site":"Bele","gain":600,"covered":670}`,
       `{"type":"added","site":"Dodo","gain":400,"covered":1070}`,
@@ -125,16 +127,16 @@ test "a plan streams its sites, and ends with the villages that are left out" wi
 test "only a plan for the dry season counts on the ford" with scenarios {
   with_server(() => {
     _ = send("a", valley)
-    expect send("a", plan(`"budget":1,"walk_metres":3000,"season":"dry"`))[1]
+    expect send("a", plan("valley", `"budget":1,"walk_metres":3000,"season":"dry"`))[1]
       == `{"type":"added","site":"Cheka","gain":900,"covered":970}`
-    expect send("a", plan(`"budget":1,"walk_metres":3000,"season":"year_round"`))[1]
+    expect send("a", plan("valley", `"budget":1,"walk_metres":3000,"season":"year_round"`))[1]
       == `{"type":"added","site":"Bele","gain":600,"covered":670}`
   })
 }
 
 // Five villages in a row, 1 km apart. C is the best for one post, but isn't one of the best two.
 const row: Text = [
-  `{"type":"load","region":"valley","villages":[{"name":"A","population":10},`,
+  `{"type":"load","region":"row","villages":[{"name":"A","population":10},`,
   `{"name":"B","population":50},{"name":"C","population":50},{"name":"D","population":50},`,
   `{"name":"E","population":10}],"paths":[{"from":"A","to":"B","metres":1000},`,
   `{"from":"B","to":"C","metres":1000},{"from":"C","to":"D","metres":1000},`,
@@ -144,13 +146,13 @@ const row: Text = [
 test "a plan is improved by a swap, or loses a site that the others make needless" with scenarios {
   with_server(() => {
     _ = send("a", row)
-    expect send("a", plan(`"budget":2,"walk_metres":1000`))[1..] == [
+    expect send("a", plan("row", `"budget":2,"walk_metres":1000`))[1..] == [
       `{"type":"added","site":"C","gain":150,"covered":150}`,
       `{"type":"added","site":"A","gain":10,"covered":160}`,
       `{"type":"swapped","from":"C","to":"D","gain":10,"covered":170}`,
       `{"type":"done","stopped":false,"sites":["A","D"],"covered":170,"left_out":[]}`,
     ]
-    expect send("a", plan(`"budget":3,"walk_metres":1000`))[3..] == [
+    expect send("a", plan("row", `"budget":3,"walk_metres":1000`))[3..] == [
       `{"type":"added","site":"D","gain":10,"covered":170}`,
       `{"type":"removed","site":"C","gain":0,"covered":170}`,
       `{"type":"done","stopped":false,"sites":["A","D"],"covered":170,"left_out":[]}`,
@@ -161,7 +163,7 @@ test "a plan is improved by a swap, or loses a site that the others make needles
 test "every existing post counts, and counts once if it's named twice" with scenarios {
   with_server(() => {
     _ = send("a", valley.replace(`["Fika"]`, `["Fika","Amba","Embu","Amba"]`))
-    expect send("a", plan(`"budget":0,"walk_metres":3000`)) == [
+    expect send("a", plan("valley", `"budget":0,"walk_metres":3000`)) == [
       `{"type":"started","people":1120,"covered":420,"travel":"calculated"}`,
       `{"type":"done","stopped":false,"sites":[],"covered":420,"left_out":`
         + `[{"name":"Cheka","population":300},{"name":"Dodo","population":400}]}`,
@@ -172,23 +174,30 @@ test "every existing post counts, and counts once if it's named twice" with scen
 test "required sites come first, and stay even if they gain nobody" with scenarios {
   with_server(() => {
     _ = send("a", valley)
-    expect send("a", plan(`"budget":3,"walk_metres":4000,"required":["Bele","Amba"]`))[1..] == [
-      `{"type":"required","site":"Bele","gain":600,"covered":670}`,
-      `{"type":"required","site":"Amba","gain":0,"covered":670}`,
-      `{"type":"added","site":"Dodo","gain":450,"covered":1120}`,
-      `{"type":"done","stopped":false,"sites":["Bele","Amba","Dodo"],"covered":1120,"left_out":[]}`,
-    ]
+    expect send(
+      "a",
+      plan("valley", `"budget":3,"walk_metres":4000,"required":["Bele","Amba"]`),
+    )[1..]
+      == [
+        `{"type":"required","site":"Bele","gain":600,"covered":670}`,
+        `{"type":"required","site":"Amba","gain":0,"covered":670}`,
+        `{"type":"added","site":"Dodo","gain":450,"covered":1120}`,
+        `{"type":"done","stopped":false,"sites":["Bele","Amba","Dodo"],"covered":1120,"left_out":[]}`,
+      ]
   })
 }
 
 test "a plan that can't be made is refused, and the connection stays open" with scenarios {
   with_server(() => {
-    expect refusal_of(plan(`"budget":1,"walk_metres":9`)) == "unknown_region"
+    expect refusal_of(plan("valley", `"budget":1,"walk_metres":9`)) == "unknown_region"
     _ = send("a", valley)
-    expect refusal_of(plan(`"budget":1,"walk_metres":9,"required":["Gulu"]`)) == "unknown_village"
-    expect refusal_of(plan(`"budget":0,"walk_metres":9,"required":["Amba"]`)) == "over_budget"
-    expect refusal_of(plan(`"budget":1,"walk_metres":9,"required":["Fika"]`)) == "bad_required_site"
-    expect refusal_of(plan(`"budget":-1,"walk_metres":9`)) == "bad_request"
+    expect refusal_of(plan("valley", `"budget":1,"walk_metres":9,"required":["Gulu"]`))
+      == "unknown_village"
+    expect refusal_of(plan("valley", `"budget":0,"walk_metres":9,"required":["Amba"]`))
+      == "over_budget"
+    expect refusal_of(plan("valley", `"budget":1,"walk_metres":9,"required":["Fika"]`))
+      == "bad_required_site"
+    expect refusal_of(plan("valley", `"budget":-1,"walk_metres":9`)) == "bad_request"
   })
 }
 
@@ -196,13 +205,13 @@ test "names are compared exactly, are sent back as they came, and have up to 100
     with scenarios {
   longest = "é".repeat(50)
   load = [
-    `{"type":"load","region":"valley","paths":[],"villages":[{"name":"Bele","population":1},`,
+    `{"type":"load","region":"names","paths":[],"villages":[{"name":"Bele","population":1},`,
     `{"name":"bele","population":2},{"name":"Bélé","population":3},{"name":"LONG","population":4}]}`,
   ].join("")
 
   with_server(() => {
     _ = send("a", load.replace("LONG", longest))
-    expect send("a", plan(`"budget":1,"walk_metres":0`))[1..] == [
+    expect send("a", plan("names", `"budget":1,"walk_metres":0`))[1..] == [
       `{"type":"added","site":"LONG","gain":4,"covered":4}`.replace("LONG", longest),
       `{"type":"done","stopped":false,"sites":["LONG"],"covered":4,`.replace("LONG", longest)
         + `"left_out":[{"name":"Bele","population":1},{"name":"bele","population":2},`
@@ -216,8 +225,8 @@ test "names are compared exactly, are sent back as they came, and have up to 100
 
 test "a region with no villages has an empty plan" with scenarios {
   with_server(() => {
-    _ = send("a", empty_region("valley"))
-    expect send("a", plan(`"budget":5,"walk_metres":0`)) == [
+    _ = send("a", empty_region("empty"))
+    expect send("a", plan("empty", `"budget":5,"walk_metres":0`)) == [
       `{"type":"started","people":0,"covered":0,"travel":"calculated"}`,
       `{"type":"done","stopped":false,"sites":[],"covered":0,"left_out":[]}`,
     ]
@@ -229,24 +238,24 @@ fn travel_of(replies: [Text]) -> Text { json.parse(replies[0]).at("travel").text
 test "calls share travel across budgets and limits, but not across seasons" with scenarios {
   with_server(() => {
     _ = send("a", valley)
-    first = send("a", plan(`"budget":2,"walk_metres":3000`))
+    first = send("a", plan("valley", `"budget":2,"walk_metres":3000`))
     expect travel_of(first) == "calculated"
-    expect travel_of(send("b", plan(`"budget":1,"walk_metres":2000`))) == "shared"
-    expect travel_of(send("b", plan(`"budget":1,"walk_metres":6000`))) == "extended"
-    expect travel_of(send("b", plan(`"budget":1,"walk_metres":3000,"season":"dry"`)))
+    expect travel_of(send("b", plan("valley", `"budget":1,"walk_metres":2000`))) == "shared"
+    expect travel_of(send("b", plan("valley", `"budget":1,"walk_metres":6000`))) == "extended"
+    expect travel_of(send("b", plan("valley", `"budget":1,"walk_metres":3000,"season":"dry"`)))
       == "calculated"
 
-    again = send("c", plan(`"budget":2,"walk_metres":3000`))
+    again = send("c", plan("valley", `"budget":2,"walk_metres":3000`))
     expect travel_of(again) == "shared" and again[1..] == first[1..]
   })
 }
 
 test "a region that's loaded again doesn't use its old travel" with scenarios {
   with_server(() => {
-    request = plan(`"budget":1,"walk_metres":3000`)
+    request = plan("valley", `"budget":1,"walk_metres":3000`)
     _ = send("a", valley.replace(`,"seasonal":true`, ""))
     expect send("a", request)[1].contains(`"gain":900`)
-    if each(false, true) { _ = send("a", drop_valley) }
+    if each(false, true) { _ = send("a", drop("valley")) }
     _ = send("a", valley)
     expect send("a", request)[1].contains(`"gain":600`)
   })
@@ -255,21 +264,21 @@ test "a region that's loaded again doesn't use its old travel" with scenarios {
 test "a load that's refused leaves the old region and its travel" with scenarios {
   with_server(() => {
     _ = send("a", valley)
-    expect send("a", plan(one_post))[1..] == adds_bele
+    expect send("a", plan("valley", one_post))[1..] == adds_bele
     expect refusal_of(valley.replace(`["Fika"]`, `["Gulu"]`)) == "unknown_village"
-    again = send("a", plan(one_post))
+    again = send("a", plan("valley", one_post))
     expect travel_of(again) == "shared" and again[1..] == adds_bele
   })
 }
 
 test "nothing is refused for lack of memory while travel is kept" with scenarios {
-  cached = plan(`"budget":1,"walk_metres":3000`)
+  cached = plan("valley", `"budget":1,"walk_metres":3000`)
   request = each(
     empty_region("other"),
     valley,
-    plan(`"budget":1,"walk_metres":6000`),
-    plan(`"budget":1,"walk_metres":3000,"season":"dry"`),
-    plan_closing(["Bele-Cheka"], `"budget":1,"walk_metres":3000`),
+    plan("valley", `"budget":1,"walk_metres":6000`),
+    plan("valley", `"budget":1,"walk_metres":3000,"season":"dry"`),
+    plan_closing("valley", ["Bele-Cheka"], `"budget":1,"walk_metres":3000`),
   )
   with_server(() => {
     _ = send("a", valley)
@@ -286,11 +295,11 @@ test "nothing is refused for lack of memory while travel is kept" with scenarios
 test "calls at once calculate each season once, and get the answers they'd get alone"
     with scenarios {
   requests = [
-    plan(`"budget":1,"walk_metres":3000`),
-    plan(`"budget":2,"walk_metres":3000`),
-    plan(`"budget":2,"walk_metres":6000`),
-    plan(`"budget":1,"walk_metres":3000,"season":"dry"`),
-    plan(`"budget":2,"walk_metres":1000,"season":"dry"`),
+    plan("valley", `"budget":1,"walk_metres":3000`),
+    plan("valley", `"budget":2,"walk_metres":3000`),
+    plan("valley", `"budget":2,"walk_metres":6000`),
+    plan("valley", `"budget":1,"walk_metres":3000,"season":"dry"`),
+    plan("valley", `"budget":2,"walk_metres":1000,"season":"dry"`),
   ]
   with_server(() => {
     alone = requests.map(request => send("a", "{valley}\n{request}"))
@@ -303,12 +312,14 @@ test "calls at once calculate each season once, and get the answers they'd get a
 }
 
 test "a plan that races a load is wholly for the old region or the new" with scenarios {
+  replacement = row.replace(`"row"`, `"valley"`)
   with_server(() => {
-    request = plan(`"budget":2,"walk_metres":3000`)
-    for_row = send("a", "{row}\n{request}")
+    request = plan("valley", `"budget":2,"walk_metres":3000`)
+    for_row = send("a", "{replacement}\n{request}")
     for_valley = send("a", "{valley}\n{request}")
     _ = send("a", valley)
-    (raced, _) = simulate(only: [], () => tasks.all(() => send("b", request), () => send("c", row)))
+    (raced, _) =
+      simulate(only: [], () => tasks.all(() => send("b", request), () => send("c", replacement)))
     expect raced == for_valley[1..] or raced == for_row[1..]
     expect send("a", request)[1..] == for_row[2..]
   })
@@ -329,7 +340,7 @@ const stop = `{"type":"stop"}`
 test "a plan that's stopped at once has its required sites" with scenarios {
   with_server(() => {
     _ = send("a", row)
-    request = plan(`"budget":3,"walk_metres":1000,"required":["D"]`)
+    request = plan("row", `"budget":3,"walk_metres":1000,"required":["D"]`)
     expect send("a", "{request}\n\n{stop}")[1..] == [
       `{"type":"required","site":"D","gain":110,"covered":110}`,
       `{"type":"done","stopped":true,"sites":["D"],"covered":110,"left_out":`
@@ -342,7 +353,7 @@ test "a stop is heard if it's padded, or follows many blank lines" with scenario
   lines = each(stop.replace(":", ":" + " ".repeat(300)), "\n".repeat(70_000) + stop)
   with_server(() => {
     _ = send("a", valley)
-    request = plan(`"budget":1,"walk_metres":3000`)
+    request = plan("valley", `"budget":1,"walk_metres":3000`)
     expect send("a", "{request}\n{lines}")[1]
       .starts_with(`{"type":"done","stopped":true,"sites":[],"covered":70,`)
     expect send("a", request)[2].starts_with(`{"type":"done","stopped":false,"sites":["Bele"],`)
@@ -352,7 +363,7 @@ test "a stop is heard if it's padded, or follows many blank lines" with scenario
 test "a stop is for just the plan before it" with scenarios {
   with_server(() => {
     _ = send("a", row)
-    request = plan(`"budget":2,"walk_metres":1000`)
+    request = plan("row", `"budget":2,"walk_metres":1000`)
     ends = send("a", [stop, request, request, stop, request].join("\n"))
       .filter(line => line.contains(`"type":"done"`))
     expect ends.map(line => json.parse(line).at("stopped").bool()) == [false, true, false]
@@ -364,12 +375,12 @@ test "a stop does nothing if a load or a drop comes between it and the plan" wit
   (between, reply) = if each(false, true) {
     (valley, `{"type":"loaded","region":"valley","villages":6,"people":1120}`)
   } else {
-    (drop_valley, `{"type":"dropped","region":"valley"}`)
+    (drop("valley"), `{"type":"dropped","region":"valley"}`)
   }
 
   with_server(() => {
     _ = send("a", valley)
-    replies = send("a", "{plan(one_post)}\n{between}\n{stop}")
+    replies = send("a", "{plan("valley", one_post)}\n{between}\n{stop}")
     expect replies[0] == `{"type":"started","people":1120,"covered":70,"travel":"calculated"}`
     expect replies[1..] == adds_bele + [reply]
     expect send("a", "") == []
@@ -379,7 +390,7 @@ test "a stop does nothing if a load or a drop comes between it and the plan" wit
 test "a bad line that's waiting behind a plan doesn't stop it" with scenarios {
   with_server(() => {
     _ = send("a", row)
-    request = plan(`"budget":2,"walk_metres":1000`)
+    request = plan("row", `"budget":2,"walk_metres":1000`)
     whole = send("a", request)
     replies = send("a", "{request}\nstop")
     expect replies[1..whole.size] == whole[1..] and replies.size == whole.size + 1
@@ -407,10 +418,10 @@ fn start_long_plan(connection: Str, followed_by: Str = "") {
 
   _ = send(
     connection,
-    empty_region("valley").replace(`"villages":[`, `"villages":[` + villages.join(",")),
+    empty_region("hamlets").replace(`"villages":[`, `"villages":[` + villages.join(",")),
   )
-  request =
-    plan(`"budget":9999,"walk_metres":0,"required":["NAME"]`).replace("NAME", 7.zero_pad(100))
+  request = plan("hamlets", `"budget":9999,"walk_metres":0,"required":["NAME"]`)
+    .replace("NAME", 7.zero_pad(100))
   _ = write_bytes(connection, "{request}\n{followed_by}", 0s)
   wait(1s)
 }
@@ -427,9 +438,10 @@ fn expect_partial_plan(replies: [Text]) {
 }
 
 test "a plan can be stopped partway, and a slow reader holds up nobody else" with scenarios {
+  replacement = row.replace(`"row"`, `"hamlets"`)
   with_server(() => {
     start_long_plan("a")
-    expect send("b", "{row}\n" + plan(`"budget":1,"walk_metres":1000`)).size == 4
+    expect send("b", "{replacement}\n" + plan("hamlets", `"budget":1,"walk_metres":1000`)).size == 4
     expect_partial_plan(send("a", stop))
   })
 }
@@ -437,7 +449,7 @@ test "a plan can be stopped partway, and a slow reader holds up nobody else" wit
 test "a plan in progress keeps its region when that's dropped" with scenarios {
   with_server(() => {
     start_long_plan("a")
-    expect send("b", drop_valley)[0].contains(`"type":"dropped"`)
+    expect send("b", drop("hamlets"))[0].contains(`"type":"dropped"`)
     done = json.parse(send("a", "").last() else panic("there was no reply"))
     expect not done.at("stopped").bool() and done.at("covered").int() == long_plan_sites
   })
@@ -478,7 +490,7 @@ test "lines stop a plan just if they'd be taken for a stop with no plan running"
     with scenarios {
   var rng = random.new(seed)
   lines = draw_stop(edit rng)
-  request = plan(`"budget":2,"walk_metres":1000` + ["", `,"capacity":100`][rng.below(2)])
+  request = plan("row", `"budget":2,"walk_metres":1000` + ["", `,"capacity":100`][rng.below(2)])
   with_server(() => {
     _ = send("a", row)
     alone = send("b", lines)
@@ -495,7 +507,7 @@ test "a long stop is heard when its end arrives, and its start stops nothing" wi
   with_server(() => {
     start_long_plan("a", followed_by: start)
     wait(40s)
-    replies = send("a", if is_stop { `"stop"}` } else { `"drop","region":"valley"}` })
+    replies = send("a", if is_stop { `"stop"}` } else { `"drop","region":"hamlets"}` })
     done = replies.first_where(line => line.contains(`"type":"done"`)) else panic("it didn't end")
     expect json.parse(done).at("stopped").bool() == is_stop
   })
@@ -505,7 +517,7 @@ test "a client that leaves partway doesn't take its travel with it" with scenari
   with_server(() => {
     start_long_plan("a")
     close("a")
-    expect travel_of(send("b", plan(`"budget":1,"walk_metres":0`))) == "shared"
+    expect travel_of(send("b", plan("hamlets", `"budget":1,"walk_metres":0`))) == "shared"
   })
 }
 
@@ -547,20 +559,21 @@ fn outline_end(done: Done) -> List<Text> {
 test "a plan with a capacity ends by saying who goes to which post" with scenarios {
   with_server(() => {
     _ = send("a", valley)
-    expect send("a", plan(`"budget":2,"walk_metres":3000,"season":"dry","capacity":500`)) == [
-      `{"type":"started","people":1120,"covered":70,"travel":"calculated"}`,
-      `{"type":"added","site":"Bele","gain":500,"covered":570}`,
-      `{"type":"added","site":"Cheka","gain":500,"covered":1070}`,
-      [
-        `{"type":"done","stopped":false,"sites":["Bele","Cheka"],"covered":1070,`,
-        `"left_out":[{"name":"Embu","population":50,"reason":"too_far"}],"posts":[`,
-        `{"site":"Fika","people":70,"villages":[{"name":"Fika","people":70,"metres":0}]},`,
-        `{"site":"Bele","people":500,"villages":[{"name":"Amba","people":100,"metres":3000},`,
-        `{"name":"Bele","people":200,"metres":0},{"name":"Cheka","people":200,"metres":3000}]},`,
-        `{"site":"Cheka","people":500,"villages":[{"name":"Cheka","people":100,"metres":0},`,
-        `{"name":"Dodo","people":400,"metres":1000}]}]}`,
-      ].join(""),
-    ]
+    expect send("a", plan("valley", `"budget":2,"walk_metres":3000,"season":"dry","capacity":500`))
+      == [
+        `{"type":"started","people":1120,"covered":70,"travel":"calculated"}`,
+        `{"type":"added","site":"Bele","gain":500,"covered":570}`,
+        `{"type":"added","site":"Cheka","gain":500,"covered":1070}`,
+        [
+          `{"type":"done","stopped":false,"sites":["Bele","Cheka"],"covered":1070,`,
+          `"left_out":[{"name":"Embu","population":50,"reason":"too_far"}],"posts":[`,
+          `{"site":"Fika","people":70,"villages":[{"name":"Fika","people":70,"metres":0}]},`,
+          `{"site":"Bele","people":500,"villages":[{"name":"Amba","people":100,"metres":3000},`,
+          `{"name":"Bele","people":200,"metres":0},{"name":"Cheka","people":200,"metres":3000}]},`,
+          `{"site":"Cheka","people":500,"villages":[{"name":"Cheka","people":100,"metres":0},`,
+          `{"name":"Dodo","people":400,"metres":1000}]}]}`,
+        ].join(""),
+      ]
   })
 }
 
@@ -568,13 +581,16 @@ test "a post that fills takes the nearest people, and the rest are told why they
     with scenarios {
   with_server(() => {
     _ = send("a", valley)
-    expect outline(plan(`"budget":1,"walk_metres":3000,"capacity":400,"required":["Cheka"]`)) == [
-      "starts at 70",
-      "required Cheka +400 = 470",
-      "Fika serves 70: Fika 70 at 0",
-      "Cheka serves 400: Bele 100 at 3000, Cheka 300 at 0",
-      "left out: Amba 100 too_far, Bele 100 posts_full, Dodo 400 too_far, Embu 50 too_far",
-    ]
+    expect outline(
+      plan("valley", `"budget":1,"walk_metres":3000,"capacity":400,"required":["Cheka"]`)
+    )
+      == [
+        "starts at 70",
+        "required Cheka +400 = 470",
+        "Fika serves 70: Fika 70 at 0",
+        "Cheka serves 400: Bele 100 at 3000, Cheka 300 at 0",
+        "left out: Amba 100 too_far, Bele 100 posts_full, Dodo 400 too_far, Embu 50 too_far",
+      ]
   })
 }
 
@@ -584,9 +600,9 @@ test "an existing post has a capacity too, and calls share travel whatever their
     _ = send("a", valley)
     _ = send(
       "a",
-      plan(`"budget":2,"walk_metres":3000,"season":"dry"` + each("", `,"capacity":500`)),
+      plan("valley", `"budget":2,"walk_metres":3000,"season":"dry"` + each("", `,"capacity":500`)),
     )
-    request = plan(`"budget":0,"walk_metres":3000,"season":"dry","capacity":50`)
+    request = plan("valley", `"budget":0,"walk_metres":3000,"season":"dry","capacity":50`)
     expect travel_of(send("a", request)) == "shared"
     expect outline(request) == [
       "starts at 50",
@@ -598,7 +614,7 @@ test "an existing post has a capacity too, and calls share travel whatever their
 }
 
 const ridge: Text = [
-  `{"type":"load","region":"valley","posts":["Pala"],"villages":[{"name":"Pala","population":100},`,
+  `{"type":"load","region":"ridge","posts":["Pala"],"villages":[{"name":"Pala","population":100},`,
   `{"name":"Quri","population":100,"can_host":false},{"name":"Rusa","population":0}],"paths":[`,
   `{"from":"Pala","to":"Quri","metres":1000},{"from":"Pala","to":"Rusa","metres":1000}]}`,
 ].join("")
@@ -606,14 +622,14 @@ const ridge: Text = [
 test "a new post can take people from another, to make room there" with scenarios {
   with_server(() => {
     _ = send("a", ridge)
-    expect outline(plan(`"budget":1,"walk_metres":1000,"capacity":100`)) == [
+    expect outline(plan("ridge", `"budget":1,"walk_metres":1000,"capacity":100`)) == [
       "starts at 100",
       "added Rusa +100 = 200",
       "Pala serves 100: Quri 100 at 1000",
       "Rusa serves 100: Pala 100 at 1000",
       "left out: ",
     ]
-    expect send("a", plan(`"budget":1,"walk_metres":1000`)) == [
+    expect send("a", plan("ridge", `"budget":1,"walk_metres":1000`)) == [
       `{"type":"started","people":200,"covered":200,"travel":"shared"}`,
       `{"type":"done","stopped":false,"sites":[],"covered":200,"left_out":[]}`,
     ]
@@ -621,7 +637,7 @@ test "a new post can take people from another, to make room there" with scenario
 }
 
 const road: Text = [
-  `{"type":"load","region":"valley","villages":[{"name":"Mid","population":0},`,
+  `{"type":"load","region":"road","villages":[{"name":"Mid","population":0},`,
   `{"name":"West","population":0},{"name":"East","population":0},`,
   `{"name":"A","population":40,"can_host":false},{"name":"B","population":50,"can_host":false},`,
   `{"name":"C","population":50,"can_host":false},{"name":"D","population":40,"can_host":false}],`,
@@ -633,7 +649,7 @@ const road: Text = [
 test "a swap goes by the people who can be served" with scenarios {
   with_server(() => {
     _ = send("a", road)
-    expect outline(plan(`"budget":2,"walk_metres":1000,"capacity":80`)) == [
+    expect outline(plan("road", `"budget":2,"walk_metres":1000,"capacity":80`)) == [
       "starts at 0",
       "added Mid +80 = 80",
       "added West +60 = 140",
@@ -648,7 +664,7 @@ test "a swap goes by the people who can be served" with scenarios {
 test "a post is removed if the others can serve as many" with scenarios {
   with_server(() => {
     _ = send("a", row)
-    expect outline(plan(`"budget":3,"walk_metres":1000,"capacity":150`)) == [
+    expect outline(plan("row", `"budget":3,"walk_metres":1000,"capacity":150`)) == [
       "starts at 0",
       "added C +150 = 150",
       "added A +10 = 160",
@@ -666,11 +682,11 @@ test "five billion people are counted exactly, with a capacity or without" with 
   paths = villages[1..].map(to => SurveyedPath { from: "v0", to: to.name, metres: 1_000_000 })
   terms = `"budget":1,"walk_metres":1000000`
   with_server(() => {
-    _ = send("a", json.encode(Request.load(Survey { region: "valley", villages, paths })))
-    expect send("a", plan(terms))[1]
+    _ = send("a", json.encode(Request.load(Survey { region: "star", villages, paths })))
+    expect send("a", plan("star", terms))[1]
       == `{"type":"added","site":"v0","gain":5000000000,"covered":5000000000}`
 
-    replies = send("a", plan(terms + `,"capacity":1000000000`))
+    replies = send("a", plan("star", terms + `,"capacity":1000000000`))
     expect replies[1] == `{"type":"added","site":"v0","gain":1000000000,"covered":1000000000}`
     :done(done) = json.decode_strict<Reply>(replies[2]) else panic("it didn't end")
     some([post]) = done.posts else panic("there isn't just one post")
@@ -684,20 +700,20 @@ test "the largest capacity changes no step, and a tie in walking always goes the
     with scenarios {
   with_server(() => {
     terms = `"budget":2,"walk_metres":3000,"season":"dry"`
-    request = plan(terms + `,"capacity":1000000000`)
+    request = plan("valley", terms + `,"capacity":1000000000`)
     _ = send("a", valley)
     first = send("a", request)
     expect first[1..first.size - 1] == [
       `{"type":"added","site":"Cheka","gain":900,"covered":970}`,
       `{"type":"added","site":"Amba","gain":100,"covered":1070}`,
     ]
-    expect send("a", plan(terms))[1..3] == first[1..3]
+    expect send("a", plan("valley", terms))[1..3] == first[1..3]
 
     :load(survey) = json.decode<Request>(valley) else panic("it isn't a load")
     :plan(question) = json.decode<Request>(request) else panic("it isn't a plan")
     audit.check_replies(survey, question, first)
 
-    _ = send("a", plan(`"budget":1,"walk_metres":9000,"season":"dry"`))
+    _ = send("a", plan("valley", `"budget":1,"walk_metres":9000,"season":"dry"`))
     expect send("b", request)[1..] == first[1..]
   })
 }
@@ -707,11 +723,11 @@ test "a village's own capacity counts only in a plan that has one" with scenario
   terms = `"budget":1,"walk_metres":3000,"season":"dry"`
   with_server(() => {
     _ = send("a", valley)
-    unlimited = send("a", plan(terms))
+    unlimited = send("a", plan("valley", terms))
     _ = send("a", with_dodo)
-    expect send("a", plan(terms)) == unlimited
+    expect send("a", plan("valley", terms)) == unlimited
     expect send("b", with_dodo.replace("800", "0"))[0].contains(`"code":"bad_request"`)
-    expect outline(plan(terms + `,"capacity":500`)) == [
+    expect outline(plan("valley", terms + `,"capacity":500`)) == [
       "starts at 70",
       "added Dodo +700 = 770",
       "Fika serves 70: Fika 70 at 0",
@@ -725,14 +741,15 @@ test "a capacity that isn't a whole number in range is refused" with scenarios {
   capacity = each("0", "-1", "2.5", "1000000001", "null", `"500"`)
   with_server(() => {
     _ = send("a", valley)
-    expect refusal_of(plan(`"budget":1,"walk_metres":9,"capacity":` + capacity)) == "bad_request"
+    expect refusal_of(plan("valley", `"budget":1,"walk_metres":9,"capacity":` + capacity))
+      == "bad_request"
   })
 }
 
-// A plan of the valley with these terms. Each closed path is written as in "Amba-Bele".
-fn plan_closing(paths: [Str], terms: Str) -> Text {
+// Each closed path is written as in "Amba-Bele".
+fn plan_closing(region: Str, paths: [Str], terms: Str) -> Text {
   entries = paths.map(path => `{"from":"` + path.replace("-", `","to":"`) + `"}`)
-  plan(terms + `,"closed":[` + entries.join(",") + "]")
+  plan(region, terms + `,"closed":[` + entries.join(",") + "]")
 }
 
 const one_dry_post = `"budget":1,"walk_metres":3000,"season":"dry"`
@@ -740,14 +757,17 @@ const one_dry_post = `"budget":1,"walk_metres":3000,"season":"dry"`
 test "a plan leaves out a closed path, and shares its travel across budgets" with scenarios {
   with_server(() => {
     _ = send("a", valley)
-    expect send("a", plan_closing(["Bele-Cheka"], one_dry_post)) == [
+    expect send("a", plan_closing("valley", ["Bele-Cheka"], one_dry_post)) == [
       `{"type":"started","people":1120,"covered":70,"travel":"calculated"}`,
       `{"type":"added","site":"Cheka","gain":700,"covered":770}`,
       `{"type":"done","stopped":false,"sites":["Cheka"],"covered":770,"left_out":[`
         + `{"name":"Amba","population":100},{"name":"Bele","population":200},`
         + `{"name":"Embu","population":50}]}`,
     ]
-    expect send("a", plan_closing(["Bele-Cheka"], `"budget":2,"walk_metres":3000,"season":"dry"`))
+    expect send(
+      "a",
+      plan_closing("valley", ["Bele-Cheka"], `"budget":2,"walk_metres":3000,"season":"dry"`),
+    )
       == [
         `{"type":"started","people":1120,"covered":70,"travel":"shared"}`,
         `{"type":"added","site":"Cheka","gain":700,"covered":770}`,
@@ -762,7 +782,7 @@ test "closing a seasonal path changes nothing in a year-round plan" with scenari
   terms = `"budget":1,"walk_metres":3000,"season":"year_round"`
   with_server(() => {
     _ = send("a", valley)
-    replies = send("a", plan_closing(["Dodo-Cheka", "Dodo-Cheka"], terms))
+    replies = send("a", plan_closing("valley", ["Dodo-Cheka", "Dodo-Cheka"], terms))
     expect replies == [
       `{"type":"started","people":1120,"covered":70,"travel":"calculated"}`,
       `{"type":"added","site":"Bele","gain":600,"covered":670}`,
@@ -770,7 +790,7 @@ test "closing a seasonal path changes nothing in a year-round plan" with scenari
         + `{"name":"Dodo","population":400},{"name":"Embu","population":50}]}`,
     ]
 
-    usual = send("a", plan(terms))
+    usual = send("a", plan("valley", terms))
     expect travel_of(usual) == "shared" and usual[1..] == replies[1..]
   })
 }
@@ -779,7 +799,7 @@ test "a required site gains only those who can still walk to it" with scenarios 
   with_server(() => {
     _ = send("a", valley)
     terms = one_dry_post + `,"required":["Bele"]`
-    expect send("a", plan_closing(["Cheka-Bele", "Amba-Bele"], terms)) == [
+    expect send("a", plan_closing("valley", ["Cheka-Bele", "Amba-Bele"], terms)) == [
       `{"type":"started","people":1120,"covered":70,"travel":"calculated"}`,
       `{"type":"required","site":"Bele","gain":200,"covered":270}`,
       `{"type":"done","stopped":false,"sites":["Bele"],"covered":270,"left_out":[`
@@ -790,7 +810,7 @@ test "a required site gains only those who can still walk to it" with scenarios 
 }
 
 const river: Text = [
-  `{"type":"load","region":"valley","posts":["Ona"],"villages":[{"name":"Ona","population":100},`,
+  `{"type":"load","region":"river","posts":["Ona"],"villages":[{"name":"Ona","population":100},`,
   `{"name":"Pita","population":200},{"name":"Rumi","population":50}],"paths":[`,
   `{"from":"Ona","to":"Pita","metres":1000},`,
   `{"from":"Pita","to":"Ona","metres":1200,"seasonal":true},`,
@@ -802,12 +822,12 @@ test "an entry closes every direct path, and people go around if that's within t
   terms = `"budget":0,"season":"dry","capacity":1000,"walk_metres":`
   with_server(() => {
     _ = send("a", river)
-    expect outline(plan_closing(["Ona-Pita"], terms + "2000")) == [
+    expect outline(plan_closing("river", ["Ona-Pita"], terms + "2000")) == [
       "starts at 350",
       "Ona serves 350: Ona 100 at 0, Pita 200 at 2000, Rumi 50 at 900",
       "left out: ",
     ]
-    expect outline(plan_closing(["Ona-Pita"], terms + "1999")) == [
+    expect outline(plan_closing("river", ["Ona-Pita"], terms + "1999")) == [
       "starts at 150",
       "Ona serves 150: Ona 100 at 0, Rumi 50 at 900",
       "left out: Pita 200 too_far",
@@ -818,24 +838,24 @@ test "an entry closes every direct path, and people go around if that's within t
 test "an entry that names no path is refused, and the connection stays open" with scenarios {
   with_server(() => {
     _ = send("a", valley)
-    expect refusal_of(plan_closing(["Amba-Zola"], one_dry_post)) == "unknown_village"
-    expect send("a", plan_closing(["Amba-Bele", "Amba-Cheka"], one_dry_post)) == [
+    expect refusal_of(plan_closing("valley", ["Amba-Zola"], one_dry_post)) == "unknown_village"
+    expect send("a", plan_closing("valley", ["Amba-Bele", "Amba-Cheka"], one_dry_post)) == [
       `{"type":"error","code":"unknown_path","message":"no path joins Amba and Cheka directly"}`,
     ]
-    expect refusal_of(plan_closing(["Amba-Cheka"], one_dry_post)) == "unknown_path"
-    expect refusal_of(plan_closing(["Amba-Amba"], one_dry_post)) == "unknown_path"
-    expect send("a", plan_closing([], one_dry_post))[1]
+    expect refusal_of(plan_closing("valley", ["Amba-Cheka"], one_dry_post)) == "unknown_path"
+    expect refusal_of(plan_closing("valley", ["Amba-Amba"], one_dry_post)) == "unknown_path"
+    expect send("a", plan_closing("valley", [], one_dry_post))[1]
       == `{"type":"added","site":"Cheka","gain":900,"covered":970}`
-    expect travel_of(send("a", plan(one_dry_post))) == "shared"
+    expect travel_of(send("a", plan("valley", one_dry_post))) == "shared"
   })
 }
 
 test "a path from a village to itself can be closed, which changes nothing" with scenarios {
   with_server(() => {
     _ = send("a", valley.replace(`"paths":[`, `"paths":[{"from":"Amba","to":"Amba","metres":500},`))
-    expect send("a", plan(one_post))[1..] == adds_bele
-    expect send("a", plan_closing(["Amba-Amba"], one_post))[1..] == adds_bele
-    expect refusal_of(plan_closing(["Bele-Bele"], one_post)) == "unknown_path"
+    expect send("a", plan("valley", one_post))[1..] == adds_bele
+    expect send("a", plan_closing("valley", ["Amba-Amba"], one_post))[1..] == adds_bele
+    expect refusal_of(plan_closing("valley", ["Bele-Bele"], one_post)) == "unknown_path"
   })
 }
 
@@ -843,7 +863,7 @@ test "an entry with a missing or unknown field closes the connection" with scena
   entries = each(`[{"from":"Bele"}]`, `[{"from":"Bele","to":"Cheka","metres":3000}]`, "null")
   with_server(() => {
     _ = send("a", valley)
-    reply = write_bytes("b", plan(one_dry_post + `,"closed":` + entries) + "\n", 1s)
+    reply = write_bytes("b", plan("valley", one_dry_post + `,"closed":` + entries) + "\n", 1s)
     expect json.parse(reply.bytes()).at("code").text() == "bad_request" and reply.is_closed()
   })
 }
@@ -852,15 +872,17 @@ test "calls share travel just if they close the same paths, however they list th
   further = `"budget":1,"walk_metres":6000,"season":"dry"`
   with_server(() => {
     _ = send("a", valley)
-    usual = send("a", plan(one_dry_post))
-    first = send("a", plan_closing(["Amba-Bele", "Cheka-Dodo"], one_dry_post))
+    usual = send("a", plan("valley", one_dry_post))
+    first = send("a", plan_closing("valley", ["Amba-Bele", "Cheka-Dodo"], one_dry_post))
     expect travel_of(first) == "calculated"
-    expect travel_of(send("b", plan_closing(["Amba-Bele"], one_dry_post))) == "calculated"
-    expect travel_of(send("b", plan_closing(["Cheka-Dodo", "Bele-Amba"], further))) == "extended"
+    expect travel_of(send("b", plan_closing("valley", ["Amba-Bele"], one_dry_post))) == "calculated"
+    expect travel_of(send("b", plan_closing("valley", ["Cheka-Dodo", "Bele-Amba"], further)))
+      == "extended"
 
-    again = send("b", plan_closing(["Dodo-Cheka", "Amba-Bele", "Cheka-Dodo"], one_dry_post))
+    again =
+      send("b", plan_closing("valley", ["Dodo-Cheka", "Amba-Bele", "Cheka-Dodo"], one_dry_post))
     expect travel_of(again) == "shared" and again[1..] == first[1..]
-    after = send("b", plan(one_dry_post))
+    after = send("b", plan("valley", one_dry_post))
     expect travel_of(after) == "shared" and after[1..] == usual[1..]
   })
 }
