@@ -1,39 +1,12 @@
 #!/usr/bin/env python3
 """Under a memory limit, travel that's kept from earlier plans never costs a load or a plan."""
-import contextlib
-import os
 import random
-import subprocess
-from concurrent.futures import ThreadPoolExecutor
 
-from largest import PORT, Client, load, name, one_post, ring, survey, washout
+from support.regions import country, name, ring, washout
+from support.server import (
+    at_once, call, drop_request, load, load_request, plan_request, running_server)
 
-COUNTRY = survey("country", 50_000, 200_000, 224)
-
-
-@contextlib.contextmanager
-def server_with(memory):
-    command = [os.environ["PROGRAM"], "--listen", f"127.0.0.1:{PORT}"]
-    environment = os.environ | {"STET_MEMORY": memory}
-    with subprocess.Popen(command, stdout=subprocess.PIPE, env=environment) as server:
-        try:
-            assert server.stdout.readline().startswith(b"listening")
-            yield
-        finally:
-            server.terminate()
-    assert server.returncode == 0
-
-
-def call(request):
-    """Sends the request on a new connection, and returns all of its replies."""
-    client = Client()
-    client.send(**request)
-    return client.read_plan() if request["type"] == "plan" else [client.read()]
-
-
-def at_once(requests):
-    with ThreadPoolExecutor(len(requests)) as pool:
-        return list(pool.map(call, requests))
+COUNTRY = country()
 
 
 def check_adds_v0(replies, gain, left_out=()):
@@ -44,30 +17,34 @@ def check_adds_v0(replies, gain, left_out=()):
 
 
 def loads_the_country_after_washouts(is_dropped):
-    with server_with("512M"):
-        assert load(ring(1500))["type"] == "loaded"
+    region = ring(1500)
+    with running_server("512M"):
+        load(region)
         for k in range(15):
-            check_adds_v0(call(washout(k)), 1500)
+            check_adds_v0(call(plan_request(region, 1, 5000, closed=washout(k))), 1500)
         if is_dropped:
-            assert call({"type": "drop", "region": "ring"})[0]["type"] == "dropped"
-        assert load(COUNTRY) == {
-            "type": "loaded", "region": "country", "villages": 50_000, "people": 49_802_882}
+            assert call(drop_request(region))[0]["type"] == "dropped"
+        assert call(load_request(COUNTRY)) == [
+            {"type": "loaded", "region": "country", "villages": 50_000, "people": 49_802_882}]
 
 
 def plans_two_washouts_at_once_after_four():
-    with server_with("1G"):
-        assert load(ring(5000))["type"] == "loaded"
-        for k in range(4):
-            check_adds_v0(call(washout(k)), 5000)
-        for replies in at_once([washout(10), washout(11)]):
+    region = ring(5000)
+    questions = [plan_request(region, 1, 5000, closed=washout(k)) for k in (0, 1, 2, 3, 10, 11)]
+    with running_server("1G"):
+        load(region)
+        for question in questions[:4]:
+            check_adds_v0(call(question), 5000)
+        for replies in at_once(call, questions[4:]):
             check_adds_v0(replies, 5000)
 
 
 def plans_a_longer_limit_after_a_shorter():
-    with server_with("512M"):
-        assert load(ring(5000))["type"] == "loaded"
-        check_adds_v0(call(one_post(2000)), 4001, left_out=range(2001, 3000))
-        check_adds_v0(call(one_post(2500)), 5000)
+    region = ring(5000)
+    with running_server("512M"):
+        load(region)
+        check_adds_v0(call(plan_request(region, 1, 2000)), 4001, left_out=range(2001, 3000))
+        check_adds_v0(call(plan_request(region, 1, 2500)), 5000)
 
 
 # A little more than a fresh server needs, for each way that a request takes much memory.
@@ -77,25 +54,27 @@ MEGABYTES = {"load": 300, "long list": 270, "travel": 440, "long reply": 340}
 def draw_requests(rng, kind, count):
     """Returns the regions to load, and the requests to send at once."""
     if kind == "load":
-        return [], [COUNTRY | {"type": "load", "region": f"c{i}"} for i in range(count)]
+        return [], [load_request(COUNTRY | {"region": f"c{i}"}) for i in range(count)]
     if kind == "long list":
-        closed = [{"from": "v0", "to": "v1"}] * rng.randint(600_000, 1_000_000)
-        return [ring(10)], [one_post(5) | {"closed": closed}] * count
+        region, closed = ring(10), washout(0) * rng.randint(600_000, 1_000_000)
+        return [region], [plan_request(region, 1, 5, closed=closed)] * count
     if kind == "travel":
-        return [ring(rng.randint(4600, 5000))], [washout(k) for k in range(count)]
+        region = ring(rng.randint(4600, 5000))
+        return [region], [plan_request(region, 1, 5000, closed=washout(k)) for k in range(count)]
     assert kind == "long reply"
-    crowded = COUNTRY | {"region": "ring", "posts": [name(i) for i in range(50_000)]}
-    return [crowded], [one_post(rng.randint(0, 1000)) | {"capacity": 500}] * count
+    crowded = COUNTRY | {"posts": [name(i) for i in range(50_000)]}
+    return [crowded], [plan_request(crowded, 1, rng.randint(0, 1000), capacity=500)] * count
 
 
 def keep_travel(rng, megabytes, requests):
     """Fills the half of the memory that travel may have, and asks the plans with other limits."""
     size = rng.randint(1200, 2500)
-    assert load(ring(size, "old"))["type"] == "loaded"
+    old = ring(size, "old")
+    load(old)
     for k in range(1 + (megabytes << 19) // (8 * size * size)):
-        assert call(washout(k) | {"region": "old"})[-1]["type"] == "done"
+        assert call(plan_request(old, 1, 5000, closed=washout(k)))[-1]["type"] == "done"
     if rng.random() < 0.5:
-        call({"type": "drop", "region": "old"})
+        call(drop_request(old))
     for request in requests:
         if request["type"] == "plan" and rng.random() < 0.7:
             call(request | {"budget": 0, "walk_metres": rng.randint(200, 2400)})
@@ -107,12 +86,13 @@ def answers_as_a_fresh_server_does(seed, kind, count):
     regions, requests = draw_requests(rng, kind, count)
     answers = []
     for is_fresh in (True, False):
-        with server_with(f"{megabytes}M"):
-            assert all(load(region)["type"] == "loaded" for region in regions)
+        with running_server(f"{megabytes}M"):
+            for region in regions:
+                load(region)
             if not is_fresh:
                 keep_travel(rng, megabytes, requests)
             answers.append([[reply | {"travel": None} for reply in replies]
-                            for replies in at_once(requests)])
+                            for replies in at_once(call, requests)])
     assert all(replies[-1]["type"] != "error" for replies in answers[0])
     assert answers[1] == answers[0], [replies[-1].get("code") for replies in answers[1]]
 
