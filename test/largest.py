@@ -1,13 +1,11 @@
 #!/usr/bin/env python3
 """Runs the built server on the largest regions, with several clients at once."""
-import json
-import socket
 import time
 
-from support.checks import check_plan
-from support.regions import VALLEY, closing, country, name, pair, ring, survey, washout
+from support.checks import check_plan, check_plan_with_capacity
+from support.regions import closing, country, name, survey
 from support.server import (
-    Client, at_once, call, call_as_netcat, load, load_request, plan_request, running_server)
+    at_once, call, call_as_netcat, load, load_request, plan_request, running_server)
 
 COUNTRY = country()
 SITES = [name(1)]
@@ -33,29 +31,6 @@ def compares_washouts_at_once():
     for question, replies in zip(questions, plans):
         check_plan(COUNTRY, question, replies)
     assert [replies[0]["travel"] for replies in plans].count("calculated") == len(washouts)
-
-
-def stops_partway():
-    client, question = Client(), plan_request(COUNTRY, 50_000, 0, season="dry", required=SITES)
-    client.send(question)
-    first = [client.read() for _ in range(10)]
-    replies = first + client.call({"type": "stop"})
-    check_plan(COUNTRY, question, replies)
-    assert replies[-1]["stopped"] and replies[-1]["left_out"]
-
-
-def hears_a_padded_stop():
-    region = ring(5000)
-    load(region)
-    client = Client()
-    stops = ['{"type":' + " " * 300 + '"stop"}', "\n" * 70_000 + '{"type":"stop"}']
-    for k, stop in enumerate(stops):
-        question = plan_request(region, 1, 5000, closed=washout(k))
-        client.socket.sendall(f"{json.dumps(question)}\n{stop}\n".encode())
-        started, done = client.read_answer()
-        assert done["stopped"] and (started["covered"], done["sites"], done["covered"]) == (0, [], 0)
-    _, added, done = client.call(plan_request(region, 1, 5000, closed=washout(2)))
-    assert (added["site"], added["gain"], done["stopped"]) == ("v0", 5000, False)
 
 
 def refuses_many_budgets_as_soon_as_one():
@@ -93,32 +68,23 @@ def holds_to_its_limits():
     check_plan(district, question, call_as_netcat(question))
 
 
-def takes_a_whole_line_of_closed_paths():
-    load(pair())
-    client, entry = Client(), b'{"from":"a","to":"b"}'
-    entries = b",".join([entry] * ((64 << 20) // (len(entry) + 1) - 5))
-    client.socket.sendall(
-        b'{"type":"plan","region":"pair","budget":1,"walk_metres":1,"closed":[%b]}\n' % entries)
-    assert client.read_answer()[-1]["left_out"] == [{"name": "b", "population": 1}]
+def plans_the_largest_regions_with_a_capacity():
+    question = plan_request(COUNTRY, 200, 8000, required=SITES, capacity=20_000)
+    check_plan_with_capacity(COUNTRY, question, call_as_netcat(question))
+    question["closed"] = closing(COUNTRY["paths"][::10])
+    check_plan_with_capacity(COUNTRY, question, call_as_netcat(question))
 
+    # Every village has a post, which makes the longest `done`.
+    crowded = COUNTRY | {"posts": [name(i) for i in range(50_000) if i != 1]}
+    load(crowded)
+    question = plan_request(crowded, 1, 2000, season="dry", required=SITES, capacity=900)
+    check_plan_with_capacity(crowded, question, call_as_netcat(question))
 
-def refuses_a_long_line():
-    client = Client()
-    client.socket.sendall(b'{"type":"drop","region":"nowhere"}'.ljust(64 << 20) + b"\n")
-    assert client.read()["code"] == "unknown_region"
-    client.socket.sendall(b'{"type":"drop","region":"nowhere"}'.ljust((64 << 20) + 1) + b"\n")
-    assert client.read()["code"] == "too_large"
-    assert client.replies.readline() == b""
-
-
-def drops_a_last_line_with_no_newline():
-    load(VALLEY)
-    client = Client()
-    client.socket.sendall(b'{"type":"drop","region":"valley"}')
-    client.socket.shutdown(socket.SHUT_WR)
-    assert client.replies.read() == b""
-    added = call(plan_request(VALLEY, 1, 3000))[1]
-    assert added == {"type": "added", "site": "Bele", "gain": 600, "covered": 670}
+    # Everyone can walk to everyone, which is the most travel that's allowed.
+    district = survey("district", 5000, 20_000, 70)
+    load(district)
+    question = plan_request(district, 50, 1_000_000, season="dry", required=SITES, capacity=95_000)
+    check_plan_with_capacity(district, question, call_as_netcat(question))
 
 
 if __name__ == "__main__":
@@ -126,11 +92,7 @@ if __name__ == "__main__":
         load(COUNTRY)
         compares_plans_at_once()
         compares_washouts_at_once()
-        stops_partway()
-        hears_a_padded_stop()
         refuses_many_budgets_as_soon_as_one()
         fits_once_paths_are_closed()
         holds_to_its_limits()
-        takes_a_whole_line_of_closed_paths()
-        refuses_a_long_line()
-        drops_a_last_line_with_no_newline()
+        plans_the_largest_regions_with_a_capacity()

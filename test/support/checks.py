@@ -42,7 +42,8 @@ def check_plan(region, question, replies):
     gains = [step["gain"] for step in steps if step["type"] == "added"]
     assert gains == sorted(gains, reverse=True)
 
-    found = walks_from(region["posts"] + sites, open_links(region, question), question["walk_metres"])
+    links = open_links(region, question)
+    found = walks_from(region["posts"] + sites, links, question["walk_metres"])
     left_out = [v for v in region["villages"] if v["name"] not in found and v["population"] > 0]
     assert done["left_out"] == left_out
     assert covered == sum(v["population"] for v in region["villages"] if v["name"] in found)
@@ -93,7 +94,7 @@ def check_plan_with_capacity(region, question, replies, check_walking=False):
 
 
 def can_save_walking(reach, posts_of, waiting, with_room):
-    """Looks for a circle of moves whose metres add up to less than 0, by Bellman and Ford's method."""
+    """Looks for a circle of moves that saves some metres, by Bellman and Ford's method."""
     moves = [("room", ("post", site), 0) for site in reach]
     moves += [(("post", site), "room", 0) for site in with_room]
     moves += [("waiting", village, 0) for village, people in waiting.items() if people > 0]
