@@ -22,7 +22,7 @@
 - A year-round plan shares its travel as if it hadn't closed any seasonal path.
 - A plan in progress keeps the region that it started with, even if that's replaced or dropped.
 - Calls that need new travel for the same region, season and closed paths take turns as they arrive, and four calculations run at once in all.
-- A stop takes effect once the call's required sites are counted, since even a stopped plan has their gains.
+- A stop takes effect once the call's travel is ready and its required sites are counted, since even a stopped plan has their gains.
 - Work that runs out of memory is tried once more, with no unused travel kept, before it's refused as `full`. Travel that had to give way is `calculated` again, and not `shared` or `extended`.
 - A plan with a capacity that runs out of memory partway ends with a `full` error in place of `done`.
 - A plan waits for as long as blank lines or a stop's padding pour in behind it. A line that's too long to be a stop is refused once the plan has ended.
