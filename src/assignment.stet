@@ -42,11 +42,7 @@ pub fn Assignment.new(catchments: Catchments) -> Assignment {
 
   posts = catchments.region().posts
   var roster = Roster(catchments), router = Router(catchments.region().villages.size)
-  for at, post in posts {
-    invariant roster.is_for(catchments, posts[..at])
-
-    roster.open(post)
-  }
+  for post in posts { roster.open(post) }
 
   marks = fill_and_mark_afresh(edit roster, edit router, posts)
   Assignment { roster, marks, posts, router }

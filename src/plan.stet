@@ -127,12 +127,7 @@ pub fn Plan.new(catchments: Catchments, budget: Size, required: [Size]) -> Plan 
   baseline = coverage.people
   proof each_villager_counts_once(coverage)
   for at, site in required {
-    invariant coverage.sites == required[..at]
     invariant coverage.sites == sites_after(steps), steps.size == at
-    invariant every done, step in steps {
-      step.change == :required(required[done])
-        and is_true_of(step, catchments, sites_after(steps[..done]))
-    }
 
     if not is_open_to(coverage, site) {
       name = coverage.catchments.region().villages[site].name

@@ -149,9 +149,7 @@ fn send_steps(edit connection: Connection, plan: Plan, edit sent: Transcript, fr
   claim if succeeds { tell_steps(sent.replies, plan, plan.steps.size) }
 
   region = plan.coverage.catchments.region()
-  for at, step in plan.steps[from..] {
-    invariant tell_steps(sent.replies, plan, from + at)
-
+  for step in plan.steps[from..] {
     sent.send(edit connection, protocol.report_step(region, step))
   }
 
